@@ -1,0 +1,29 @@
+// What the client has asked for. Each choice on the form has a name and a count, which is 1 for a
+// ticked feature, platform or language, and the number of screens for a kind of screen.
+
+pub const max_count = 9999
+
+pub type Count = Int where 0 <= it <= max_count
+
+// A count of 0 is left out, so that the same answers always compare equal.
+type PositiveCount = Int where 1 <= it <= max_count
+
+pub type Answers { counts: Map<Text, PositiveCount> }
+
+pub fn Answers.new() -> Answers { Answers { counts: Map() } }
+
+pub fn Answers.count(self, choice: Str) -> Count { @counts.get(choice) else 0 }
+
+pub fn Answers.has(self, choice: Str) -> Bool { @count(choice) > 0 }
+
+// Returns these answers with one of them changed.
+pub fn Answers.changed(self, choice: Str, count: Count) -> Answers {
+  claim result.count(choice) == count
+  claim every other: Text { other == choice or result.count(other) == @count(other) }
+
+  var counts = copy @counts
+  if count == 0 { _ = counts.swap_remove(choice) } else { counts[choice] = count }
+  Answers { counts }
+}
+
+expect Answers.new().changed("Chat", 1).changed("Chat", 0) == Answers.new()

@@ -1,0 +1,36 @@
+fn piece(name: Str, unit_price: Price, take needed_by: List<Text>) -> Piece {
+  Piece { id: PieceId { work: name }, name, unit_price, needed_by }
+}
+
+fn ticked(choices: [Str]) -> Answers {
+  var answers = Answers.new()
+  for choice in choices { answers = answers.changed(choice, 1) }
+  answers
+}
+
+test "shared work is charged once, and goes with the last feature that needs it" {
+  pieces = [
+    piece("accounts", 1000, ["Chat", "Shop"]),
+    piece("chat", 200, ["Chat"]),
+    piece("shop", 30, ["Shop"]),
+  ]
+  expect total(pieces, ticked(["Chat", "Shop"])) == 1230
+  expect total(pieces, ticked(["Chat"])) == 1200
+  expect total(pieces, ticked(["Shop"])) == 1030
+  expect total(pieces, ticked([])) == 0
+}
+
+test "a piece for a platform and a language is charged only with both" {
+  id = PieceId { work: "review", platform: "iOS", language: "French" }
+  review = Piece { ..piece("review", 50, ["Chat"]), id }
+  expect review.charge(ticked(["Chat", "iOS", "French"])) == 50
+  expect review.charge(ticked(["Chat", each("iOS", "French")])) == 0
+  expect review.charge(ticked(["iOS", "French"])) == 0
+}
+
+test "screens are credited only down to those that are completed" {
+  screens = Piece { ..piece("design", 10, ["Screens"]), per_screen: "Screens", completed: 3 }
+  expect screens.charge(Answers.new().changed("Screens", 5)) == 50
+  expect screens.charge(Answers.new().changed("Screens", each(0, 2, 3))) == 30
+  expect completed_value([screens]) == 30
+}
