@@ -1,11 +1,7 @@
+import ./fixtures { ticked }
+
 fn piece(name: Str, unit_price: Price, take needed_by: List<Text>) -> Piece {
   Piece { id: PieceId { work: name }, name, unit_price, needed_by }
-}
-
-fn ticked(choices: [Str]) -> Answers {
-  var answers = Answers.new()
-  for choice in choices { answers = answers.changed(choice, 1) }
-  answers
 }
 
 test "shared work is charged once, and goes with the last feature that needs it" {

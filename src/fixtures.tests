@@ -1,0 +1,46 @@
+// A small rate book for the tests. Work costs $10 an hour.
+import json
+import ./answers { Answers }
+import ./rate_book { RateBook }
+
+pub const book_json = `
+  {
+    "agency": "Test Agency", "currency": "$", "hourly_rates": {"Developer": 10},
+    "every_app_needs": ["setup"],
+    "platforms": [{"name": "iOS", "needs": ["store"]}, {"name": "Web"}],
+    "languages": [{"name": "French", "needs": ["translate"]}],
+    "screens": [{"name": "Forms", "needs": ["form"]}],
+    "features": [
+      {"name": "Chat", "needs": ["chat"]},
+      {"name": "Shop", "needs": ["shop", "accounts"]},
+      {"name": "Map", "needs": ["map"]}
+    ],
+    "work": [
+      {"id": "setup", "name": "Setup", "role": "Developer", "hours": 100},
+      {"id": "store", "name": "Store release", "role": "Developer", "hours": 10, "per": ["platform"]},
+      {"id": "translate", "name": "Translation", "role": "Developer", "hours": 7, "per": ["language"]},
+      {"id": "form", "name": "Build forms", "role": "Developer", "hours": 2, "per": ["platform"],
+        "per_screen": "Forms"},
+      {"id": "server", "name": "Server", "role": "Developer", "hours": 300},
+      {"id": "accounts", "name": "Accounts", "role": "Developer", "hours": 200, "needs": ["server"]},
+      {"id": "chat", "name": "Chat screens", "role": "Developer", "hours": 40, "per": ["platform"],
+        "needs": ["accounts"]},
+      {"id": "shop", "name": "Checkout", "role": "Developer", "hours": 80, "needs": ["server"]},
+      {"id": "map", "name": "Map view", "role": "Developer", "hours": 25}
+    ]
+  }
+  `
+
+pub fn book() -> RateBook { edited_book("Test Agency", "Test Agency") }
+
+// Returns the book with a piece of its JSON replaced.
+pub fn edited_book(from: Str, to: Str) -> RateBook {
+  if not book_json.contains(from) { panic("the book doesn't contain {from}") }
+  json.try_decode<RateBook>(book_json.replace(from, to)) else panic("that isn't a rate book")
+}
+
+pub fn ticked(choices: [Str]) -> Answers {
+  var answers = Answers.new()
+  for choice in choices { answers = answers.changed(choice, 1) }
+  answers
+}

@@ -1,0 +1,108 @@
+import ./fixtures { book, edited_book, ticked }
+import ./pricing { total }
+
+test "groundwork that's reached by two routes is charged once" {
+  pieces = book().pieces()
+  expect total(pieces, ticked([])) == 1000
+  expect total(pieces, ticked(["Web", "Shop"])) == 6800
+  expect total(pieces, ticked(["Web", "Shop", "Chat"])) == 7200
+}
+
+test "work is repeated for each platform and screen" {
+  expect total(book().pieces(), ticked(["iOS", "Web"]).changed("Forms", 5)) == 1000 + 100 + 200
+}
+
+test "a platform or a language needs only its own piece" {
+  two_languages = edited_book(`"languages": [`, `"languages": [{"name": "English"}, `)
+  expect total(two_languages.pieces(), ticked(["iOS", "Web", "English", "French"])) == 1170
+}
+
+test "a price is rounded to the nearest cent for each unit" {
+  var odd = edited_book(`"hours": 2,`, `"hours": 0.5,`)
+  odd.hourly_rates["Developer"] = 0.25
+  expect odd.pieces().first_where(piece => piece.id.work == "form")?.unit_price == 0.13
+}
+
+fn problem(from: Str, to: Str) -> Text {
+  _ = edited_book(from, to).pieces() catch e { return e.reason }
+  "none"
+}
+
+test "a mistake in the book is named" {
+  expect problem(`["map"]`, `["nap"]`) == `no work has the id "nap"`
+  expect problem(`["setup"]`, `["upset"]`) == `no work has the id "upset"`
+  expect problem(`["server"]`, `["sever"]`) == `no work has the id "sever"`
+  expect problem(`"id": "map"`, `"id": "shop"`) == `the id "shop" is used twice`
+  expect problem(`"name": "Map",`, `"name": "Web",`) == `the name "Web" is used twice`
+  expect problem(`"per_screen": "Forms"`, `"per_screen": "Map"`)
+    == `no kind of screen is named "Map"`
+  expect problem(`{"Developer"`, `{"Designer"`) == `there's no hourly rate for "Developer"`
+}
+
+test "a book is refused if its totals could overflow" {
+  hours = each("100000000000", "100000000001", "90000000000000000")
+  expect problem(`"hours": 25`, "\"hours\": {hours}").starts_with("its work adds up to more than")
+
+  largest = edited_book(`"hours": 2,`, `"hours": 49999999000,`).pieces()
+  expect total(largest, ticked(["iOS", "Web"]).changed("Forms", 9999)) > 9_000_000_000_000_000
+}
+
+type Index = Int where 0 <= it < 5
+
+// The model marks needed work until nothing changes. Work number i takes 10^i hours, so each digit
+// of the total says how often one was charged.
+test "matches a plain model, on any web of needs" (
+  work_needs: List<(Index, Index)>,
+  feature_needs: List<(Index, Index)>,
+  wanted: List<Index>,
+  repeated: List<Index>,
+) {
+  var generated = RateBook {
+    ..book(),
+    every_app_needs: [],
+    languages: [],
+    screens: [],
+    features: [],
+    work: [],
+  }
+
+  generated.platforms = [Choice { name: "iOS" }, Choice { name: "Web" }, Choice { name: "TV" }]
+  var answers = ticked(["iOS", "Web"])
+  for i in 0..5 {
+    generated.features.push(Choice { name: "f{i}", needs: ids_needed_by(i, feature_needs) })
+    generated.work.push(Work {
+      id: "w{i}",
+      name: "Work",
+      role: "Developer",
+      hours: Hundredths.units(100 * 10.pow(i)),
+      per: if repeated.has(i) { [:platform] } else { [] },
+      needs: ids_needed_by(i, work_needs),
+    })
+
+    if wanted.has(i) { answers = answers.changed("f{i}", 1) }
+  }
+
+  var is_needed = [false; 5]
+  for (feature, work) in feature_needs {
+    if wanted.has(feature) { is_needed[work] = true }
+  }
+
+  for _ in 0..5 {
+    for (work, groundwork) in work_needs {
+      if is_needed[work] { is_needed[groundwork] = true }
+    }
+  }
+
+  var hours = 0
+  for i in 0..5 {
+    if is_needed[i] {
+      hours += 10.pow(i) * if repeated.has(i) { 2 } else { 1 }
+    }
+  }
+
+  expect total(generated.pieces(), answers).units == hours * 1000
+}
+
+fn ids_needed_by(user: Index, needs: [(Index, Index)]) -> List<Text> {
+  needs.filter(need => need.0 == user).map(need => "w{need.1}")
+}
