@@ -1,5 +1,6 @@
 // The agency's rate book: the choices on the form, the work that each needs, and what work costs.
 import json { Json }
+import scan
 import ./money { Price }
 import ./pricing { Piece, PieceId }
 
@@ -43,6 +44,23 @@ pub table Kind | title: Str {
 }
 
 pub data InvalidBook { reason: Text }
+
+const sample_json: Str = embed "../sample-rates.json"
+
+pub fn sample() -> RateBook {
+  parse(sample_json) catch _ { panic("the sample book is valid") }
+}
+
+// An unknown field is refused, since a misspelled "needs" would leave work out of every price.
+pub fn parse(source: Str) -> RateBook {
+  book = json.decode_strict<RateBook>(source) catch e {
+    line = if e.offset is some(offset) { "line {scan.position(source, offset).line}: " } else { "" }
+    fail InvalidBook { reason: "{line}{e}" }
+  }
+
+  _ = book.pieces()  // This finds the mistakes that the types can't.
+  book
+}
 
 pub fn RateBook.choices(self, kind: Kind) -> [Choice] {
   match kind {

@@ -24,7 +24,7 @@ test "a price is rounded to the nearest cent for each unit" {
 }
 
 fn problem(from: Str, to: Str) -> Text {
-  _ = edited_book(from, to).pieces() catch e { return e.reason }
+  _ = parse(fixtures.book_json.replace(from, to)) catch e { return e.reason }
   "none"
 }
 
@@ -37,6 +37,21 @@ test "a mistake in the book is named" {
   expect problem(`"per_screen": "Forms"`, `"per_screen": "Map"`)
     == `no kind of screen is named "Map"`
   expect problem(`{"Developer"`, `{"Designer"`) == `there's no hourly rate for "Developer"`
+}
+
+test "a misspelled field, a repeated one or a number out of range is refused with its line" {
+  expect problem(`"needs": ["map"]`, `"need": ["map"]`).starts_with("line 10: ")
+  expect problem(`"hours": 25`, `"hours": -1`).contains("can't be negative")
+  expect problem(`"Developer": 10`, `"Developer": -10`).starts_with("line 2: ")
+  expect problem(`"Developer": 10`, `"Developer": 10.005`).starts_with("line 2: ")
+  expect problem(`"Developer": 10`, `"Developer": 10, "Developer": 9`).starts_with("line 2: ")
+  expect problem(`"name": "Map",`, `"name": " ",`).contains("can't be blank")
+}
+
+test "something needs each piece of the sample book's work" {
+  pieces =
+    sample().pieces().filter(piece => piece.is_always_needed or not piece.needed_by.is_empty())
+  expect sample().work.all(work => pieces.any(piece => piece.id.work == work.id))
 }
 
 test "a book is refused if its totals could overflow" {
