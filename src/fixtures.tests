@@ -1,6 +1,7 @@
 // A small rate book for the tests. Work costs $10 an hour.
 import json
 import ./answers { Answers }
+import ./estimate { Estimate }
 import ./rate_book { RateBook }
 
 pub const book_json = `
@@ -43,4 +44,10 @@ pub fn ticked(choices: [Str]) -> Answers {
   var answers = Answers.new()
   for choice in choices { answers = answers.changed(choice, 1) }
   answers
+}
+
+pub fn estimate_of(choices: [Str]) -> Estimate {
+  var draft = Estimate.new(book()) catch _ { panic("the book is valid") }
+  for choice in choices { draft.toggle(choice) }
+  draft
 }

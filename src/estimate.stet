@@ -1,0 +1,62 @@
+// One client's estimate. It keeps its own copy of the rate book, so that a price that has been
+// quoted doesn't move when the agency's book does.
+import ./answers { Answers, Count, max_count }
+import ./money { Money }
+import ./pricing { Piece }
+import ./rate_book { RateBook }
+
+pub type Estimate {
+  pub readonly book: RateBook,
+  pub readonly pieces: List<Piece>,
+  pub readonly answers: Answers = Answers.new(),
+}
+
+pub fn Estimate.new(take book: RateBook) -> Estimate { Estimate { pieces: book.pieces(), book } }
+
+pub fn Estimate.total(self) -> Money { pricing.total(@pieces, @answers) }
+
+// What ticking this choice would add to the total, or for screens, what one more would.
+pub fn Estimate.added_cost(self, choice: Str) -> Money {
+  require @answers.count(choice) < max_count
+
+  claim result >= 0
+
+  pricing.total(@pieces, @answers.changed(choice, @answers.count(choice) + 1)) - @total()
+}
+
+// What dropping this choice would take off the total, or for screens, what one fewer would.
+pub fn Estimate.saving(self, choice: Str) -> Money {
+  require @answers.has(choice)
+
+  claim 0 <= result <= @total() - pricing.completed_value(@pieces)
+
+  @total() - pricing.total(@pieces, @answers.changed(choice, @answers.count(choice) - 1))
+}
+
+pub fn Estimate.answer(edit self, choice: Str, count: Count) {
+  claim @answers.count(choice) == count
+  claim every other: Text {
+    other == choice or @answers.count(other) == (old @answers).count(other)
+  }
+
+  // **True prices.** The total moves by exactly what was shown beside the choice.
+  claim if count == (old @answers).count(choice) + 1 {
+    @total() == (old self).total() + (old self).added_cost(choice)
+  }
+
+  claim if count == (old @answers).count(choice) - 1 {
+    @total() == (old self).total() - (old self).saving(choice)
+  }
+
+  @answers = @answers.changed(choice, count)
+}
+
+pub fn Estimate.toggle(edit self, choice: Str) {
+  @answer(choice, if @answers.has(choice) { 0 } else { 1 })
+}
+
+pub fn Estimate.format(self, amount: Money) -> Text { money.format(amount, @book.currency) }
+
+pub fn Estimate.format_change(self, amount: Money) -> Text {
+  money.format_change(amount, @book.currency)
+}

@@ -1,0 +1,20 @@
+import ./fixtures { estimate_of }
+
+test "a feature costs less to add once its groundwork is paid for" {
+  expect estimate_of(["Web"]).added_cost("Chat") == 5400
+  expect estimate_of(["Web", "Shop"]).added_cost("Chat") == 400
+}
+
+test "dropping a feature saves its groundwork only if it's the last to need it" {
+  var estimate = estimate_of(["Web", "Chat", "Shop"])
+  expect estimate.saving("Chat") == 400 and estimate.saving("Shop") == 800
+  estimate.toggle("Shop")
+  expect estimate.total() == 6400 and estimate.saving("Chat") == 5400
+}
+
+test "a platform costs all the work that's repeated for it" {
+  var estimate = estimate_of(["Web", "Chat"])
+  estimate.answer("Forms", 3)
+  expect estimate.added_cost("iOS") == 100 + 400 + 60
+  expect estimate.added_cost("Forms") == 20 and estimate.saving("Forms") == 20
+}
