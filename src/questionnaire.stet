@@ -1,0 +1,72 @@
+// The form: every choice in the rate book, with what it would add or save beside it.
+import extra/term_ui as ui
+import ./answers { max_count }
+import ./app { App }
+import ./estimate { Estimate }
+import ./rate_book { Kind, RateBook }
+import ./styles
+
+type Row = heading(Kind) | choice(Kind, Text)
+
+fn rows_of(book: RateBook) -> List<Row> {
+  var rows = List<Row>()
+  for kind in Kind.all {
+    if not book.choices(kind).is_empty() { rows.push(:heading(kind)) }
+    for choice in book.choices(kind) { rows.push(:choice(kind, choice.name)) }
+  }
+
+  rows
+}
+
+pub fn show(edit app: App) {
+  rows = rows_of(app.estimate.book)
+  ui.panel("What should the app have?", () => form(edit app, rows))
+  if rows.get(app.question_row) is some(:choice(kind, name)) { choice_keys(edit app, kind, name) }
+}
+
+fn form(edit app: App, rows: [Row]) {
+  var selected = ui.list("questions", rows.size, app.question_row, at => match rows[at] {
+    :heading(kind) => ui.label(kind.title, style: styles.heading)
+    :choice(kind, name) => choice_row(app.estimate, kind, name)
+  })
+
+  // The selection steps over a heading, in the direction that it was going.
+  if rows.get(selected) is some(:heading(_)) {
+    selected = if 0 < selected < app.question_row { selected - 1 } else { selected + 1 }
+  }
+
+  app.question_row = selected
+}
+
+fn choice_row(estimate: Estimate, kind: Kind, name: Str) {
+  count = estimate.answers.count(name)
+  mark = if kind is :screens { "{count}".pad_start(3) } else if count > 0 { "[x]" } else { "[ ]" }
+  ui.row(gap: 1, () => {
+    ui.label(
+      "{mark} {name}",
+      style: if count > 0 { styles.strong } else { styles.plain },
+      width: :fill,
+    )
+    if kind is :screens and count < max_count {
+      ui.label("next {estimate.format_change(estimate.added_cost(name))}")
+    } else if count > 0 {
+      ui.label("drop saves {estimate.format(estimate.saving(name))}", style: styles.good)
+    } else {
+      ui.label(estimate.format_change(estimate.added_cost(name)))
+    }
+  })
+}
+
+fn choice_keys(edit app: App, kind: Kind, name: Str) {
+  if kind is :screens { return count_keys(edit app, name) }
+  if ui.is_pressed(:char(' '), help: "tick") or ui.is_pressed(:enter) { app.estimate.toggle(name) }
+}
+
+fn count_keys(edit app: App, name: Str) {
+  count = app.estimate.answers.count(name)
+  if ui.is_pressed(:char('+'), help: "more") and count < max_count {
+    app.estimate.answer(name, count + 1)
+  }
+
+  if ui.is_pressed(:char('-'), help: "fewer") and count > 0 { app.estimate.answer(name, count - 1) }
+}

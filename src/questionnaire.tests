@@ -1,0 +1,32 @@
+import ./fixtures { estimate_of }
+import ./screen { Screen, down, up }
+
+test "ticking a feature reprices the others" {
+  var screen = Screen.new(estimate_of(["Web"]))
+  expect screen.shows("[ ] Chat +$5,400.00") and screen.shows("Total $1,000.00")
+  screen.select("Shop")
+  screen.press(" ")
+  expect screen.shows("[x] Shop drop saves $5,800.00") and screen.shows("[ ] Chat +$400.00")
+  screen.press("{up} ")
+  expect screen.shows("[x] Shop drop saves $800.00") and screen.shows("Total $7,200.00")
+}
+
+test "+ and - count screens, and stop at the ends of the range" {
+  var screen = Screen.new(estimate_of(["Web"]))
+  screen.select("Forms")
+  screen.press("-+++-")
+  expect screen.shows("2 Forms next +$20.00") and screen.shows("Total $1,040.00")
+  screen.app.estimate.answer("Forms", 9998)
+  screen.press("++")
+  expect screen.shows("9999 Forms")
+}
+
+test "the selection steps over headings" {
+  var screen = Screen.new(estimate_of([]))
+  screen.press(up)
+  expect screen.selection().contains("iOS")
+  screen.press("{down}{down}")
+  expect screen.selection().contains("French")
+  screen.press(up)
+  expect screen.selection().contains("Web")
+}

@@ -1,0 +1,43 @@
+// Runs the interface with no terminal, for the tests of each screen.
+import extra/term_ui as ui
+import extra/tui { Frame }
+import ./app { App }
+import ./estimate { Estimate }
+import ./view
+
+pub const up = "\x1b[A"
+pub const down = "\x1b[B"
+pub const home = "\x1b[H"
+
+pub data Screen { app: App, session: ui.Session }
+
+pub fn Screen.new(take estimate: Estimate, size: (Int, Int) = (100, 30)) -> Screen {
+  Screen { app: App { estimate }, session: ui.Session.new(size) }
+}
+
+pub fn Screen.render(edit self) -> Frame {
+  @session.render((edit provider) => with ui.View = edit provider { view.show(edit @app) })
+}
+
+pub fn Screen.press(edit self, keys: Str) {
+  @session.send_keys(keys)
+  _ = @render()
+}
+
+// Looks for the text, counting each run of spaces on the screen as one.
+pub fn Screen.shows(edit self, text: Str) -> Bool {
+  @render().text().words().list().join(" ").contains(text)
+}
+
+pub fn Screen.selection(edit self) -> Text { ui.highlighted_text(@render()) }
+
+// Moves to the first row that has this text.
+pub fn Screen.select(edit self, text: Str) {
+  @press(home)
+  for _ in 0..50 {
+    if @selection().contains(text) { return }
+    @press(down)
+  }
+
+  panic("no row has {text}")
+}
