@@ -32,6 +32,17 @@ pub const book_json = `
   }
   `
 
+// The book's choices, for generated tests.
+pub table Pick | choice: Str {
+  ios          | "iOS"
+  web          | "Web"
+  french       | "French"
+  forms        | "Forms"
+  chat         | "Chat"
+  shop         | "Shop"
+  map          | "Map"
+}
+
 pub fn book() -> RateBook { edited_book("Test Agency", "Test Agency") }
 
 // Returns the book with a piece of its JSON replaced.

@@ -2,6 +2,7 @@
 import extra/term_ui as ui
 import ./answers { max_count }
 import ./app { App }
+import ./breakdown
 import ./estimate { Estimate }
 import ./rate_book { Kind, RateBook }
 import ./styles
@@ -20,7 +21,17 @@ fn rows_of(book: RateBook) -> List<Row> {
 
 pub fn show(edit app: App) {
   rows = rows_of(app.estimate.book)
-  ui.panel("What should the app have?", () => form(edit app, rows))
+  ui.row(() => {
+    ui.panel("What should the app have?", width: :percent(55), () => form(edit app, rows))
+    if rows.get(app.question_row) is some(:choice(_, name)) {
+      ui.panel(
+        name,
+        width: :fill,
+        () => ui.scroll("work for {name}", () => breakdown.show(app.estimate, name)),
+      )
+    }
+  })
+
   if rows.get(app.question_row) is some(:choice(kind, name)) { choice_keys(edit app, kind, name) }
 }
 

@@ -1,0 +1,86 @@
+// The panel that explains one choice's price: the work that only it needs, and the work that would
+// be charged anyway.
+import extra/term_ui as ui
+import extra/tui { Style }
+import ./estimate { Estimate }
+import ./money { Money }
+import ./styles
+
+type Share = own | shared | completed
+
+// One job, added up over its platforms and languages.
+type Item { share: Share, name: Text, amount: Money = 0, also_for: List<Text> = [] }
+
+fn items_for(estimate: Estimate, choice: Str) -> List<Item> {
+  with_it = estimate.answers.changed(choice, max(estimate.answers.count(choice), 1))
+  without_it = estimate.answers.changed(choice, 0)
+
+  var items = Map<(Share, Text), Item>()
+  for piece in estimate.pieces {
+    is_involved = piece.needed_by.has(choice) or piece.is_sized_by(choice)
+    if not is_involved or piece.needed_units(with_it) == 0 { continue }
+
+    own_units = piece.charged_units(with_it) - piece.charged_units(without_it)
+    shared_units = piece.needed_units(without_it)
+    for share in Share.all {
+      units = match share {
+        :own => own_units
+        :shared => shared_units
+        :completed => piece.needed_units(with_it) - own_units - shared_units
+      }
+
+      if units == 0 { continue }
+      edit item = items.get_or_insert((share, piece.id.work), Item { share, name: piece.name })
+      item.amount += piece.unit_price * units
+      if piece.is_always_needed { item.also_for.push_unique("every app") }
+      for other in piece.needed_by {
+        if without_it.has(other) { item.also_for.push_unique(other) }
+      }
+    }
+  }
+
+  items.values()
+}
+
+pub fn show(estimate: Estimate, choice: Str) {
+  count = estimate.answers.count(choice)
+  items = items_for(estimate, choice)
+  ui.column(gap: 1, () => {
+    if count > 1 {
+      amount_row("One fewer saves", estimate.format(estimate.saving(choice)), styles.heading)
+    }
+
+    for share in Share.all {
+      part = items.filter(item => item.share == share)
+      if share is :own or not part.is_empty() { section(estimate, title(share, count), part) }
+    }
+  })
+}
+
+table title(share: Share, count: Int) -> Str {
+  :own       | 0 => "Adding it costs"
+  :own       | 1 => "Dropping it saves"
+  :own       | _ => "Dropping all saves"
+  :shared    | _ => "Shared, charged once"
+  :completed | _ => "Completed, no credit"
+}
+
+fn section(estimate: Estimate, heading: Str, items: [Item]) {
+  ui.column(() => {
+    amount_row(heading, estimate.format(items.sum(item => item.amount)), styles.heading)
+    for item in items {
+      amount_row(item.name, estimate.format(item.amount), styles.plain)
+      if item.share is :shared {
+        others = item.also_for.join(", ")
+        ui.column(padding: (2, 0), () => ui.text("also for {others}", style: styles.muted))
+      }
+    }
+  })
+}
+
+fn amount_row(name: Str, amount: Str, style: Style) {
+  ui.row(gap: 1, style: style, () => {
+    ui.label(name, width: :fill)
+    ui.label(amount)
+  })
+}
