@@ -1,11 +1,13 @@
 // One client's estimate. It keeps its own copy of the rate book, so that a price that has been
 // quoted doesn't move when the agency's book does.
 import ./answers { Answers, Count, max_count }
-import ./money { Money }
+import ./money { Money, Price }
 import ./pricing { Piece }
 import ./rate_book { RateBook }
 
 pub type Estimate {
+  pub client: Text = "",
+  pub budget: Price? = none,
   pub readonly book: RateBook,
   pub readonly pieces: List<Piece>,
   pub readonly answers: Answers = Answers.new(),
@@ -53,6 +55,20 @@ pub fn Estimate.answer(edit self, choice: Str, count: Count) {
 
 pub fn Estimate.toggle(edit self, choice: Str) {
   @answer(choice, if @answers.has(choice) { 0 } else { 1 })
+}
+
+pub fn Estimate.is_within_budget(self, total: Money) -> Bool {
+  if @budget is some(budget) { total <= budget } else { true }
+}
+
+// Says how much of the budget this total leaves, or by how much it's over.
+pub fn Estimate.budget_gap(self, total: Money) -> Text {
+  budget = @budget else return ""
+  if @is_within_budget(total) {
+    "{@format(budget - total)} left"
+  } else {
+    "{@format(total - budget)} over"
+  }
 }
 
 pub fn Estimate.format(self, amount: Money) -> Text { money.format(amount, @book.currency) }

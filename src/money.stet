@@ -18,6 +18,20 @@ pub fn format_change(amount: Money, currency: Str) -> Text {
   if amount > 0 { "+{format(amount, currency)}" } else { format(amount, currency) }
 }
 
+// Reads an amount such as 85,000.50. Commas have to mark thousands and the point cents, so that
+// 850,50 isn't taken for 85,050, or 85.000 for 85.
+pub fn parse(typed: Str) -> Price? {
+  (whole, fraction) = typed.cut('.')
+  if fraction is some(cents) and (cents.size > 2 or cents.has(',')) { return none }
+  for at, group in whole.split(',').list() {
+    if at > 0 and group.size != 3 { return none }
+  }
+
+  Price.of(try Money.read(typed.replace(",", "")))
+}
+
+expect parse("1,085,000.50") == 1_085_000.50
+expect ["850,50", "85.000", "1.,5", "-1", "", "1000000000001"].all(typed => parse(typed) is none)
 expect format(1250, "$") == "$1,250.00"
 expect format_change(1250, "€") == "+€1,250.00"
 expect format_change(-40.5, "$") == "-$40.50"

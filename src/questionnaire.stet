@@ -1,7 +1,7 @@
 // The form: every choice in the rate book, with what it would add or save beside it.
 import extra/term_ui as ui
 import ./answers { max_count }
-import ./app { App }
+import ./app { App, Entry }
 import ./breakdown
 import ./estimate { Estimate }
 import ./rate_book { Kind, RateBook }
@@ -75,6 +75,10 @@ fn choice_keys(edit app: App, kind: Kind, name: Str) {
 
 fn count_keys(edit app: App, name: Str) {
   count = app.estimate.answers.count(name)
+  if ui.is_pressed(:enter, help: "type a count") or ui.is_pressed(:char(' ')) {
+    app.entry = Entry { field: :screens(name) }
+  }
+
   if ui.is_pressed(:char('+'), help: "more") and count < max_count {
     app.estimate.answer(name, count + 1)
   }

@@ -6,3 +6,4 @@ pub const strong = Style { bold: true }
 pub const muted = Style { dim: true }
 pub const heading = Style { color: :cyan, bold: true }
 pub const good = Style { color: :green }
+pub const bad = Style { color: :red }

@@ -1,20 +1,45 @@
 // The parts of the screen that are always there: the total at the top, and the keys at the bottom.
 import extra/term_ui as ui
-import ./app { App }
+import ./app { App, Entry }
+import ./entry
 import ./estimate { Estimate }
+import ./money { Money }
 import ./questionnaire
 import ./styles
 
 pub fn show(edit app: App) {
   header(app.estimate)
   questionnaire.show(edit app)
-  if ui.is_pressed(:char('q'), help: "quit") { ui.quit() }
+  keys(edit app)
   ui.key_help()
+  entry.show(edit app)
+}
+
+fn keys(edit app: App) {
+  if ui.is_pressed(:char('b'), help: "budget") { app.entry = Entry { field: :budget } }
+  if ui.is_pressed(:char('c'), help: "client") {
+    app.entry = Entry { field: :client, typed: app.estimate.client }
+  }
+
+  if ui.is_pressed(:char('q'), help: "quit") { ui.quit() }
 }
 
 fn header(estimate: Estimate) {
-  ui.row(gap: 2, padding: (1, 0), () => {
-    ui.label(estimate.book.agency, width: :fill)
-    ui.label("Total {estimate.format(estimate.total())}", style: styles.strong)
+  total = estimate.total()
+  client = if estimate.client.is_empty() { "a new client" } else { estimate.client[..] }
+  ui.row(gap: 2, padding: (1, 0), style: styles.strong, () => {
+    ui.label("{estimate.book.agency} for {client}", width: :fill)
+    ui.label("Total {estimate.format(total)}")
   })
+
+  ui.row(gap: 2, padding: (1, 0), () => {
+    ui.spacer()
+    budget_label(estimate, total)
+  })
+}
+
+fn budget_label(estimate: Estimate, total: Money) {
+  budget = estimate.budget else return ui.label("No budget", style: styles.muted)
+  style = if estimate.is_within_budget(total) { styles.good } else { styles.bad }
+  ui.label("Budget {estimate.format(budget)}, {estimate.budget_gap(total)}", style: style)
 }

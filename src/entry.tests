@@ -1,0 +1,30 @@
+import ./fixtures { estimate_of }
+import ./screen { Screen }
+
+test "the header names the client, and compares the total with the budget" {
+  var screen = Screen.new(estimate_of(["Web"]))
+  screen.press("c Quick Bakery \rb$1,500\r")
+  expect screen.shows("Quick Bakery") and screen.shows("Budget $1,500.00, $500.00 left")
+  screen.press("b1000\r")
+  expect screen.shows("$0.00 left")
+  screen.press("b999.99\r")
+  expect screen.shows("$0.01 over")
+  screen.press("b\r")
+  expect screen.shows("No budget")
+}
+
+test "a screen count can be typed" {
+  var screen = Screen.new(estimate_of(["Web"]))
+  screen.select("Forms")
+  screen.press("\r12\r")
+  expect screen.shows("Total $1,240.00")
+}
+
+test "a value that's refused or canceled changes nothing" {
+  var screen = Screen.new(estimate_of(["Web"]))
+  screen.select("Forms")
+  screen.press(each("\r10000\r", "\r-1\r", "\r\r", "blots\r", "b-5\r"))
+  expect screen.shows("Type a")
+  screen.press("\x1b")
+  expect screen.app.entry is none and screen.app.estimate == estimate_of(["Web"])
+}
