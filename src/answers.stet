@@ -1,6 +1,8 @@
 // What the client has asked for. Each choice on the form has a name and a count, which is 1 for a
 // ticked feature, platform or language, and the number of screens for a kind of screen.
 
+import json { Json }
+
 pub const max_count = 9999
 
 pub type Count = Int where 0 <= it <= max_count
@@ -10,11 +12,15 @@ type PositiveCount = Int where 1 <= it <= max_count
 
 pub type Answers { counts: Map<Text, PositiveCount> }
 
+pub Answers is Json
+
 pub fn Answers.new() -> Answers { Answers { counts: Map() } }
 
 pub fn Answers.count(self, choice: Str) -> Count { @counts.get(choice) else 0 }
 
 pub fn Answers.has(self, choice: Str) -> Bool { @count(choice) > 0 }
+
+pub fn Answers.choices(self) -> List<Text> { @counts.keys() }
 
 // Returns these answers with one of them changed.
 pub fn Answers.changed(self, choice: Str, count: Count) -> Answers {

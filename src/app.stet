@@ -1,9 +1,20 @@
 // The state of the interface.
 import ./estimate { Estimate }
 
-pub data App { estimate: Estimate, question_row: Size = 0, entry: Entry? = none }
+pub data App {
+  estimate: Estimate,
+  // What the file is known to hold.
+  saved: Estimate? = none,
+  save_error: Text? = none,
+  // A message that's shown until the next key.
+  notice: Text = "",
+  question_row: Size = 0,
+  entry: Entry? = none,
+}
 
 // A value that the producer is typing.
 pub data Entry { field: Field, typed: Text = "", problem: Text = "" }
 
 pub type Field = client | budget | screens(Text)
+
+pub fn App.is_unsaved(self) -> Bool { not (@saved is some(saved) and saved == @estimate) }

@@ -1,9 +1,12 @@
 // One client's estimate. It keeps its own copy of the rate book, so that a price that has been
 // quoted doesn't move when the agency's book does.
+import json { Json }
 import ./answers { Answers, Count, max_count }
 import ./money { Money, Price }
 import ./pricing { Piece }
 import ./rate_book { RateBook }
+
+part estimate_file
 
 pub type Estimate {
   pub client: Text = "",

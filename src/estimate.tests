@@ -18,3 +18,18 @@ test "a platform costs all the work that's repeated for it" {
   expect estimate.added_cost("iOS") == 100 + 400 + 60
   expect estimate.added_cost("Forms") == 20 and estimate.saving("Forms") == 20
 }
+
+test "an estimate is the same after it's saved and read back" (
+  ticks: List<fixtures.Pick>,
+  client: Text,
+  budget: Price?,
+) {
+  var estimate = estimate_of(ticks.map(tick => tick.choice))
+  (estimate.client, estimate.budget) = (client, budget)
+  expect Estimate.from_json(estimate.to_json()) == estimate
+}
+
+test "a file whose answers don't fit its rate book is refused" {
+  edited = estimate_of(["Chat"]).to_json().replace(`"Chat": 1`, each(`"Chat": 2`, `"Chart": 1`))
+  expect Estimate.from_json(edited) fails Damaged { .. }
+}

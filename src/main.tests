@@ -1,9 +1,17 @@
 // These tests run the real main on a fake terminal. Time is simulated, so waiting takes no time.
 import sockets { FakeSignals }
-import system { FakeEnv, FakeLog, FakeStdin, FakeStdout }
+import system { FakeDisk, FakeEnv, FakeLog, FakeStdin, FakeStdout }
 import unix { FakeTerminal }
+import ./fixtures { book_json, estimate_of }
 
-with Env = FakeEnv.new(),
+fn disk_with_rates() -> FakeDisk {
+  var disk = FakeDisk.new()
+  disk.files["rates.json"] = copy book_json.bytes
+  disk
+}
+
+with Env = FakeEnv { vars: Map(), arguments: ["acme", "--rates", "rates.json"] },
+  Fs, Disk, FileInfo, FileControl = disk_with_rates(),
   Log = FakeLog.new(),
   Signals = FakeSignals.new(),
   Stdin = FakeStdin { input: [], stays_open: true },
@@ -35,4 +43,35 @@ test "the terminal is put back after SIGTERM" {
 test "it says so if there's no terminal" {
   Terminal.attached = false
   expect main() == 1 and Log.lines.any(line => line.contains("can't use the terminal"))
+}
+
+test "the last key is saved, however the program ends" {
+  run_as_written()
+  Stdin.after(1s, each(" q", " \x03", " "))
+  Signals.after(1010ms, :term)
+  _ = main()
+  expect storage.load("acme") == estimate_of(["iOS"])
+}
+
+test "an estimate that can't be saved is printed at the end" {
+  run_as_written()
+  Fs.free_bytes = 0
+  Stdin.after(1s, " ")
+  Stdin.after(2s, "q")
+  expect main() == 1
+  expect Stdout.out.contains("Not saved") and Stdout.out.contains(estimate_of(["iOS"]).to_json())
+}
+
+test "a file that isn't an estimate is left alone" {
+  run_as_written()
+  Fs.files["acme/estimate.json"] = copy "notes".bytes
+  expect main() == 1 and Fs.files["acme/estimate.json"] == "notes"
+  expect Log.lines.any(line => line.contains("estimate.json can't be used"))
+}
+
+test "a rate book with a mistake stops the program" {
+  run_as_written()
+  Fs.files["rates.json"] = book_json.replace(`["map"]`, `["nap"]`).into_bytes()
+  expect main() == 1
+  expect Log.lines == [`scope: the rate book has a mistake: no work has the id "nap"`]
 }

@@ -16,7 +16,7 @@ pub fn Screen.new(take estimate: Estimate, size: (Int, Int) = (100, 30)) -> Scre
 }
 
 pub fn Screen.render(edit self) -> Frame {
-  @session.render((edit provider) => with ui.View = edit provider { view.show(edit @app) })
+  @session.render((edit provider) => with ui.View = edit provider { view.show(edit @app, "acme") })
 }
 
 pub fn Screen.press(edit self, keys: Str) {

@@ -7,3 +7,4 @@ pub const muted = Style { dim: true }
 pub const heading = Style { color: :cyan, bold: true }
 pub const good = Style { color: :green }
 pub const bad = Style { color: :red }
+pub const notice = Style { color: :yellow }

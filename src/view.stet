@@ -5,14 +5,37 @@ import ./entry
 import ./estimate { Estimate }
 import ./money { Money }
 import ./questionnaire
+import ./storage
 import ./styles
 
-pub fn show(edit app: App) {
+const save_delay = 200ms
+
+pub fn show(edit app: App, folder: Path) {
+  autosave(edit app, folder)
   header(app.estimate)
   questionnaire.show(edit app)
+  messages(edit app)
   keys(edit app)
   ui.key_help()
   entry.show(edit app)
+}
+
+// The meeting goes on after a failure, and the save is tried again.
+fn autosave(edit app: App, folder: Path) {
+  if app.is_unsaved() and ui.every("save", save_delay) {
+    app.save_error = none
+    storage.save_changes(folder, edit app) catch e { app.save_error = "{e}" }
+  }
+}
+
+fn messages(edit app: App) {
+  ui.intercept_keys(_ => {
+    app.notice.clear()
+    false
+  })
+
+  if app.save_error is some(error) { ui.text("Not saved: {error}", style: styles.bad) }
+  if not app.notice.is_empty() { ui.text(app.notice, style: styles.notice) }
 }
 
 fn keys(edit app: App) {

@@ -1,0 +1,35 @@
+// An estimate as JSON. The file may have been edited by hand, so what's read is checked again.
+part of estimate
+
+data Saved { client: Text, budget: Price?, answers: Answers, book: RateBook }
+
+Saved is Json { is_saved = true }
+
+pub data Damaged { reason: Text }
+
+pub fn Estimate.to_json(self) -> Text {
+  saved = Saved { client: @client, budget: @budget, answers: @answers, book: @book }
+  json.pretty(json.encode(saved)) + "\n"
+}
+
+pub fn Estimate.from_json(source: [u8]) -> Estimate {
+  saved = json.decode_saved<Saved>(source) catch e { fail Damaged { reason: "{e}" } }
+  pieces = saved.book.pieces() catch e { fail Damaged { reason: e.reason } }
+  check_answers(saved.answers, saved.book)
+  Estimate {
+    client: saved.client,
+    budget: saved.budget,
+    book: saved.book,
+    pieces,
+    answers: saved.answers,
+  }
+}
+
+fn check_answers(given: Answers, book: RateBook) {
+  for choice in given.choices() {
+    kind = book.kind_of(choice) else fail Damaged { reason: "its rate book has no \"{choice}\"" }
+    if kind is not :screens and given.count(choice) > 1 {
+      fail Damaged { reason: "\"{choice}\" is ticked more than once" }
+    }
+  }
+}
