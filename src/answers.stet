@@ -32,4 +32,20 @@ pub fn Answers.changed(self, choice: Str, count: Count) -> Answers {
   Answers { counts }
 }
 
+// Returns these answers with each choice in `among` ticked if it's wanted, and unticked if not.
+pub fn Answers.with_only(self, wanted: [Text], among: [Text]) -> Answers {
+  claim every choice in among {
+    result.count(choice) == if wanted.has(choice) { 1 } else { 0 }
+  }
+
+  claim every other: Text { among.has(other) or result.count(other) == @count(other) }
+
+  var answers = copy self
+  for choice in among {
+    answers = answers.changed(choice, if wanted.has(choice) { 1 } else { 0 })
+  }
+
+  answers
+}
+
 expect Answers.new().changed("Chat", 1).changed("Chat", 0) == Answers.new()

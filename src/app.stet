@@ -8,8 +8,15 @@ pub data App {
   save_error: Text? = none,
   // A message that's shown until the next key.
   notice: Text = "",
+  tab: Tab = :form,
   question_row: Size = 0,
+  combination_row: Size = 0,
   entry: Entry? = none,
+}
+
+pub table Tab | title: Str | key: Char {
+  form        | "Form"     | '1'
+  options     | "Options"  | '2'
 }
 
 // A value that the producer is typing.

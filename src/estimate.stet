@@ -14,6 +14,17 @@ pub type Estimate {
   pub readonly book: RateBook,
   pub readonly pieces: List<Piece>,
   pub readonly answers: Answers = Answers.new(),
+  // The optional features, which may or may not be ticked.
+  pub readonly shortlist: Shortlist = [],
+}
+
+// Each feature on the list doubles the combinations that there are to read.
+const max_shortlist = 8
+
+pub type Shortlist = List<Text> where it.size <= max_shortlist
+
+pub table Refusal | message: Str {
+  shortlist_full  | "The list of optional features is full. Take one off first."
 }
 
 pub fn Estimate.new(take book: RateBook) -> Estimate { Estimate { pieces: book.pieces(), book } }
@@ -58,6 +69,27 @@ pub fn Estimate.answer(edit self, choice: Str, count: Count) {
 
 pub fn Estimate.toggle(edit self, choice: Str) {
   @answer(choice, if @answers.has(choice) { 0 } else { 1 })
+}
+
+pub fn Estimate.toggle_optional(edit self, feature: Str) {
+  if @shortlist.has(feature) { return @shortlist.retain(other => other != feature) }
+  if @shortlist.size == max_shortlist { fail Refusal.shortlist_full }
+  @shortlist.push(feature)
+}
+
+// The answers with just these of the optional features ticked.
+pub fn Estimate.answers_with(self, features: [Text]) -> Answers {
+  @answers.with_only(features, among: @shortlist)
+}
+
+pub fn Estimate.total_with(self, features: [Text]) -> Money {
+  pricing.total(@pieces, @answers_with(features))
+}
+
+pub fn Estimate.pick(edit self, features: [Text]) {
+  claim @total() == (old self).total_with(features)
+
+  @answers = @answers_with(features)
 }
 
 pub fn Estimate.is_within_budget(self, total: Money) -> Bool {

@@ -26,6 +26,7 @@ test "an estimate is the same after it's saved and read back" (
 ) {
   var estimate = estimate_of(ticks.map(tick => tick.choice))
   (estimate.client, estimate.budget) = (client, budget)
+  estimate.toggle_optional("Map")
   expect Estimate.from_json(estimate.to_json()) == estimate
 }
 

@@ -1,14 +1,27 @@
 // An estimate as JSON. The file may have been edited by hand, so what's read is checked again.
 part of estimate
 
-data Saved { client: Text, budget: Price?, answers: Answers, book: RateBook }
+data Saved {
+  client: Text,
+  budget: Price?,
+  answers: Answers,
+  shortlist: Shortlist = [],
+  book: RateBook,
+}
 
 Saved is Json { is_saved = true }
 
 pub data Damaged { reason: Text }
 
 pub fn Estimate.to_json(self) -> Text {
-  saved = Saved { client: @client, budget: @budget, answers: @answers, book: @book }
+  saved = Saved {
+    client: @client,
+    budget: @budget,
+    answers: @answers,
+    shortlist: @shortlist,
+    book: @book,
+  }
+
   json.pretty(json.encode(saved)) + "\n"
 }
 
@@ -16,12 +29,14 @@ pub fn Estimate.from_json(source: [u8]) -> Estimate {
   saved = json.decode_saved<Saved>(source) catch e { fail Damaged { reason: "{e}" } }
   pieces = saved.book.pieces() catch e { fail Damaged { reason: e.reason } }
   check_answers(saved.answers, saved.book)
+  check_shortlist(saved.shortlist, saved.book)
   Estimate {
     client: saved.client,
     budget: saved.budget,
     book: saved.book,
     pieces,
     answers: saved.answers,
+    shortlist: saved.shortlist,
   }
 }
 
@@ -31,5 +46,11 @@ fn check_answers(given: Answers, book: RateBook) {
     if kind is not :screens and given.count(choice) > 1 {
       fail Damaged { reason: "\"{choice}\" is ticked more than once" }
     }
+  }
+}
+
+fn check_shortlist(shortlist: [Text], book: RateBook) {
+  if book.features.count(feature => shortlist.has(feature.name)) != shortlist.size {
+    fail Damaged { reason: "its shortlist has to name features of its rate book, once each" }
   }
 }

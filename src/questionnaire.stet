@@ -52,18 +52,19 @@ fn form(edit app: App, rows: [Row]) {
 fn choice_row(estimate: Estimate, kind: Kind, name: Str) {
   count = estimate.answers.count(name)
   mark = if kind is :screens { "{count}".pad_start(3) } else if count > 0 { "[x]" } else { "[ ]" }
+  note = if estimate.shortlist.has(name) { " *" } else { "" }
   ui.row(gap: 1, () => {
     ui.label(
-      "{mark} {name}",
+      "{mark} {name}{note}",
       style: if count > 0 { styles.strong } else { styles.plain },
       width: :fill,
     )
     if kind is :screens and count < max_count {
       ui.label("next {estimate.format_change(estimate.added_cost(name))}")
     } else if count > 0 {
-      ui.label("drop saves {estimate.format(estimate.saving(name))}", style: styles.good)
+      ui.label("drop {estimate.format(-estimate.saving(name))}", style: styles.good)
     } else {
-      ui.label(estimate.format_change(estimate.added_cost(name)))
+      ui.label("add {estimate.format_change(estimate.added_cost(name))}")
     }
   })
 }
@@ -71,6 +72,9 @@ fn choice_row(estimate: Estimate, kind: Kind, name: Str) {
 fn choice_keys(edit app: App, kind: Kind, name: Str) {
   if kind is :screens { return count_keys(edit app, name) }
   if ui.is_pressed(:char(' '), help: "tick") or ui.is_pressed(:enter) { app.estimate.toggle(name) }
+  if kind is :feature and ui.is_pressed(:char('o'), help: "optional (*)") {
+    app.estimate.toggle_optional(name) catch e { app.notice = e.message }
+  }
 }
 
 fn count_keys(edit app: App, name: Str) {

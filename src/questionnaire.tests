@@ -3,12 +3,12 @@ import ./screen { Screen, down, up }
 
 test "ticking a feature reprices the others" {
   var screen = Screen.new(estimate_of(["Web"]))
-  expect screen.shows("[ ] Chat +$5,400.00") and screen.shows("Total $1,000.00")
+  expect screen.shows("[ ] Chat add +$5,400.00") and screen.shows("Total $1,000.00")
   screen.select("Shop")
   screen.press(" ")
-  expect screen.shows("[x] Shop drop saves $5,800.00") and screen.shows("[ ] Chat +$400.00")
+  expect screen.shows("[x] Shop drop -$5,800.00") and screen.shows("[ ] Chat add +$400.00")
   screen.press("{up} ")
-  expect screen.shows("[x] Shop drop saves $800.00") and screen.shows("Total $7,200.00")
+  expect screen.shows("[x] Shop drop -$800.00") and screen.shows("Total $7,200.00")
 }
 
 test "+ and - count screens, and stop at the ends of the range" {

@@ -1,6 +1,7 @@
 // The parts of the screen that are always there: the total at the top, and the keys at the bottom.
 import extra/term_ui as ui
-import ./app { App, Entry }
+import ./app { App, Entry, Tab }
+import ./comparison
 import ./entry
 import ./estimate { Estimate }
 import ./money { Money }
@@ -12,8 +13,12 @@ const save_delay = 200ms
 
 pub fn show(edit app: App, folder: Path) {
   autosave(edit app, folder)
-  header(app.estimate)
-  questionnaire.show(edit app)
+  header(edit app)
+  match app.tab {
+    :form => questionnaire.show(edit app)
+    :options => comparison.show(edit app)
+  }
+
   messages(edit app)
   keys(edit app)
   ui.key_help()
@@ -47,17 +52,32 @@ fn keys(edit app: App) {
   if ui.is_pressed(:char('q'), help: "quit") { ui.quit() }
 }
 
-fn header(estimate: Estimate) {
-  total = estimate.total()
+fn header(edit app: App) {
+  total = app.estimate.total()
+  title_row(app.estimate, total)
+  ui.row(gap: 2, padding: (1, 0), () => {
+    ui.spacer()
+    budget_label(app.estimate, total)
+  })
+
+  tabs(edit app)
+}
+
+fn tabs(edit app: App) {
+  var position: Size = Int(app.tab)
+  titles = Tab.all.map(tab => "{tab.key} {tab.title}")
+  ui.tabs("tabs", titles.map(title => title[..]), edit position, takes_focus: false)
+  app.tab = Tab.all[position]
+  for tab in Tab.all {
+    if ui.is_pressed(:char(tab.key)) { app.tab = tab }
+  }
+}
+
+fn title_row(estimate: Estimate, total: Money) {
   client = if estimate.client.is_empty() { "a new client" } else { estimate.client[..] }
   ui.row(gap: 2, padding: (1, 0), style: styles.strong, () => {
     ui.label("{estimate.book.agency} for {client}", width: :fill)
     ui.label("Total {estimate.format(total)}")
-  })
-
-  ui.row(gap: 2, padding: (1, 0), () => {
-    ui.spacer()
-    budget_label(estimate, total)
   })
 }
 

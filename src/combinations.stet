@@ -1,0 +1,28 @@
+// Prices every combination of the optional features, on top of the other answers.
+import ./estimate { Estimate }
+import ./money { Money }
+
+pub data Combination { features: List<Text>, total: Money, is_within_budget: Bool }
+
+// Those within the budget come first, from the most features to the fewest, and the cheapest first
+// among equals. The rest follow, starting with the nearest miss.
+pub fn ranked(estimate: Estimate) -> List<Combination> {
+  claim every row in result { row.total == estimate.total_with(row.features) }
+  claim if estimate.budget is some(budget) {
+    every row in result { row.is_within_budget == (row.total <= budget) }
+  }
+
+  var rows = subsets(estimate.shortlist).map(features => {
+    total = estimate.total_with(features)
+    Combination { features, total, is_within_budget: estimate.is_within_budget(total) }
+  })
+
+  rows.sort_by(row => (if row.is_within_budget { -row.features.size } else { 1 }, row.total))
+  rows
+}
+
+fn subsets(features: [Text]) -> List<List<Text>> {
+  var found: List<List<Text>> = [[]]
+  for feature in features { found += found.map(subset => subset + [feature]) }
+  found
+}

@@ -1,0 +1,27 @@
+import ./fixtures { estimate_of }
+import ./screen { Screen, down }
+
+test "picking a combination ticks its features, and gives the total that was shown" {
+  var screen = Screen.new(estimate_of(["Web", "Chat", "Map"]))
+  screen.select("Chat")
+  screen.press("o{down}ob7100\r")
+  expect screen.shows("[x] Chat *")
+
+  screen.press("2")
+  expect screen.shows("Within the budget: 3 of 4 combinations")
+  expect screen.shows("(x) A · $0.00 $6,650.00 $450.00 left")
+  expect screen.shows("( ) A B +$800.00 $7,450.00 $350.00 over")
+
+  screen.select("$7,050.00")
+  screen.press("\r")
+  expect screen.shows("Total $7,050.00")
+  expect screen.app.estimate.answers == fixtures.ticked(["Web", "Shop", "Map"])
+}
+
+test "only a feature can be optional, and o again takes it off the list" {
+  var screen = Screen.new(estimate_of([]))
+  screen.press("o")
+  screen.select("Chat")
+  screen.press("oo2")
+  expect screen.shows("On the form, press o")
+}
