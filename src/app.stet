@@ -14,9 +14,10 @@ pub data App {
   entry: Entry? = none,
 }
 
-pub table Tab | title: Str | key: Char {
-  form        | "Form"     | '1'
-  options     | "Options"  | '2'
+pub table Tab | title: Str  | key: Char {
+  form        | "Form"      | '1'
+  options     | "Options"   | '2'
+  paperwork   | "Paperwork" | '3'
 }
 
 // A value that the producer is typing.

@@ -33,9 +33,7 @@ fn items_for(estimate: Estimate, choice: Str) -> List<Item> {
       edit item = items.get_or_insert((share, piece.id.work), Item { share, name: piece.name })
       item.amount += piece.unit_price * units
       if piece.is_always_needed { item.also_for.push_unique("every app") }
-      for other in piece.needed_by {
-        if without_it.has(other) { item.also_for.push_unique(other) }
-      }
+      for other in piece.users(without_it) { item.also_for.push_unique(other) }
     }
   }
 

@@ -25,6 +25,8 @@ pub type Shortlist = List<Text> where it.size <= max_shortlist
 
 pub table Refusal | message: Str {
   shortlist_full  | "The list of optional features is full. Take one off first."
+  no_client       | "Press c to name the client first."
+  no_platform     | "Tick a platform first. Without one, the price leaves out building the app."
 }
 
 pub fn Estimate.new(take book: RateBook) -> Estimate { Estimate { pieces: book.pieces(), book } }
@@ -90,6 +92,17 @@ pub fn Estimate.pick(edit self, features: [Text]) {
   claim @total() == (old self).total_with(features)
 
   @answers = @answers_with(features)
+}
+
+// Says why the estimate can't be put to the client yet, or returns none if it can.
+pub fn Estimate.obstacle(self) -> Refusal? {
+  if @client.is_blank() { return :no_client }
+  if @lacks_platform() { :no_platform } else { none }
+}
+
+fn Estimate.lacks_platform(self) -> Bool {
+  not @book.platforms.is_empty()
+    and not @book.platforms.any(platform => @answers.has(platform.name))
 }
 
 pub fn Estimate.is_within_budget(self, total: Money) -> Bool {

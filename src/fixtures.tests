@@ -1,5 +1,6 @@
 // A small rate book for the tests. Work costs $10 an hour.
 import json
+import time { Date }
 import ./answers { Answers }
 import ./estimate { Estimate }
 import ./rate_book { RateBook }
@@ -62,3 +63,5 @@ pub fn estimate_of(choices: [Str]) -> Estimate {
   for choice in choices { draft.toggle(choice) }
   draft
 }
+
+pub fn today() -> Date { Date.of(2027, 1, 8) else panic("that's a date") }

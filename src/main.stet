@@ -6,6 +6,7 @@ import io
 import screen_io { ScreenIo }
 import system
 import terminal
+import zone
 import extra/term_ui as ui
 import ./app { App }
 import ./estimate { Damaged, Estimate }
@@ -38,11 +39,17 @@ fn open(folder: Path, book: rate_book.RateBook?) -> App {
 
 // Takes over the terminal, runs the view until it ends, and then puts the terminal back.
 fn run_on_screen(edit app: App, folder: Path) -> ui.Ending {
+  local = zone.local(system.time_zone()) catch e {
+    fail Failure { message: "can't tell the date: {e}" }
+  }
+
   (ending, received) = terminal.full_screen(time_to_stop, screen => with ScreenIo = screen.io() {
     ui.run(
       edit app,
       ui.Options { uses_alt: false },
-      (edit draft, edit provider) => with ui.View = edit provider { view.show(edit draft, folder) },
+      (edit draft, edit provider) => with ui.View = edit provider {
+        view.show(edit draft, folder, local.to_local(Clock.now()).date)
+      },
     )
   }) catch e {
     fail Failure { message: "can't use the terminal: {e}" }

@@ -19,6 +19,17 @@ pub data Piece {
   completed: Count = 0,
 }
 
+// Such as "Language check (iOS, French)".
+pub fn Piece.title(self) -> Text {
+  places = [@id.platform, @id.language].filter_map(place => place)
+  if places.is_empty() { @name } else { "{@name} ({places.join(", ")})" }
+}
+
+// The choices among these answers that need the piece.
+pub fn Piece.users(self, answers: Answers) -> List<Text> {
+  @needed_by.filter(choice => answers.has(choice))
+}
+
 // The units that the piece has if something needs it. That's 0 unless its platform and its language
 // are ticked.
 pub fn Piece.units(self, answers: Answers) -> Count {

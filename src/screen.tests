@@ -3,6 +3,7 @@ import extra/term_ui as ui
 import extra/tui { Frame }
 import ./app { App }
 import ./estimate { Estimate }
+import ./fixtures
 import ./view
 
 pub const up = "\x1b[A"
@@ -16,7 +17,9 @@ pub fn Screen.new(take estimate: Estimate, size: (Int, Int) = (100, 30)) -> Scre
 }
 
 pub fn Screen.render(edit self) -> Frame {
-  @session.render((edit provider) => with ui.View = edit provider { view.show(edit @app, "acme") })
+  @session.render((edit provider) => with ui.View = edit provider {
+    view.show(edit @app, "acme", fixtures.today())
+  })
 }
 
 pub fn Screen.press(edit self, keys: Str) {

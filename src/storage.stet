@@ -1,6 +1,7 @@
-// Keeps an estimate in the client's folder.
+// Keeps an estimate and its documents in the client's folder.
 import io
 import ./app { App }
+import ./documents { Document }
 import ./estimate { Estimate }
 
 // Returns none if the folder has no estimate yet.
@@ -16,4 +17,8 @@ pub fn save_changes(folder: Path, edit app: App) {
   app.saved = none
   io.save("{folder}/estimate.json", app.estimate.to_json())
   app.saved = app.estimate
+}
+
+pub fn write_document(folder: Path, document: Document) {
+  io.save("{folder}/{document.file_name}", document.text)
 }

@@ -1,4 +1,5 @@
 // The parts of the screen that are always there: the total at the top, and the keys at the bottom.
+import time { Date }
 import extra/term_ui as ui
 import ./app { App, Entry, Tab }
 import ./comparison
@@ -8,15 +9,17 @@ import ./money { Money }
 import ./questionnaire
 import ./storage
 import ./styles
+import ./paperwork
 
 const save_delay = 200ms
 
-pub fn show(edit app: App, folder: Path) {
+pub fn show(edit app: App, folder: Path, today: Date) {
   autosave(edit app, folder)
   header(edit app)
   match app.tab {
     :form => questionnaire.show(edit app)
     :options => comparison.show(edit app)
+    :paperwork => paperwork.show(edit app, folder, today)
   }
 
   messages(edit app)

@@ -1,0 +1,116 @@
+// What's written for the client, in plain text.
+import time { Date }
+import unicode
+import ./answers { Answers }
+import ./estimate { Estimate }
+import ./pricing { Piece }
+import ./rate_book { Kind }
+
+pub data Document { file_name: Text, text: Text }
+
+// The document for the client to sign next.
+pub fn next(estimate: Estimate, today: Date) -> Document {
+  Document { file_name: "proposal.txt", text: proposal(estimate, today) }
+}
+
+table Group | title: Str {
+  base      | "Work that every app needs"
+  shared    | "Shared groundwork, charged once"
+  single    | "Work for one choice"
+}
+
+fn proposal(estimate: Estimate, today: Date) -> Text {
+  var text = letterhead("PROPOSAL", estimate, today)
+  text += "\nPrice: {estimate.format(estimate.total())}\n"
+  text += section("Scope", scope_rows(estimate), [])
+  text += features(estimate)
+  for group in Group.all {
+    text += section(group.title, work_rows(estimate, group), [:left, :right, :right])
+  }
+
+  text + "\nTotal: {estimate.format(estimate.total())}\n" + signature
+}
+
+const signature = "\nAccepted by: ______________________________   Date: ______________\n"
+
+fn letterhead(title: Str, estimate: Estimate, today: Date) -> Text {
+  section(
+    title,
+    [["For", estimate.client], ["From", estimate.book.agency], ["Date", "{today}"]],
+    [],
+  ).trim_start()
+}
+
+// A section with no rows is left out.
+fn section(title: Str, rows: [List<Text>], alignments: [unicode.Align]) -> Text {
+  if rows.is_empty() { return "" }
+  "\n{title}\n{"-".repeat(title.size)}\n{unicode.format_table(rows, alignments)}"
+}
+
+fn scope_rows(estimate: Estimate) -> List<List<Text>> {
+  [Kind.platform, Kind.language, Kind.screens].map(kind => {
+    chosen = estimate.book.choices(kind).filter(choice => estimate.answers.has(choice.name))
+    names = chosen.map(choice => {
+      if kind is :screens {
+        "{choice.name}: {estimate.answers.count(choice.name)}"
+      } else {
+        choice.name
+      }
+    })
+
+    [kind.title, if names.is_empty() { "None" } else { names.join(", ") }]
+  })
+}
+
+fn features(estimate: Estimate) -> Text {
+  var included = List<List<Text>>(), offered = List<List<Text>>()
+  for feature in estimate.book.features {
+    name = feature.name
+    if estimate.answers.has(name) {
+      included.push([name, "dropping it saves", estimate.format(estimate.saving(name))])
+    } else if estimate.shortlist.has(name) {
+      offered.push([name, "adding it costs", estimate.format(estimate.added_cost(name))])
+    }
+  }
+
+  if included.is_empty() and offered.is_empty() { return "" }
+  section("Features", included, [:left, :left, :right])
+    + section("Options, not in the price", offered, [:left, :left, :right])
+    + "\nEach figure is for that change alone. Features share work, so the figures\n"
+    + "for several changes can't be added together.\n"
+}
+
+fn group_of(piece: Piece, answers: Answers) -> Group {
+  if piece.is_always_needed {
+    :base
+  } else if piece.users(answers).size > 1 {
+    :shared
+  } else {
+    :single
+  }
+}
+
+fn work_rows(estimate: Estimate, group: Group) -> List<List<Text>> {
+  var rows = List<List<Text>>()
+  for piece in estimate.pieces {
+    units = piece.charged_units(estimate.answers)
+    if units == 0 or group_of(piece, estimate.answers) != group { continue }
+
+    var row: List<Text> = [
+      piece.title(),
+      quantity(estimate, piece, units),
+      estimate.format(piece.charge(estimate.answers)),
+    ]
+    if group is not :base and piece.per_screen is none {
+      row.push(piece.users(estimate.answers).join(", "))
+    }
+
+    rows.push(row)
+  }
+
+  rows
+}
+
+fn quantity(estimate: Estimate, piece: Piece, units: Int) -> Text {
+  if piece.per_screen is none { "" } else { "{units} x {estimate.format(piece.unit_price)}" }
+}

@@ -1,0 +1,57 @@
+import ./fixtures { estimate_of, today }
+
+test "a proposal lists each piece of work once, and what each feature would save" {
+  var estimate = estimate_of(["iOS", "French", "Chat", "Shop"])
+  estimate.client = "Acme"
+  estimate.answer("Forms", 3)
+  estimate.toggle_optional("Map")
+  expect next(estimate, today()).text == """
+    PROPOSAL
+    --------
+    For   Acme
+    From  Test Agency
+    Date  2027-01-08
+
+    Price: $7,430.00
+
+    Scope
+    -----
+    Platforms        iOS
+    Extra languages  French
+    Screens          Forms: 3
+
+    Features
+    --------
+    Chat  dropping it saves  $400.00
+    Shop  dropping it saves  $800.00
+
+    Options, not in the price
+    -------------------------
+    Map  adding it costs  $250.00
+
+    Each figure is for that change alone. Features share work, so the figures
+    for several changes can't be added together.
+
+    Work that every app needs
+    -------------------------
+    Setup    $1,000.00
+
+    Shared groundwork, charged once
+    -------------------------------
+    Server      $3,000.00  Chat, Shop
+    Accounts    $2,000.00  Chat, Shop
+
+    Work for one choice
+    -------------------
+    Store release (iOS)               $100.00  iOS
+    Translation (French)               $70.00  French
+    Build forms (iOS)     3 x $20.00   $60.00
+    Chat screens (iOS)                $400.00  Chat
+    Checkout                          $800.00  Shop
+
+    Total: $7,430.00
+
+    Accepted by: ______________________________   Date: ______________
+
+    """
+}
