@@ -12,7 +12,11 @@ pub data App {
   question_row: Size = 0,
   combination_row: Size = 0,
   entry: Entry? = none,
+  pending: Step? = none,
 }
+
+// A step that waits for the producer to confirm it.
+pub type Step = sign | discard_changes
 
 pub table Tab | title: Str  | key: Char {
   form        | "Form"      | '1'

@@ -8,9 +8,14 @@ import ./rate_book { Kind }
 
 pub data Document { file_name: Text, text: Text }
 
+// Each version has a file of its own, so a signed document is never written over.
+pub fn file_name(version: Size) -> Text {
+  if version == 0 { "proposal.txt" } else { "change-{version}.txt" }
+}
+
 // The document for the client to sign next.
 pub fn next(estimate: Estimate, today: Date) -> Document {
-  Document { file_name: "proposal.txt", text: proposal(estimate, today) }
+  Document { file_name: file_name(estimate.versions.size), text: proposal(estimate, today) }
 }
 
 table Group | title: Str {

@@ -1,12 +1,13 @@
 // One client's estimate. It keeps its own copy of the rate book, so that a price that has been
 // quoted doesn't move when the agency's book does.
 import json { Json }
+import time { Date }
 import ./answers { Answers, Count, max_count }
 import ./money { Money, Price }
 import ./pricing { Piece }
 import ./rate_book { RateBook }
 
-part estimate_file
+part estimate_file, estimate_signing
 
 pub type Estimate {
   pub client: Text = "",
@@ -16,7 +17,17 @@ pub type Estimate {
   pub readonly answers: Answers = Answers.new(),
   // The optional features, which may or may not be ticked.
   pub readonly shortlist: Shortlist = [],
+  pub readonly versions: List<Version> = [],
 }
+  // **The signed price doesn't move.** The signed answers always come to the signed total, and no
+  // version is altered or removed.
+  claim if @versions.last() is some(version) {
+    pricing.total(@pieces, version.answers) == version.total
+  }
+  claim every method {
+    @versions.size >= (old @versions).size
+      and every at in 0..(old @versions).size { identical(@versions[at], (old @versions)[at]) }
+  }
 
 // Each feature on the list doubles the combinations that there are to read.
 const max_shortlist = 8
@@ -27,6 +38,7 @@ pub table Refusal | message: Str {
   shortlist_full  | "The list of optional features is full. Take one off first."
   no_client       | "Press c to name the client first."
   no_platform     | "Tick a platform first. Without one, the price leaves out building the app."
+  no_changes      | "Nothing has changed since the client signed."
 }
 
 pub fn Estimate.new(take book: RateBook) -> Estimate { Estimate { pieces: book.pieces(), book } }
@@ -92,17 +104,6 @@ pub fn Estimate.pick(edit self, features: [Text]) {
   claim @total() == (old self).total_with(features)
 
   @answers = @answers_with(features)
-}
-
-// Says why the estimate can't be put to the client yet, or returns none if it can.
-pub fn Estimate.obstacle(self) -> Refusal? {
-  if @client.is_blank() { return :no_client }
-  if @lacks_platform() { :no_platform } else { none }
-}
-
-fn Estimate.lacks_platform(self) -> Bool {
-  not @book.platforms.is_empty()
-    and not @book.platforms.any(platform => @answers.has(platform.name))
 }
 
 pub fn Estimate.is_within_budget(self, total: Money) -> Bool {

@@ -6,6 +6,7 @@ data Saved {
   budget: Price?,
   answers: Answers,
   shortlist: Shortlist = [],
+  signed: List<Version> = [],
   book: RateBook,
 }
 
@@ -19,6 +20,7 @@ pub fn Estimate.to_json(self) -> Text {
     budget: @budget,
     answers: @answers,
     shortlist: @shortlist,
+    signed: @versions,
     book: @book,
   }
 
@@ -30,6 +32,13 @@ pub fn Estimate.from_json(source: [u8]) -> Estimate {
   pieces = saved.book.pieces() catch e { fail Damaged { reason: e.reason } }
   check_answers(saved.answers, saved.book)
   check_shortlist(saved.shortlist, saved.book)
+  if saved.signed.last() is some(version) {
+    check_answers(version.answers, saved.book)
+    if pricing.total(pieces, version.answers) != version.total {
+      fail Damaged { reason: "its rates don't give the price that was signed" }
+    }
+  }
+
   Estimate {
     client: saved.client,
     budget: saved.budget,
@@ -37,6 +46,7 @@ pub fn Estimate.from_json(source: [u8]) -> Estimate {
     pieces,
     answers: saved.answers,
     shortlist: saved.shortlist,
+    versions: saved.signed,
   }
 }
 

@@ -65,3 +65,11 @@ pub fn estimate_of(choices: [Str]) -> Estimate {
 }
 
 pub fn today() -> Date { Date.of(2027, 1, 8) else panic("that's a date") }
+
+pub fn signed_estimate(choices: [Str], forms: answers.Count = 0) -> Estimate {
+  var signed = estimate_of(choices)
+  signed.client = "Acme"
+  signed.answer("Forms", forms)
+  signed.sign(today()) catch e { panic("{e.message}") }
+  signed
+}

@@ -34,3 +34,31 @@ test "it says so if the file can't be written" {
   screen.press("w")
   expect screen.shows("Not written")
 }
+
+test "signing asks first, and leaves the signed version in the file" {
+  var screen = screen_for_acme(["Web"])
+  screen.press("wsn1 3")
+  expect screen.shows("Not signed")
+  screen.press("sy")
+  expect screen.shows("Signed $1,100.00") and screen.shows("2027-01-08 proposal.txt $1,100.00")
+  expect io.read_text("acme/proposal.txt").contains("Price: $1,100.00")
+}
+
+test "nothing is signed unless its document is written" {
+  var screen = screen_for_acme(["Web"])
+  Fs.free_bytes = 0
+  screen.press("sy")
+  expect screen.shows("Not written") and screen.shows("Not signed")
+}
+
+test "a change is priced against the latest signed version, and can be discarded" {
+  var screen = screen_for_acme(["Web"])
+  screen.press("sy1 ")
+  proposal = io.read_text("acme/proposal.txt")
+  expect screen.shows("Signed $1,000.00, change +$100.00")
+  screen.press("3sy1 ")
+  expect screen.shows("Signed $1,100.00, change -$100.00")
+  screen.press("3dy")
+  expect screen.shows("Total $1,100.00") and screen.shows("change-1.txt $1,100.00")
+  expect io.read_text("acme/proposal.txt") == proposal
+}

@@ -59,7 +59,7 @@ fn header(edit app: App) {
   total = app.estimate.total()
   title_row(app.estimate, total)
   ui.row(gap: 2, padding: (1, 0), () => {
-    ui.spacer()
+    status_label(app.estimate, total)
     budget_label(app.estimate, total)
   })
 
@@ -82,6 +82,14 @@ fn title_row(estimate: Estimate, total: Money) {
     ui.label("{estimate.book.agency} for {client}", width: :fill)
     ui.label("Total {estimate.format(total)}")
   })
+}
+
+fn status_label(estimate: Estimate, total: Money) {
+  version = estimate.signed() else return ui.label("Not signed", style: styles.muted, width: :fill)
+  signed = "Signed {estimate.format(version.total)}"
+  if not estimate.has_changes() { return ui.label(signed, width: :fill) }
+  change = estimate.format_change(total - version.total)
+  ui.label("{signed}, change {change}", style: styles.notice, width: :fill)
 }
 
 fn budget_label(estimate: Estimate, total: Money) {

@@ -1,0 +1,42 @@
+// Signing an estimate, and what can happen to it afterward.
+part of estimate
+
+// What the client signed: first the proposal, and then each change order.
+pub data Version { date: Date, answers: Answers, total: Money }
+
+pub fn Estimate.signed(self) -> read Version? { @versions.last() }
+
+pub fn Estimate.has_changes(self) -> Bool {
+  @signed() is some(version) and version.answers != @answers
+}
+
+// Says why there's nothing to put to the client yet, or returns none if there is.
+pub fn Estimate.obstacle(self) -> Refusal? {
+  if @client.is_blank() { return :no_client }
+  if @signed() is not none {
+    return if @has_changes() { none } else { :no_changes }
+  }
+
+  if @lacks_platform() { :no_platform } else { none }
+}
+
+fn Estimate.lacks_platform(self) -> Bool {
+  not @book.platforms.is_empty()
+    and not @book.platforms.any(platform => @answers.has(platform.name))
+}
+
+pub fn Estimate.sign(edit self, date: Date) {
+  claim succeeds == ((old self).obstacle() is none)
+  claim if succeeds {
+    @signed() is some(version) and version.total == (old self).total()
+  }
+
+  if @obstacle() is some(refusal) { fail refusal }
+  @versions.push(Version { date, answers: @answers, total: @total() })
+}
+
+pub fn Estimate.discard_changes(edit self) {
+  claim if @signed() is some(version) { @total() == version.total }
+
+  if @signed() is some(version) { @answers = version.answers }
+}
