@@ -2,8 +2,8 @@
 import time { Date }
 import unicode
 import ./answers { Answers }
-import ./estimate { Estimate }
-import ./pricing { Piece }
+import ./estimate { Estimate, Version }
+import ./pricing { Difference, Piece }
 import ./rate_book { Kind }
 
 pub data Document { file_name: Text, text: Text }
@@ -15,7 +15,13 @@ pub fn file_name(version: Size) -> Text {
 
 // The document for the client to sign next.
 pub fn next(estimate: Estimate, today: Date) -> Document {
-  Document { file_name: file_name(estimate.versions.size), text: proposal(estimate, today) }
+  text = if estimate.signed() is some(signed) {
+    change_order(estimate, signed, today)
+  } else {
+    proposal(estimate, today)
+  }
+
+  Document { file_name: file_name(estimate.versions.size), text }
 }
 
 table Group | title: Str {
@@ -118,4 +124,76 @@ fn work_rows(estimate: Estimate, group: Group) -> List<List<Text>> {
 
 fn quantity(estimate: Estimate, piece: Piece, units: Int) -> Text {
   if piece.per_screen is none { "" } else { "{units} x {estimate.format(piece.unit_price)}" }
+}
+
+fn change_order(estimate: Estimate, signed: Version, today: Date) -> Text {
+  lines = pricing.differences(estimate.pieces, signed.answers, estimate.answers)
+  total = estimate.total()
+  summary: List<List<Text>> = [
+    ["Signed on {signed.date}", estimate.format(signed.total)],
+    ["This change", estimate.format_change(total - signed.total)],
+    ["New total", estimate.format(total)],
+  ]
+
+  letterhead("CHANGE ORDER {estimate.versions.size}", estimate, today)
+    + section("What changes", change_rows(estimate, signed), [])
+    + difference_section("Work added", estimate, lines.filter(line => line.units > 0))
+    + difference_section("Work credited", estimate, lines.filter(line => line.units < 0))
+    + section("Not credited, because it's still needed", still_needed_rows(estimate, signed), [
+      :left,
+      :right,
+    ])
+    + section("Price", summary, [:left, :right])
+    + signature
+}
+
+fn change_rows(estimate: Estimate, signed: Version) -> List<List<Text>> {
+  var rows = List<List<Text>>()
+  for kind in Kind.all {
+    for choice in estimate.book.choices(kind) {
+      (before, now) = (signed.answers.count(choice.name), estimate.answers.count(choice.name))
+      if before == now { continue }
+      change = if kind is :screens {
+        "from {before} to {now}"
+      } else if now > 0 {
+        "added"
+      } else {
+        "dropped"
+      }
+
+      rows.push([choice.name, change])
+    }
+  }
+
+  rows
+}
+
+fn difference_section(title: Str, estimate: Estimate, lines: [Difference]) -> Text {
+  var rows = List<List<Text>>()
+  for line in lines {
+    units = quantity(estimate, line.piece, line.units.abs())
+    rows.push([line.piece.title(), units, estimate.format_change(line.amount)])
+  }
+
+  section(title, rows, [:left, :right, :right])
+}
+
+// The work of a dropped choice that something else needs.
+fn still_needed_rows(estimate: Estimate, signed: Version) -> List<List<Text>> {
+  var rows = List<List<Text>>()
+  for piece in estimate.pieces {
+    has_lost_user = piece.users(signed.answers).any(choice => not estimate.answers.has(choice))
+    units = min(piece.needed_units(signed.answers), piece.needed_units(estimate.answers))
+    if has_lost_user and units > 0 {
+      users = if piece.is_always_needed {
+        "every app"
+      } else {
+        piece.users(estimate.answers).join(", ")
+      }
+
+      rows.push([piece.title(), estimate.format(piece.unit_price * units), users])
+    }
+  }
+
+  rows
 }

@@ -1,4 +1,4 @@
-import ./fixtures { estimate_of, today }
+import ./fixtures { estimate_of, signed_estimate, today }
 
 test "a proposal lists each piece of work once, and what each feature would save" {
   var estimate = estimate_of(["iOS", "French", "Chat", "Shop"])
@@ -50,6 +50,48 @@ test "a proposal lists each piece of work once, and what each feature would save
     Checkout                          $800.00  Shop
 
     Total: $7,430.00
+
+    Accepted by: ______________________________   Date: ______________
+
+    """
+}
+
+test "a change order that swaps features doesn't credit or charge their groundwork" {
+  var estimate = signed_estimate(["Web", "Chat"], forms: 5)
+  for feature in ["Chat", "Shop"] { estimate.toggle(feature) }
+  estimate.answer("Forms", 3)
+  expect next(estimate, today()).text == """
+    CHANGE ORDER 1
+    --------------
+    For   Acme
+    From  Test Agency
+    Date  2027-01-08
+
+    What changes
+    ------------
+    Forms  from 5 to 3
+    Chat   dropped
+    Shop   added
+
+    Work added
+    ----------
+    Checkout    +$800.00
+
+    Work credited
+    -------------
+    Build forms (Web)   2 x $20.00   -$40.00
+    Chat screens (Web)              -$400.00
+
+    Not credited, because it's still needed
+    ---------------------------------------
+    Server    $3,000.00  Shop
+    Accounts  $2,000.00  Shop
+
+    Price
+    -----
+    Signed on 2027-01-08  $6,500.00
+    This change            +$360.00
+    New total             $6,860.00
 
     Accepted by: ______________________________   Date: ______________
 

@@ -71,6 +71,25 @@ pub fn completed_value(pieces: [Piece]) -> Money {
   pieces.sum(piece => piece.unit_price * piece.completed)
 }
 
+// The units of a piece that are charged or, if they're negative, credited.
+pub data Difference { piece: Piece, units: Int, amount: Money }
+
+// Says for each piece what's charged or credited in going from one set of answers to another.
+pub fn differences(pieces: [Piece], from: Answers, to: Answers) -> List<Difference> {
+  claim result.sum(line => line.amount) == total(pieces, to) - total(pieces, from)
+
+  // No line credits a unit that's completed.
+  claim every line in result {
+    line.piece.charged_units(from) + line.units >= line.piece.completed
+  }
+
+  pieces.map(piece => Difference {
+    piece,
+    units: piece.charged_units(to) - piece.charged_units(from),
+    amount: piece.charge(to) - piece.charge(from),
+  })
+}
+
 // **Shared work stays.** While one choice needs a piece, adding or dropping another feature doesn't
 // change what's charged for it.
 pub proof fn shared_work_stays(
