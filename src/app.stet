@@ -1,4 +1,5 @@
 // The state of the interface.
+import ./answers { Count }
 import ./estimate { Estimate }
 
 pub data App {
@@ -11,22 +12,24 @@ pub data App {
   tab: Tab = :form,
   question_row: Size = 0,
   combination_row: Size = 0,
+  progress_row: Size = 0,
   entry: Entry? = none,
   pending: Step? = none,
 }
 
 // A step that waits for the producer to confirm it.
-pub type Step = sign | discard_changes
+pub type Step = sign | discard_changes | complete(piece: Size, units: Count)
 
 pub table Tab | title: Str  | key: Char {
   form        | "Form"      | '1'
   options     | "Options"   | '2'
   paperwork   | "Paperwork" | '3'
+  progress    | "Progress"  | '4'
 }
 
 // A value that the producer is typing.
 pub data Entry { field: Field, typed: Text = "", problem: Text = "" }
 
-pub type Field = client | budget | screens(Text)
+pub type Field = client | budget | screens(Text) | completed(piece: Size)
 
 pub fn App.is_unsaved(self) -> Bool { not (@saved is some(saved) and saved == @estimate) }

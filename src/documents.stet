@@ -143,6 +143,11 @@ fn change_order(estimate: Estimate, signed: Version, today: Date) -> Text {
       :left,
       :right,
     ])
+    + section("Not credited, because it's completed", completed_rows(estimate, signed), [
+      :left,
+      :right,
+      :right,
+    ])
     + section("Price", summary, [:left, :right])
     + signature
 }
@@ -192,6 +197,24 @@ fn still_needed_rows(estimate: Estimate, signed: Version) -> List<List<Text>> {
       }
 
       rows.push([piece.title(), estimate.format(piece.unit_price * units), users])
+    }
+  }
+
+  rows
+}
+
+// The work that this change would have credited if it hadn't been completed.
+fn completed_rows(estimate: Estimate, signed: Version) -> List<List<Text>> {
+  var rows = List<List<Text>>()
+  for piece in estimate.pieces {
+    units = min(piece.completed, piece.needed_units(signed.answers))
+      - piece.needed_units(estimate.answers)
+    if units > 0 {
+      rows.push([
+        piece.title(),
+        quantity(estimate, piece, units),
+        estimate.format(piece.unit_price * units),
+      ])
     }
   }
 

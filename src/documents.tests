@@ -97,3 +97,14 @@ test "a change order that swaps features doesn't credit or charge their groundwo
 
     """
 }
+
+test "a change order credits only the screens that aren't completed" {
+  var estimate = signed_estimate(["Web"], forms: 5)
+  forms = estimate.pieces.find_where(piece => piece.title() == "Build forms (Web)")
+    else panic("it's in the book")
+  estimate.complete(forms, 4)
+  estimate.answer("Forms", 1)
+  text = next(estimate, today()).text
+  expect text.contains("credited\n-------------\nBuild forms (Web)  1 x $20.00  -$20.00\n")
+  expect text.contains("completed\n{"-".repeat(36)}\nBuild forms (Web)  3 x $20.00  $60.00\n")
+}

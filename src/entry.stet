@@ -15,7 +15,7 @@ pub fn show(edit app: App) {
   ui.dialog("entry", title(entry.field), () => {
     if ui.text_input("value", edit entry.typed) {
       is_open = false
-      store(edit app.estimate, entry.field, unicode.trim(entry.typed)) catch e {
+      store(edit app, entry.field, unicode.trim(entry.typed)) catch e {
         (is_open, entry.problem) = (true, e.advice)
       }
     }
@@ -33,10 +33,12 @@ fn title(field: Field) -> Text {
     :client => "Client's name"
     :budget => "Budget (blank for none)"
     :screens(kind) => "{kind}: how many?"
+    :completed(_) => "How many screens are completed in all?"
   }
 }
 
-fn store(edit estimate: Estimate, field: Field, typed: Str) {
+fn store(edit app: App, field: Field, typed: Str) {
+  edit estimate = app.estimate
   match field {
     :client => estimate.client = typed
     :budget if typed.is_empty() => estimate.budget = none
@@ -46,6 +48,10 @@ fn store(edit estimate: Estimate, field: Field, typed: Str) {
       estimate.budget = budget
     }
     :screens(kind) => estimate.answer(kind, parse_count(typed, 0, max_count))
+    :completed(at) => {
+      units = parse_count(typed, estimate.pieces[at].completed + 1, estimate.signed_units(at))
+      app.pending = :complete(at, units)
+    }
   }
 }
 

@@ -4,7 +4,7 @@ import json { Json }
 import time { Date }
 import ./answers { Answers, Count, max_count }
 import ./money { Money, Price }
-import ./pricing { Piece }
+import ./pricing { Piece, PieceId }
 import ./rate_book { RateBook }
 
 part estimate_file, estimate_signing
@@ -22,11 +22,19 @@ pub type Estimate {
   // **The signed price doesn't move.** The signed answers always come to the signed total, and no
   // version is altered or removed.
   claim if @versions.last() is some(version) {
-    pricing.total(@pieces, version.answers) == version.total
+    pricing.exact_total(@pieces, version.answers) == version.total.units
   }
   claim every method {
     @versions.size >= (old @versions).size
       and every at in 0..(old @versions).size { identical(@versions[at], (old @versions)[at]) }
+  }
+
+  // **Completed work stays completed,** at the same price.
+  claim every method {
+    @pieces.size == (old @pieces).size and every at in 0..@pieces.size {
+      @pieces[at].completed >= (old @pieces)[at].completed
+        and @pieces[at].unit_price == (old @pieces)[at].unit_price
+    }
   }
 
 // Each feature on the list doubles the combinations that there are to read.

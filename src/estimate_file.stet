@@ -7,8 +7,11 @@ data Saved {
   answers: Answers,
   shortlist: Shortlist = [],
   signed: List<Version> = [],
+  completed: List<Completed> = [],
   book: RateBook,
 }
+
+data Completed { piece: PieceId, units: Count }
 
 Saved is Json { is_saved = true }
 
@@ -21,6 +24,9 @@ pub fn Estimate.to_json(self) -> Text {
     answers: @answers,
     shortlist: @shortlist,
     signed: @versions,
+    completed: @pieces
+      .filter(piece => piece.completed > 0)
+      .map(piece => Completed { piece: piece.id, units: piece.completed }),
     book: @book,
   }
 
@@ -29,7 +35,8 @@ pub fn Estimate.to_json(self) -> Text {
 
 pub fn Estimate.from_json(source: [u8]) -> Estimate {
   saved = json.decode_saved<Saved>(source) catch e { fail Damaged { reason: "{e}" } }
-  pieces = saved.book.pieces() catch e { fail Damaged { reason: e.reason } }
+  var pieces = saved.book.pieces() catch e { fail Damaged { reason: e.reason } }
+  restore_completed(edit pieces, saved.completed)
   check_answers(saved.answers, saved.book)
   check_shortlist(saved.shortlist, saved.book)
   if saved.signed.last() is some(version) {
@@ -48,6 +55,15 @@ pub fn Estimate.from_json(source: [u8]) -> Estimate {
     shortlist: saved.shortlist,
     versions: saved.signed,
   }
+}
+
+fn restore_completed(edit pieces: List<Piece>, completed: [Completed]) {
+  units = Map.of(completed, work => (work.piece, work.units))
+  if pieces.count(piece => units.has(piece.id)) != completed.size {
+    fail Damaged { reason: "its completed work has to be in its rate book, and listed once" }
+  }
+
+  for edit piece in pieces { piece.completed = units.get(piece.id) else 0 }
 }
 
 fn check_answers(given: Answers, book: RateBook) {

@@ -40,3 +40,19 @@ pub fn Estimate.discard_changes(edit self) {
 
   if @signed() is some(version) { @answers = version.answers }
 }
+
+// How many units of the piece at this position the client has signed for.
+pub fn Estimate.signed_units(self, at: Size) -> Count {
+  require at < @pieces.size
+
+  if @signed() is some(version) { @pieces[at].charged_units(version.answers) } else { 0 }
+}
+
+// Records that this many units of the piece are now completed in all.
+pub fn Estimate.complete(edit self, at: Size, units: Count) {
+  require at < @pieces.size, @pieces[at].completed < units <= @signed_units(at)
+
+  claim @pieces[at].completed == units
+
+  @pieces[at].completed = units
+}

@@ -63,7 +63,14 @@ pub fn Piece.is_sized_by(self, choice: Str) -> Bool {
   @id.platform == choice or @id.language == choice or @per_screen == choice
 }
 
+// The total in cents, for claims that have to hold without supposing that it fits in a Money.
+pub spec fn exact_total(pieces: [Piece], answers: Answers) -> Int {
+  pieces.sum(piece => piece.unit_price.units * piece.charged_units(answers))
+}
+
 pub fn total(pieces: [Piece], answers: Answers) -> Money {
+  claim result.units == exact_total(pieces, answers)
+
   pieces.sum(piece => piece.charge(answers))
 }
 

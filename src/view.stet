@@ -6,6 +6,7 @@ import ./comparison
 import ./entry
 import ./estimate { Estimate }
 import ./money { Money }
+import ./progress
 import ./questionnaire
 import ./storage
 import ./styles
@@ -20,6 +21,7 @@ pub fn show(edit app: App, folder: Path, today: Date) {
     :form => questionnaire.show(edit app)
     :options => comparison.show(edit app)
     :paperwork => paperwork.show(edit app, folder, today)
+    :progress => progress.show(edit app)
   }
 
   messages(edit app)
