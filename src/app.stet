@@ -1,6 +1,7 @@
 // The state of the interface.
 import ./answers { Count }
 import ./estimate { Estimate }
+import ./rate_book { RateBook }
 
 pub data App {
   estimate: Estimate,
@@ -9,6 +10,8 @@ pub data App {
   save_error: Text? = none,
   // A message that's shown until the next key.
   notice: Text = "",
+  // The agency's current rate book, while the estimate could take something from it.
+  newer_book: RateBook? = none,
   tab: Tab = :form,
   question_row: Size = 0,
   combination_row: Size = 0,
@@ -18,7 +21,7 @@ pub data App {
 }
 
 // A step that waits for the producer to confirm it.
-pub type Step = sign | discard_changes | complete(piece: Size, units: Count)
+pub type Step = sign | discard_changes | update_rates | complete(piece: Size, units: Count)
 
 pub table Tab | title: Str  | key: Char {
   form        | "Form"      | '1'

@@ -51,6 +51,26 @@ pub table Refusal | message: Str {
 
 pub fn Estimate.new(take book: RateBook) -> Estimate { Estimate { pieces: book.pieces(), book } }
 
+// Returns this estimate under a newer rate book. A draft takes the whole book, and loses the
+// choices that aren't in it. A signed estimate takes only what's new.
+pub fn Estimate.with_book(self, newer: RateBook) -> Estimate {
+  var saved = @to_saved()
+  if @signed() is none {
+    saved.book = newer
+    saved.shortlist.retain(feature => saved.book.kind_of(feature) == :feature)
+    gone = @answers.choices().filter(choice => saved.book.kind_of(choice) != @book.kind_of(choice))
+    saved.answers = @answers.with_only([], among: gone)
+  } else {
+    if newer.currency != @book.currency {
+      fail InvalidEstimate { reason: "it's in another currency" }
+    }
+
+    saved.book = @book.extended_by(newer)
+  }
+
+  restore(saved)
+}
+
 pub fn Estimate.total(self) -> Money { pricing.total(@pieces, @answers) }
 
 // What ticking this choice would add to the total, or for screens, what one more would.

@@ -32,13 +32,13 @@ test "an estimate is the same after it's saved and read back" (
 
 test "a file whose answers don't fit its rate book is refused" {
   edited = estimate_of(["Chat"]).to_json().replace(`"Chat": 1`, each(`"Chat": 2`, `"Chart": 1`))
-  expect Estimate.from_json(edited) fails Damaged { .. }
+  expect Estimate.from_json(edited) fails InvalidEstimate { .. }
 }
 
 test "a signed estimate is refused if its rates have been edited" {
   saved = fixtures.signed_estimate(["Web", "Map"])
   expect Estimate.from_json(saved.to_json()) == saved
-  expect Estimate.from_json(saved.to_json().replace(`"hours": 25`, `"hours": 26`)) fails Damaged {
-    reason: "its rates don't give the price that was signed",
-  }
+  expect Estimate.from_json(
+    saved.to_json().replace(`"hours": 25`, `"hours": 26`)
+  ) fails InvalidEstimate { reason: "its rates don't give the price that was signed" }
 }

@@ -15,10 +15,16 @@ data Completed { piece: PieceId, units: Count }
 
 Saved is Json { is_saved = true }
 
-pub data Damaged { reason: Text }
+pub data InvalidEstimate { reason: Text }
 
-pub fn Estimate.to_json(self) -> Text {
-  saved = Saved {
+pub fn Estimate.to_json(self) -> Text { json.pretty(json.encode(@to_saved())) + "\n" }
+
+pub fn Estimate.from_json(source: [u8]) -> Estimate {
+  restore(json.decode_saved<Saved>(source) catch e { fail InvalidEstimate { reason: "{e}" } })
+}
+
+fn Estimate.to_saved(self) -> Saved {
+  Saved {
     client: @client,
     budget: @budget,
     answers: @answers,
@@ -29,20 +35,17 @@ pub fn Estimate.to_json(self) -> Text {
       .map(piece => Completed { piece: piece.id, units: piece.completed }),
     book: @book,
   }
-
-  json.pretty(json.encode(saved)) + "\n"
 }
 
-pub fn Estimate.from_json(source: [u8]) -> Estimate {
-  saved = json.decode_saved<Saved>(source) catch e { fail Damaged { reason: "{e}" } }
-  var pieces = saved.book.pieces() catch e { fail Damaged { reason: e.reason } }
+fn restore(take saved: Saved) -> Estimate {
+  var pieces = saved.book.pieces() catch e { fail InvalidEstimate { reason: e.reason } }
   restore_completed(edit pieces, saved.completed)
   check_answers(saved.answers, saved.book)
   check_shortlist(saved.shortlist, saved.book)
   if saved.signed.last() is some(version) {
     check_answers(version.answers, saved.book)
     if pricing.total(pieces, version.answers) != version.total {
-      fail Damaged { reason: "its rates don't give the price that was signed" }
+      fail InvalidEstimate { reason: "its rates don't give the price that was signed" }
     }
   }
 
@@ -60,7 +63,9 @@ pub fn Estimate.from_json(source: [u8]) -> Estimate {
 fn restore_completed(edit pieces: List<Piece>, completed: [Completed]) {
   units = Map.of(completed, work => (work.piece, work.units))
   if pieces.count(piece => units.has(piece.id)) != completed.size {
-    fail Damaged { reason: "its completed work has to be in its rate book, and listed once" }
+    fail InvalidEstimate {
+      reason: "its completed work has to be in its rate book, and listed once",
+    }
   }
 
   for edit piece in pieces { piece.completed = units.get(piece.id) else 0 }
@@ -68,15 +73,18 @@ fn restore_completed(edit pieces: List<Piece>, completed: [Completed]) {
 
 fn check_answers(given: Answers, book: RateBook) {
   for choice in given.choices() {
-    kind = book.kind_of(choice) else fail Damaged { reason: "its rate book has no \"{choice}\"" }
+    kind = book.kind_of(choice)
+      else fail InvalidEstimate { reason: "its rate book has no \"{choice}\"" }
     if kind is not :screens and given.count(choice) > 1 {
-      fail Damaged { reason: "\"{choice}\" is ticked more than once" }
+      fail InvalidEstimate { reason: "\"{choice}\" is ticked more than once" }
     }
   }
 }
 
 fn check_shortlist(shortlist: [Text], book: RateBook) {
   if book.features.count(feature => shortlist.has(feature.name)) != shortlist.size {
-    fail Damaged { reason: "its shortlist has to name features of its rate book, once each" }
+    fail InvalidEstimate {
+      reason: "its shortlist has to name features of its rate book, once each",
+    }
   }
 }

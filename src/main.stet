@@ -9,8 +9,9 @@ import terminal
 import zone
 import extra/term_ui as ui
 import ./app { App }
-import ./estimate { Damaged, Estimate }
+import ./estimate { InvalidEstimate, Estimate }
 import ./rate_book { InvalidBook }
+import ./rate_update
 import ./storage
 import ./view
 
@@ -29,7 +30,12 @@ const time_to_stop = 5s
 type Failure { message: LogLine }
 
 fn open(folder: Path, book: rate_book.RateBook?) -> App {
-  if storage.load(folder) is some(saved) { return App { estimate: saved, saved } }
+  if storage.load(folder) is some(saved) {
+    var app = App { estimate: saved, saved }
+    if book is some(given) { rate_update.offer(edit app, given) }
+    return app
+  }
+
   if book is some(given) { return App { estimate: Estimate.new(given) } }
   App {
     estimate: Estimate.new(rate_book.sample()),
@@ -93,7 +99,7 @@ pub fn main() -> u8 {
       Failure(failure) => failure.message
       io.Error(error) => "{error}"
       InvalidBook(book) => "the rate book has a mistake: {system.unquoted_line(book.reason)}"
-      Damaged(file) => "estimate.json can't be used: {system.unquoted_line(file.reason)}"
+      InvalidEstimate(file) => "estimate.json can't be used: {system.unquoted_line(file.reason)}"
     }
 
     return io.report(1, "scope: {message}")

@@ -33,7 +33,7 @@ pub data Work {
 
 pub type Name = Text where not it.is_blank(), "can't be blank"
 pub type Repeat = platform | language
-type Hundredths = Decimal(2)
+pub type Hundredths = Decimal(2)
 pub type Hours = Hundredths where it >= 0, "can't be negative"
 
 pub table Kind | title: Str {
@@ -73,6 +73,26 @@ pub fn RateBook.choices(self, kind: Kind) -> [Choice] {
 
 pub fn RateBook.kind_of(self, name: Str) -> Kind? {
   Kind.all.first_where(kind => @choices(kind).any(choice => choice.name == name))
+}
+
+// Returns this book with the roles, choices and work that only `newer` has. What's here already
+// stays as it is.
+pub fn RateBook.extended_by(self, newer: RateBook) -> RateBook {
+  var book = copy self
+  for role, rate in newer.hourly_rates {
+    if not book.hourly_rates.has(role) { book.hourly_rates[role] = rate }
+  }
+
+  book.platforms += @missing(newer.platforms)
+  book.languages += @missing(newer.languages)
+  book.screens += @missing(newer.screens)
+  book.features += @missing(newer.features)
+  book.work += newer.work.filter(work => not @work.any(known => known.id == work.id))
+  book
+}
+
+fn RateBook.missing(self, choices: [Choice]) -> List<Choice> {
+  choices.filter(choice => @kind_of(choice.name) is none)
 }
 
 // Lists every piece of work that any answers could call for, once each.

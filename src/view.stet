@@ -8,6 +8,7 @@ import ./estimate { Estimate }
 import ./money { Money }
 import ./progress
 import ./questionnaire
+import ./rate_update
 import ./storage
 import ./styles
 import ./paperwork
@@ -27,6 +28,7 @@ pub fn show(edit app: App, folder: Path, today: Date) {
   messages(edit app)
   keys(edit app)
   ui.key_help()
+  rate_update.show(edit app)
   entry.show(edit app)
 }
 

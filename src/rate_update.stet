@@ -1,0 +1,48 @@
+// Offers the agency's current rate book to an estimate that was made with an earlier one.
+import extra/term_ui as ui
+import ./app { App }
+import ./confirm
+import ./estimate { Estimate }
+import ./rate_book { RateBook }
+
+pub fn offer(edit app: App, take book: RateBook) {
+  if updated_estimate(edit app, book) is some(updated) and updated != app.estimate {
+    app.newer_book = book
+    app.notice = "The rate book has changed since this estimate was made. Press r to review."
+  }
+}
+
+fn updated_estimate(edit app: App, book: RateBook) -> Estimate? {
+  app.estimate.with_book(book) catch e {
+    app.notice = "The new rate book doesn't fit this estimate: {e.reason}"
+    return none
+  }
+}
+
+pub fn show(edit app: App) {
+  if app.newer_book is none { return }
+  if ui.is_pressed(:char('r'), help: "rates") { app.pending = :update_rates }
+  if app.pending == :update_rates and app.newer_book is some(book) { ask(edit app, book) }
+}
+
+fn ask(edit app: App, book: RateBook) {
+  updated = updated_estimate(edit app, book) else {
+    app.pending = none
+    return
+  }
+
+  if confirm.ask(edit app, "Use the new rate book?", consequences(app.estimate, updated)) {
+    (app.estimate, app.newer_book) = (updated, none)
+  }
+}
+
+fn consequences(current: Estimate, updated: Estimate) -> Text {
+  if current.signed() is not none {
+    return "Its new choices are added to the form. The signed rates and hours stay as they are."
+  }
+
+  totals =
+    "The total goes from {current.format(current.total())} to {updated.format(updated.total())}."
+  lost = current.answers.choices().filter(choice => not updated.answers.has(choice))
+  if lost.is_empty() { totals } else { "{totals} It no longer has {lost.join(", ")}." }
+}

@@ -1,0 +1,51 @@
+import ./fixtures { edited_book, estimate_of, signed_estimate }
+import ./rate_book { Choice, Work }
+import ./screen { Screen }
+
+// The rate has doubled, Map has gone, Polls is new, and every app now needs its work.
+fn next_years_book() -> RateBook {
+  var book = edited_book(`"Developer": 10`, `"Developer": 20`)
+  book.features.retain(feature => feature.name != "Map")
+  book.features.push(Choice { name: "Polls", needs: ["polls", "server"] })
+  book.work.push(Work { id: "polls", name: "Voting", role: "Developer", hours: 6 })
+  book.every_app_needs.push("polls")
+  book
+}
+
+test "a draft keeps its quoted price until the producer takes the new book" {
+  var screen = Screen.new(estimate_of(["Web", "Map"]))
+  screen.app.estimate.toggle_optional("Map")
+  offer(edit screen.app, next_years_book())
+  expect screen.shows("Press r to review")
+  screen.press("rn")
+  expect screen.shows("Total $1,250.00")
+  screen.press("r")
+  expect screen.shows("from $1,250.00 to $2,120.00") and screen.shows("Map.")
+  screen.press("y")
+  expect screen.shows("Total $2,120.00") and screen.app.estimate.shortlist.is_empty()
+}
+
+test "a signed estimate gains the new choices, and keeps its rates and its completed work" {
+  var screen = Screen.new(signed_estimate(["Web", "Map", "Chat"]))
+  screen.press("4")
+  screen.select("Map view")
+  screen.press(" y1")
+  offer(edit screen.app, next_years_book())
+  screen.press("ry")
+  expect screen.shows("Total $6,650.00")
+  expect screen.shows("Polls add +$60.00") and screen.shows("Map drop $0.00")
+}
+
+test "a book that would change nothing isn't offered" {
+  var draft = App { estimate: estimate_of(["Web"]) }
+  var signed = App { estimate: signed_estimate(["Web"]) }
+  offer(edit draft, fixtures.book())
+  offer(edit signed, edited_book(`"Developer": 10`, `"Developer": 20`))
+  expect draft.newer_book is none and signed.newer_book is none
+}
+
+test "a signed estimate doesn't mix currencies" {
+  var app = App { estimate: signed_estimate(["Web"]) }
+  offer(edit app, RateBook { ..next_years_book(), currency: "€" })
+  expect app.newer_book is none and app.notice.contains("another currency")
+}
