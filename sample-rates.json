@@ -15,6 +15,7 @@
     {"name": "Japanese", "needs": ["glossary", "proofread"]},
     {"name": "Arabic", "needs": ["glossary", "proofread", "rtl"]}
   ],
+  "other_language_needs": ["glossary", "proofread"],
   "screens": [
     {"name": "Simple screens", "needs": ["design-simple", "build-simple", "translate-simple"]},
     {"name": "Standard screens", "needs": ["design-standard", "build-standard", "translate-standard"]},

@@ -33,6 +33,6 @@ pub table Tab | title: Str  | key: Char {
 // A value that the producer is typing.
 pub data Entry { field: Field, typed: Text = "", problem: Text = "" }
 
-pub type Field = client | budget | screens(Text) | completed(piece: Size)
+pub type Field = client | budget | language | screens(Text) | completed(piece: Size)
 
 pub fn App.is_unsaved(self) -> Bool { not (@saved is some(saved) and saved == @estimate) }

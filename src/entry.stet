@@ -32,6 +32,7 @@ fn title(field: Field) -> Text {
   match field {
     :client => "Client's name"
     :budget => "Budget (blank for none)"
+    :language => "Add a language"
     :screens(kind) => "{kind}: how many?"
     :completed(_) => "How many screens are completed in all?"
   }
@@ -46,6 +47,10 @@ fn store(edit app: App, field: Field, typed: Str) {
       budget = money.parse(typed.trim_prefix(estimate.book.currency))
         else fail InvalidEntry { advice: "Type an amount such as 85,000 or 85000.50." }
       estimate.budget = budget
+    }
+    :language if typed.is_empty() => {}
+    :language => estimate = estimate.with_language(typed) catch e {
+      fail InvalidEntry { advice: e.reason }
     }
     :screens(kind) => estimate.answer(kind, parse_count(typed, 0, max_count))
     :completed(at) => {

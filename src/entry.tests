@@ -28,3 +28,11 @@ test "a value that's refused or canceled changes nothing" {
   screen.press("\x1b")
   expect screen.app.entry is none and screen.app.estimate == estimate_of(["Web"])
 }
+
+test "a language that the book doesn't list can be typed in, and isn't charged twice" {
+  var screen = Screen.new(fixtures.signed_estimate(["Web"]))
+  screen.press("lWelsh\rlwelsh\rlFRENCH\r")
+  expect screen.shows("[x] Welsh drop -$70.00") and screen.shows("change +$140.00")
+  screen.press("lChat\r")
+  expect screen.shows("can't price Chat as a language")
+}

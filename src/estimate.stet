@@ -2,10 +2,11 @@
 // quoted doesn't move when the agency's book does.
 import json { Json }
 import time { Date }
+import unicode
 import ./answers { Answers, Count, max_count }
 import ./money { Money, Price }
 import ./pricing { Piece, PieceId }
-import ./rate_book { RateBook }
+import ./rate_book { Name, RateBook }
 
 part estimate_file, estimate_signing
 
@@ -57,6 +58,12 @@ pub fn Estimate.with_book(self, newer: RateBook) -> Estimate {
   var saved = @to_saved()
   if @signed() is none {
     saved.book = newer
+
+    // These may have been typed in, and so be in no book.
+    for language in @book.languages {
+      if @answers.has(language.name) { _ = saved.book.add_language(language.name) }
+    }
+
     saved.shortlist.retain(feature => saved.book.kind_of(feature) == :feature)
     gone = @answers.choices().filter(choice => saved.book.kind_of(choice) != @book.kind_of(choice))
     saved.answers = @answers.with_only([], among: gone)
@@ -68,6 +75,19 @@ pub fn Estimate.with_book(self, newer: RateBook) -> Estimate {
     saved.book = @book.extended_by(newer)
   }
 
+  restore(saved)
+}
+
+// Returns this estimate with a language ticked, which the rate book needn't list.
+pub fn Estimate.with_language(self, typed: Name) -> Estimate {
+  var saved = @to_saved()
+  key = unicode.name_key(typed)
+  listed = @book.languages.first_where(language => unicode.name_key(language.name) == key)
+  if listed is none and not saved.book.add_language(typed) {
+    fail InvalidEstimate { reason: "The rate book can't price {typed} as a language." }
+  }
+
+  saved.answers = @answers.changed(listed?.name else typed, 1)
   restore(saved)
 }
 

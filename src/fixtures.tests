@@ -10,7 +10,7 @@ pub const book_json = `
     "agency": "Test Agency", "currency": "$", "hourly_rates": {"Developer": 10},
     "every_app_needs": ["setup"],
     "platforms": [{"name": "iOS", "needs": ["store"]}, {"name": "Web"}],
-    "languages": [{"name": "French", "needs": ["translate"]}],
+    "languages": [{"name": "French", "needs": ["translate"]}], "other_language_needs": ["translate"],
     "screens": [{"name": "Forms", "needs": ["form"]}],
     "features": [
       {"name": "Chat", "needs": ["chat"]},

@@ -33,6 +33,7 @@ pub fn show(edit app: App) {
   })
 
   if rows.get(app.question_row) is some(:choice(kind, name)) { choice_keys(edit app, kind, name) }
+  if ui.is_pressed(:char('l'), help: "language") { app.entry = Entry { field: :language } }
 }
 
 fn form(edit app: App, rows: [Row]) {

@@ -11,6 +11,8 @@ pub data RateBook {
   every_app_needs: List<Text> = [],
   platforms: List<Choice> = [],
   languages: List<Choice> = [],
+  // What a language needs if it's typed in at the meeting. Without this, none can be.
+  other_language_needs: List<Text>? = none,
   screens: List<Choice> = [],
   features: List<Choice> = [],
   work: List<Work>,
@@ -89,6 +91,14 @@ pub fn RateBook.extended_by(self, newer: RateBook) -> RateBook {
   book.features += @missing(newer.features)
   book.work += newer.work.filter(work => not @work.any(known => known.id == work.id))
   book
+}
+
+// Returns false if the book doesn't price other languages, or already has a choice of that name.
+pub fn RateBook.add_language(edit self, name: Name) -> Bool {
+  needs = @other_language_needs else return false
+  if @kind_of(name) is not none { return false }
+  @languages.push(Choice { name, needs })
+  true
 }
 
 fn RateBook.missing(self, choices: [Choice]) -> List<Choice> {

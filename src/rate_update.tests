@@ -49,3 +49,9 @@ test "a signed estimate doesn't mix currencies" {
   offer(edit app, RateBook { ..next_years_book(), currency: "€" })
   expect app.newer_book is none and app.notice.contains("another currency")
 }
+
+test "a language that was typed in is kept, and priced by the new book" {
+  draft = estimate_of(["Web"]).with_language("Welsh")
+  expect draft.with_book(fixtures.book()) == draft
+  expect draft.with_book(next_years_book()).saving("Welsh") == 140
+}
