@@ -17,7 +17,8 @@ fn items_for(estimate: Estimate, choice: Str) -> List<Item> {
 
   var items = Map<(Share, Text), Item>()
   for piece in estimate.pieces {
-    is_involved = piece.needed_by.has(choice) or piece.is_sized_by(choice)
+    is_involved = piece.needs.any(need => need.choice == choice)
+      or piece.needed_units(with_it) != piece.needed_units(without_it)
     if not is_involved or piece.needed_units(with_it) == 0 { continue }
 
     own_units = piece.charged_units(with_it) - piece.charged_units(without_it)
@@ -32,7 +33,7 @@ fn items_for(estimate: Estimate, choice: Str) -> List<Item> {
       if units == 0 { continue }
       edit item = items.get_or_insert((share, piece.id.work), Item { share, name: piece.name })
       item.amount += piece.unit_price * units
-      if piece.is_always_needed { item.also_for.push_unique("every app") }
+      if piece.is_base_work(without_it) { item.also_for.push_unique("every app") }
       for other in piece.users(without_it) { item.also_for.push_unique(other) }
     }
   }

@@ -92,7 +92,7 @@ fn features(estimate: Estimate) -> Text {
 }
 
 fn group_of(piece: Piece, answers: Answers) -> Group {
-  if piece.is_always_needed {
+  if piece.is_base_work(answers) {
     :base
   } else if piece.users(answers).size > 1 {
     :shared
@@ -190,7 +190,7 @@ fn still_needed_rows(estimate: Estimate, signed: Version) -> List<List<Text>> {
     has_lost_user = piece.users(signed.answers).any(choice => not estimate.answers.has(choice))
     units = min(piece.needed_units(signed.answers), piece.needed_units(estimate.answers))
     if has_lost_user and units > 0 {
-      users = if piece.is_always_needed {
+      users = if piece.is_base_work(estimate.answers) {
         "every app"
       } else {
         piece.users(estimate.answers).join(", ")

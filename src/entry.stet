@@ -5,6 +5,7 @@ import ./answers { Count, max_count }
 import ./app { App, Field }
 import ./estimate { Estimate }
 import ./money
+import ./rate_book { Name }
 import ./styles
 
 type InvalidEntry { advice: Text }
@@ -48,9 +49,8 @@ fn store(edit app: App, field: Field, typed: Str) {
         else fail InvalidEntry { advice: "Type an amount such as 85,000 or 85000.50." }
       estimate.budget = budget
     }
-    :language if typed.is_empty() => {}
-    :language => estimate = estimate.with_language(typed) catch e {
-      fail InvalidEntry { advice: e.reason }
+    :language => if Name.of(typed) is some(name) {
+      estimate = estimate.with_language(name) catch e { fail InvalidEntry { advice: e.reason } }
     }
     :screens(kind) => estimate.answer(kind, parse_count(typed, 0, max_count))
     :completed(at) => {

@@ -99,7 +99,9 @@ pub fn Estimate.added_cost(self, choice: Str) -> Money {
 
   claim result >= 0
 
-  pricing.total(@pieces, @answers.changed(choice, @answers.count(choice) + 1)) - @total()
+  more = @answers.changed(choice, @answers.count(choice) + 1)
+  proof pricing.less_never_costs_more(@pieces, @answers, more)
+  pricing.total(@pieces, more) - @total()
 }
 
 // What dropping this choice would take off the total, or for screens, what one fewer would.
@@ -108,7 +110,9 @@ pub fn Estimate.saving(self, choice: Str) -> Money {
 
   claim 0 <= result <= @total() - pricing.completed_value(@pieces)
 
-  @total() - pricing.total(@pieces, @answers.changed(choice, @answers.count(choice) - 1))
+  less = @answers.changed(choice, @answers.count(choice) - 1)
+  proof pricing.less_never_costs_more(@pieces, less, @answers)
+  @total() - pricing.total(@pieces, less)
 }
 
 pub fn Estimate.answer(edit self, choice: Str, count: Count) {

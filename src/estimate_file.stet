@@ -27,13 +27,13 @@ fn Estimate.to_saved(self) -> Saved {
   Saved {
     client: @client,
     budget: @budget,
-    answers: @answers,
-    shortlist: @shortlist,
-    signed: @versions,
+    answers: copy @answers,
+    shortlist: copy @shortlist,
+    signed: copy @versions,
     completed: @pieces
       .filter(piece => piece.completed > 0)
       .map(piece => Completed { piece: piece.id, units: piece.completed }),
-    book: @book,
+    book: copy @book,
   }
 }
 

@@ -11,12 +11,25 @@ pub data Piece {
   id: PieceId,
   name: Text,
   unit_price: Price,
-  // Every choice that needs this piece, whether directly or as groundwork for other work.
-  needed_by: List<Text> = [],
-  is_always_needed: Bool = false,
+  // The piece is needed while any of these applies.
+  needs: List<Need>,
   // The kind of screen that it has a unit for each of. Without one, it's a single unit.
   per_screen: Text? = none,
   completed: Count = 0,
+}
+
+// One reason to do a piece of work, whether for itself or as groundwork.
+pub data Need {
+  // The choice that needs it, or none if every app does.
+  choice: Text?,
+  // The answers also have to include one choice from each of these groups. The groundwork for a
+  // feature's translations, for example, isn't needed until there's a language.
+  only_with: List<List<Text>> = [],
+}
+
+pub fn Need.applies(self, answers: Answers) -> Bool {
+  if @choice is some(choice) and not answers.has(choice) { return false }
+  @only_with.all(group => group.any(other => answers.has(other)))
 }
 
 // Such as "Language check (iOS, French)".
@@ -27,7 +40,12 @@ pub fn Piece.title(self) -> Text {
 
 // The choices among these answers that need the piece.
 pub fn Piece.users(self, answers: Answers) -> List<Text> {
-  @needed_by.filter(choice => answers.has(choice))
+  Set.of(@needs.filter_map(need => if need.applies(answers) { need.choice } else { none }))
+    .into_list()
+}
+
+pub fn Piece.is_base_work(self, answers: Answers) -> Bool {
+  @needs.any(need => need.choice is none and need.applies(answers))
 }
 
 // The units that the piece has if something needs it. That's 0 unless its platform and its language
@@ -39,11 +57,7 @@ pub fn Piece.units(self, answers: Answers) -> Count {
 }
 
 pub fn Piece.needed_units(self, answers: Answers) -> Count {
-  if @is_always_needed or @needed_by.any(choice => answers.has(choice)) {
-    @units(answers)
-  } else {
-    0
-  }
+  if @needs.any(need => need.applies(answers)) { @units(answers) } else { 0 }
 }
 
 pub fn Piece.charged_units(self, answers: Answers) -> Count {
@@ -57,11 +71,6 @@ pub fn Piece.charged_units(self, answers: Answers) -> Count {
 }
 
 pub fn Piece.charge(self, answers: Answers) -> Money { @unit_price * @charged_units(answers) }
-
-// Whether this choice is the piece's platform, language or kind of screen. A feature never is.
-pub fn Piece.is_sized_by(self, choice: Str) -> Bool {
-  @id.platform == choice or @id.language == choice or @per_screen == choice
-}
 
 // The total in cents, for claims that have to hold without supposing that it fits in a Money.
 pub spec fn exact_total(pieces: [Piece], answers: Answers) -> Int {
@@ -102,12 +111,15 @@ pub fn differences(pieces: [Piece], from: Answers, to: Answers) -> List<Differen
 pub proof fn shared_work_stays(
   piece: Piece,
   answers: Answers,
-  kept: Text,
+  kept: Need,
   feature: Text,
   count: Count,
 ) {
-  require piece.needed_by.has(kept), answers.has(kept)
-  require feature != kept, not piece.is_sized_by(feature)
+  require piece.needs.has(kept), kept.applies(answers), kept.choice != feature
+
+  // It's a feature, and not a platform, a language or a kind of screen.
+  require piece.id.platform != feature, piece.id.language != feature, piece.per_screen != feature
+  require every group in kept.only_with { not group.has(feature) }
 
   claim piece.charge(answers.changed(feature, count)) == piece.charge(answers)
   claim piece.charged_units(answers) >= piece.units(answers)
@@ -115,7 +127,7 @@ pub proof fn shared_work_stays(
 
 // **Unneeded work goes.** Once nothing needs a piece, only its completed units are charged.
 pub proof fn unneeded_work_goes(piece: Piece, answers: Answers) {
-  require not piece.is_always_needed, every choice in piece.needed_by { not answers.has(choice) }
+  require every need in piece.needs { not need.applies(answers) }
 
   claim piece.charge(answers) == piece.unit_price * piece.completed
 }
@@ -129,5 +141,7 @@ pub proof fn completed_work_is_paid(pieces: [Piece], answers: Answers) {
 pub proof fn less_never_costs_more(pieces: [Piece], less: Answers, more: Answers) {
   require every choice: Text { less.count(choice) <= more.count(choice) }
 
-  claim total(pieces, less) <= total(pieces, more)
+  claim exact_total(pieces, less) <= exact_total(pieces, more)
+
+  prove every piece in pieces { piece.charged_units(less) <= piece.charged_units(more) }
 }

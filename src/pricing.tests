@@ -1,7 +1,12 @@
 import ./fixtures { ticked }
 
-fn piece(name: Str, unit_price: Price, take needed_by: List<Text>) -> Piece {
-  Piece { id: PieceId { work: name }, name, unit_price, needed_by }
+fn piece(name: Str, unit_price: Price, needed_by: [Str]) -> Piece {
+  Piece {
+    id: PieceId { work: name },
+    name,
+    unit_price,
+    needs: needed_by.map(choice => Need { choice }),
+  }
 }
 
 test "shared work is charged once, and goes with the last feature that needs it" {

@@ -2,7 +2,7 @@
 import json { Json }
 import scan
 import ./money { Price }
-import ./pricing { Piece, PieceId }
+import ./pricing { Need, Piece, PieceId }
 
 pub data RateBook {
   agency: Name,
@@ -108,29 +108,17 @@ fn RateBook.missing(self, choices: [Choice]) -> List<Choice> {
 // Lists every piece of work that any answers could call for, once each.
 pub fn RateBook.pieces(self) -> List<Piece> {
   @check_choices()
-  needs = @needs_by_id()
-  always_needed = with_groundwork(@every_app_needs, needs)
-
-  var users = Map<Text, List<User>>()
-  for kind in Kind.all {
-    for choice in @choices(kind) {
-      for id in with_groundwork(choice.needs, needs) {
-        users.get_or_insert(id, []).push(User { name: choice.name, kind })
-      }
-    }
-  }
-
+  var needs = @needs_by_work()
   var pieces = List<Piece>()
   for work in @work {
     unit_price = @unit_price(work)
-    work_users = users.swap_remove(work.id) else []
+    work_needs = needs.swap_remove(work.id) else []
     for id in @piece_ids(work) {
       pieces.push(Piece {
         id,
         name: work.name,
         unit_price,
-        needed_by: work_users.filter(user => user.needs(id)).map(user => user.name),
-        is_always_needed: always_needed.has(work.id),
+        needs: work_needs.filter(need => @is_for_piece(need, id)),
         per_screen: work.per_screen,
       })
     }
@@ -140,46 +128,71 @@ pub fn RateBook.pieces(self) -> List<Piece> {
   pieces
 }
 
-// A choice that needs some work.
-type User { name: Text, kind: Kind }
-
 // A platform or a language needs only its own piece. If iOS needs a store release for each
 // platform, that doesn't call for one on the web.
-fn User.needs(self, piece: PieceId) -> Bool {
-  match @kind {
-    :platform => piece.platform is none or piece.platform == @name
-    :language => piece.language is none or piece.language == @name
-    :screens | :feature => true
-  }
+fn RateBook.is_for_piece(self, need: Need, piece: PieceId) -> Bool {
+  choice = need.choice else return true
+  not is_another(choice, piece.platform, @platforms)
+    and not is_another(choice, piece.language, @languages)
 }
 
-// Returns these ids with all that they need, directly or not. Work may need other work in a circle.
-fn with_groundwork(ids: [Text], needs: Map<Text, List<Text>>) -> Set<Text> {
-  var found = Set<Text>(), pending = copy ids
-  while pending.pop() is some(id) {
-    if found.add(id) { pending.extend(needs.get(id) else fail unknown_work(id)) }
+fn is_another(choice: Str, own: Text?, of_its_kind: [Choice]) -> Bool {
+  own is some(name) and name != choice and of_its_kind.any(other => other.name == choice)
+}
+
+fn RateBook.needs_by_work(self) -> Map<Text, List<Need>> {
+  work = @work_by_id()
+  var pending = @every_app_needs.map(id => (id, Need { choice: none }))
+  for kind in Kind.all {
+    for choice in @choices(kind) {
+      for id in choice.needs { pending.push((id, Need { choice: choice.name })) }
+    }
   }
 
-  found
+  pending.reverse()  // This keeps each work's needs in the order of the form.
+
+  // Work may need other work in a circle, so each need is followed just once.
+  var needs = Map<Text, List<Need>>(), seen = Set<(Text, Need)>()
+  while pending.pop() is some((id, need)) {
+    if not seen.add((id, need)) { continue }
+    needed = work.get(id) else fail unknown_work(id)
+    for groundwork in needed.needs { pending.push((groundwork, @passed_down(need, needed))) }
+    needs.get_or_insert(id, []).push(need)
+  }
+
+  needs
+}
+
+// Work calls for its groundwork only while there's some of it to do. Platforms don't come into
+// this, since every app that's proposed has one.
+fn RateBook.passed_down(self, need: Need, work: Work) -> Need {
+  var only_with = copy need.only_with
+  if work.per.has(:language) {
+    only_with.push_unique(@languages.map(language => language.name))
+  }
+
+  if work.per_screen is some(kind) { only_with.push_unique([kind]) }
+  only_with.sort()
+  Need { choice: need.choice, only_with }
 }
 
 fn unknown_work(id: Str) -> InvalidBook { InvalidBook { reason: "no work has the id \"{id}\"" } }
 
-fn RateBook.needs_by_id(self) -> Map<Text, List<Text>> {
-  var needs = Map<Text, List<Text>>()
+fn RateBook.work_by_id(self) -> Map<Text, Work> {
+  var by_id = Map<Text, Work>()
   for work in @work {
-    if needs.has(work.id) {
+    if by_id.has(work.id) {
       fail InvalidBook { reason: "the id \"{work.id}\" is used twice" }
     }
 
-    needs[work.id] = work.needs
+    by_id[work.id] = work
   }
 
   for work in @work {
-    if work.needs.first_where(id => not needs.has(id)) is some(id) { fail unknown_work(id) }
+    if work.needs.first_where(id => not by_id.has(id)) is some(id) { fail unknown_work(id) }
   }
 
-  needs
+  by_id
 }
 
 fn RateBook.check_choices(self) {

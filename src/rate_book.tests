@@ -49,8 +49,7 @@ test "a misspelled field, a repeated one or a number out of range is refused wit
 }
 
 test "something needs each piece of the sample book's work" {
-  pieces =
-    sample().pieces().filter(piece => piece.is_always_needed or not piece.needed_by.is_empty())
+  pieces = sample().pieces().filter(piece => not piece.needs.is_empty())
   expect sample().work.all(work => pieces.any(piece => piece.id.work == work.id))
 }
 
@@ -71,18 +70,20 @@ test "matches a plain model, on any web of needs" (
   feature_needs: List<(Index, Index)>,
   wanted: List<Index>,
   repeated: List<Index>,
+  for_each_form: List<Index>,
+  forms: Index,
 ) {
   var generated = RateBook {
     ..book(),
     every_app_needs: [],
     languages: [],
-    screens: [],
+    screens: [Choice { name: "Forms" }],
     features: [],
     work: [],
   }
 
   generated.platforms = [Choice { name: "iOS" }, Choice { name: "Web" }, Choice { name: "TV" }]
-  var answers = ticked(["iOS", "Web"])
+  var answers = ticked(["iOS", "Web"]).changed("Forms", forms)
   for i in 0..5 {
     generated.features.push(Choice { name: "f{i}", needs: ids_needed_by(i, feature_needs) })
     generated.work.push(Work {
@@ -91,11 +92,16 @@ test "matches a plain model, on any web of needs" (
       role: "Developer",
       hours: Hundredths.units(100 * 10.pow(i)),
       per: if repeated.has(i) { [:platform] } else { [] },
+      per_screen: if for_each_form.has(i) { "Forms" } else { none },
       needs: ids_needed_by(i, work_needs),
     })
 
     if wanted.has(i) { answers = answers.changed("f{i}", 1) }
   }
+
+  units = List.filled_by(5, i => {
+    (if repeated.has(i) { 2 } else { 1 }) * (if for_each_form.has(i) { forms } else { 1 })
+  })
 
   var is_needed = [false; 5]
   for (feature, work) in feature_needs {
@@ -104,15 +110,13 @@ test "matches a plain model, on any web of needs" (
 
   for _ in 0..5 {
     for (work, groundwork) in work_needs {
-      if is_needed[work] { is_needed[groundwork] = true }
+      if is_needed[work] and units[work] > 0 { is_needed[groundwork] = true }
     }
   }
 
   var hours = 0
   for i in 0..5 {
-    if is_needed[i] {
-      hours += 10.pow(i) * if repeated.has(i) { 2 } else { 1 }
-    }
+    if is_needed[i] { hours += 10.pow(i) * units[i] }
   }
 
   expect total(generated.pieces(), answers).units == hours * 1000
@@ -120,4 +124,13 @@ test "matches a plain model, on any web of needs" (
 
 fn ids_needed_by(user: Index, needs: [(Index, Index)]) -> List<Text> {
   needs.filter(need => need.0 == user).map(need => "w{need.1}")
+}
+
+test "work that there's none of doesn't call for its groundwork" {
+  (repeat, choice) = each((`"per": ["language"]`, "French"), (`"per_screen": "Forms"`, "Forms"))
+  pieces = edited_book(`"hours": 25`, "\"hours\": 25, {repeat}, \"needs\": [\"accounts\"]").pieces()
+  server = pieces.filter(piece => piece.id.work == "server")
+  expect total(server, ticked(["Web", "Map"])) == 0
+  expect total(server, ticked(["Web", choice])) == 0
+  expect total(server, ticked(["Web", "Map", choice])) == 3000
 }
