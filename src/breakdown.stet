@@ -61,6 +61,7 @@ table title(share: Share, count: Int) -> Str {
   :own       | 1 => "Dropping it saves"
   :own       | _ => "Dropping all saves"
   :shared    | _ => "Shared, charged once"
+  :completed | 0 => "Already completed"
   :completed | _ => "Completed, no credit"
 }
 

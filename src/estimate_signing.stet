@@ -20,7 +20,7 @@ pub fn Estimate.obstacle(self) -> Refusal? {
   if @lacks_platform() { :no_platform } else { none }
 }
 
-fn Estimate.lacks_platform(self) -> Bool {
+pub fn Estimate.lacks_platform(self) -> Bool {
   not @book.platforms.is_empty()
     and not @book.platforms.any(platform => @answers.has(platform.name))
 }

@@ -15,6 +15,7 @@ test "completed work comes out of a feature's saving, and is free to add again" 
   expect screen.shows("Chat drop -$2,400.00") and screen.shows("Completed, no credit $3,000.00")
   screen.press(" ")
   expect screen.shows("change -$2,400.00") and screen.shows("Chat add +$2,400.00")
+  expect screen.shows("Already completed $3,000.00")
   screen.press("4")
   expect screen.shows("[x] Server no longer needed")
 }

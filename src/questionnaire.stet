@@ -21,8 +21,14 @@ fn rows_of(book: RateBook) -> List<Row> {
 
 pub fn show(edit app: App) {
   rows = rows_of(app.estimate.book)
+  title = if app.estimate.lacks_platform() {
+    "Tick a platform to see full prices"
+  } else {
+    "What should the app have?"
+  }
+
   ui.row(() => {
-    ui.panel("What should the app have?", width: :percent(55), () => form(edit app, rows))
+    ui.panel(title, width: :percent(55), () => form(edit app, rows))
     if rows.get(app.question_row) is some(:choice(_, name)) {
       ui.panel(
         name,
@@ -62,6 +68,8 @@ fn choice_row(estimate: Estimate, kind: Kind, name: Str) {
     )
     if kind is :screens and count < max_count {
       ui.label("next {estimate.format_change(estimate.added_cost(name))}")
+    } else if kind is :screens {
+      ui.label("one fewer {estimate.format(-estimate.saving(name))}")
     } else if count > 0 {
       ui.label("drop {estimate.format(-estimate.saving(name))}", style: styles.good)
     } else {

@@ -18,7 +18,7 @@ test "+ and - count screens, and stop at the ends of the range" {
   expect screen.shows("2 Forms next +$20.00") and screen.shows("Total $1,040.00")
   screen.app.estimate.answer("Forms", 9998)
   screen.press("++")
-  expect screen.shows("9999 Forms")
+  expect screen.shows("9999 Forms one fewer -$20.00")
 }
 
 test "the selection steps over headings" {
@@ -29,4 +29,11 @@ test "the selection steps over headings" {
   expect screen.selection().contains("French")
   screen.press(up)
   expect screen.selection().contains("Web")
+}
+
+test "it warns that prices are incomplete until a platform is ticked" {
+  var screen = Screen.new(estimate_of([]))
+  expect screen.shows("Tick a platform")
+  screen.press(" ")
+  expect not screen.shows("Tick a platform")
 }
