@@ -1,9 +1,7 @@
-// Types into the built program, PROGRAM, on a terminal of its own, and checks what it draws.
-//
-// Keep this to starting, a key or two and quitting. Test whole screens with a ui.Session.
+// Types into the built program, PROGRAM, on a terminal of its own.
 import exec
+import io
 import net
-import settings
 import tasks
 import extra/tui
 
@@ -15,8 +13,8 @@ fn wait_for(terminal: net.Conn, edit screen: tui.Pane, text: Str) {
   }
 }
 
-fn main() {
-  program = settings.program("PROGRAM") else panic("PROGRAM isn't set")
+// Each step is some keys to type, and the text that they should bring up.
+fn run_session(command: Command, steps: [(Str, Str)]) {
   options = exec.Start {
     input: :terminal,
     output: :terminal,
@@ -25,15 +23,60 @@ fn main() {
     input_permit: exec.any_input(),
   }
 
-  :started(child) = exec.start("{program} acme", options) else panic("it didn't start")
+  :started(child) = exec.start(command, options) else panic("it didn't start")
   terminal = Exec.stream(child, :input) else panic("it has no terminal")
   var screen = tui.Pane.new(80, 24, 0)
-  wait_for(terminal, edit screen, "[ ] iOS")
-  terminal.add(" ".bytes)
-  wait_for(terminal, edit screen, "[x] iOS")
+  wait_for(terminal, edit screen, "Total")
+  for (keys, text) in steps {
+    terminal.add(keys.bytes)
+    wait_for(terminal, edit screen, text)
+  }
+
   terminal.add("q".bytes)
 
   // Read to the end, since it can't end while the terminal's buffer is full.
   while tasks.limit_waits(10s, () => terminal.next()) is not none {}
   if not exec.wait_for_end(child) is :exited(0) { panic("it didn't end cleanly") }
+}
+
+// Far larger than an agency's book: 300 features on 4 platforms, each built on an earlier feature.
+fn large_book() -> Text {
+  platforms = List.filled_by(4, i => `{"name": "Platform #"}`.replace("#", "{i}"))
+  features = List.filled_by(300, i => `{"name": "Feature #", "needs": ["#"]}`.replace("#", "{i}"))
+  work = List.filled_by(300, i => {
+    `{"id": "#", "name": "Work #", "role": "A", "hours": 1, "per": ["platform"], "needs": ["^"]}`
+      .replace("#", "{i}")
+      .replace("^", "{i / 2}")
+  })
+
+  """
+    \{"agency": "Large", "currency": "$", "hourly_rates": \{"A": 100},
+      "platforms": [{platforms.join(",")}], "features": [{features.join(",")}],
+      "work": [{work.join(",")}]}
+    """
+}
+
+fn main() {
+  program = Env.get("PROGRAM") else panic("PROGRAM isn't set")
+
+  // Sign for iOS and Analytics, and complete the work for Analytics.
+  run_session("{program} acme", [
+    (" ", "[x] iOS"),
+    ("\x1b[F cAcme\r3sy", "Signed $11,500.00"),
+    ("4\x1b[F y", "Completed so far: $1,000.00"),
+  ])
+
+  // Later, dropping it saves nothing.
+  run_session("{program} acme", [("\x1b[F ", "change $0.00"), ("3w", "Wrote change-1.txt")])
+  if not io.read_text("acme/change-1.txt").contains("because it's completed") {
+    panic("the change order doesn't list the completed work")
+  }
+
+  io.save("large.json", large_book())
+  run_session("{program} large --rates large.json", [
+    (" \x1b[F ", "Total $1,000.00"),
+    ("o\x1b[A".repeat(8) + "2", "256 combinations"),
+    ("\x1b[F\r", "Total $0.00"),
+    ("\x1b[H\rcLarge\r3sy4", "Completed so far"),
+  ])
 }
