@@ -1,8 +1,8 @@
 # Notes
 
 ## Open questions
-- **Which rates price a change?** The spec doesn't say. The signed ones do, however much later the change comes.
-- **Can work be un-completed?** That would credit it back, so it can't, and the program asks before it records any.
+- **Which rates price a change?** The spec doesn't say. The signed ones do, however much later the change comes. Work that a newer rate book adds is priced at them too, unless its role is new.
+- **Can work be un-completed?** That would credit it back, so it can't, and the program asks before it records any. A slip has to be taken out of `completed` in estimate.json by hand.
 - **What about work that's half done?** A piece of work, or one screen of it, is either completed or not. Until it's marked, dropping it credits it in full.
 
 ## Rules that must always hold
@@ -13,3 +13,17 @@
 5. A combination shown as within the budget really is, and picking it gives the total that was shown.
 6. The signed price doesn't move. A change costs the new total less the signed one, and its lines add up to that.
 7. What I entered in the meeting isn't lost or overwritten.
+
+## Other rules
+- The app's first language is in the base price. The languages on the form are extra ones.
+- A unit of work costs its hours times its role's rate, rounded half up to the cent. There's no tax or discount.
+- Work for one platform or language never pays for another's. A platform or a language that needs such work needs only its own piece.
+- Per-language or per-screen work calls for its groundwork only while there's such a language or screen. Per-platform work does even with no platform ticked.
+- A screen count is at most 9,999. A budget, or one of each piece of work in a rate book, is at most a trillion.
+- Up to eight features are optional at once. Combinations within the budget come first, by most features and then lowest price, and the rest follow by price.
+- A proposal needs a client's name and, if the book has any, a platform.
+- Signing writes the document again, and fails if it can't. A signed document is never written over, but an unsigned one is.
+- Only work that has been signed for can be marked completed. Completed work that was dropped is free to add back.
+- An estimate keeps the rate book that it began with. If `--rates` names a different one, `r` offers it. A draft takes all of it, and loses the choices that have gone, apart from ticked languages, which are priced as typed ones. A signed estimate takes only new choices, work and roles, and only in the same currency.
+- A change is saved within a fifth of a second, and at exit. If saving fails, the screen says so and it's tried again. If it fails at exit, the estimate is printed and the exit code is 1.
+- Only one copy of the program can have a folder open. An estimate that can't be read is refused and left as it is.
