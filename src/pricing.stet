@@ -28,6 +28,10 @@ pub data Need {
 }
 
 pub fn Need.applies(self, answers: Answers) -> Bool {
+  // A dropped choice needs nothing, and a chosen one needs all of its unconditional work.
+  claim if @choice is some(name) and answers.count(name) == 0 { not result }
+  claim if @choice is some(name) and answers.count(name) > 0 and @only_with.is_empty() { result }
+
   if @choice is some(choice) and not answers.has(choice) { return false }
   @only_with.all(group => group.any(other => answers.has(other)))
 }
@@ -51,6 +55,8 @@ pub fn Piece.is_base_work(self, answers: Answers) -> Bool {
 // The units that the piece has if something needs it. That's 0 unless its platform and its language
 // are ticked.
 pub fn Piece.units(self, answers: Answers) -> Count {
+  claim if @id.platform is none and @id.language is none and @per_screen is none { result == 1 }
+
   if @id.platform is some(platform) and not answers.has(platform) { return 0 }
   if @id.language is some(language) and not answers.has(language) { return 0 }
   if @per_screen is some(kind) { answers.count(kind) } else { 1 }

@@ -84,6 +84,7 @@ fn ask_to_complete(edit app: App, at: Size, units: Count) {
   value = app.estimate.format(piece.unit_price * units)
   explanation = "{piece.title()}{screens}\nIts {value} will never be credited back."
   if confirm.ask(edit app, "Is this work completed?", explanation) {
+    // allow(slow-guard): it runs once, when the producer agrees.
     app.estimate.complete(at, units)
   }
 }
