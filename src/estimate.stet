@@ -30,6 +30,9 @@ pub type Estimate {
       and every at in 0..(old @versions).size { identical(@versions[at], (old @versions)[at]) }
   }
 
+  // **Only signed work is completed,** and no more of it than some version was signed for.
+  claim every piece in @pieces { was_signed_for(piece, piece.completed, @versions) }
+
   // **Completed work stays completed,** at the same price.
   claim every method {
     @pieces.size == (old @pieces).size and every at in 0..@pieces.size {

@@ -42,3 +42,36 @@ test "a signed estimate is refused if its rates have been edited" {
     saved.to_json().replace(`"hours": 25`, `"hours": 26`)
   ) fails InvalidEstimate { reason: "its rates don't give the price that was signed" }
 }
+
+// Reads the estimate back as if its completed work had been typed into the file.
+fn with_completed(estimate: Estimate, piece: PieceId, units: Count) -> Estimate {
+  edited = Saved { ..estimate.to_saved(), completed: [Completed { piece, units }] }
+  Estimate.from_json(json.encode(edited))
+}
+
+test "a file can't have work that's done once completed five times" {
+  estimate = each(estimate_of(["Web"]), fixtures.signed_estimate(["Web"]))
+  expect with_completed(estimate, PieceId { work: "setup" }, each(2, 5)) fails InvalidEstimate {
+    reason: `more of "Setup" is completed than was signed for`,
+  }
+}
+
+test "a file can only have completed work that was signed for" {
+  forms = PieceId { work: "form", platform: "Web" }
+  expect with_completed(estimate_of(["Web", "Forms"]), forms, 1) fails InvalidEstimate { .. }
+
+  signed = fixtures.signed_estimate(["Web"], forms: 3)
+  expect pricing.completed_value(with_completed(signed, forms, 3).pieces) == 60
+  expect with_completed(signed, forms, 4) fails InvalidEstimate { .. }
+  expect with_completed(signed, PieceId { work: each("map", "unknown") }, 1) fails InvalidEstimate {
+    ..,
+  }
+}
+
+test "work that was completed and then dropped from the signed scope is read back" {
+  var estimate = fixtures.signed_estimate(["Web", "Map"])
+  estimate = with_completed(estimate, PieceId { work: "map" }, 1)
+  estimate.toggle("Map")
+  estimate.sign(fixtures.today())
+  expect estimate.total() == 1250 and Estimate.from_json(estimate.to_json()) == estimate
+}

@@ -39,7 +39,7 @@ fn Estimate.to_saved(self) -> Saved {
 
 fn restore(take saved: Saved) -> Estimate {
   var pieces = saved.book.pieces() catch e { fail InvalidEstimate { reason: e.reason } }
-  restore_completed(edit pieces, saved.completed)
+  restore_completed(edit pieces, saved.completed, saved.signed)
   check_answers(saved.answers, saved.book)
   check_shortlist(saved.shortlist, saved.book)
   if saved.signed.last() is some(version) {
@@ -60,7 +60,7 @@ fn restore(take saved: Saved) -> Estimate {
   }
 }
 
-fn restore_completed(edit pieces: List<Piece>, completed: [Completed]) {
+fn restore_completed(edit pieces: List<Piece>, completed: [Completed], versions: [Version]) {
   units = Map.of(completed, work => (work.piece, work.units))
   if pieces.count(piece => units.has(piece.id)) != completed.size {
     fail InvalidEstimate {
@@ -68,7 +68,16 @@ fn restore_completed(edit pieces: List<Piece>, completed: [Completed]) {
     }
   }
 
-  for edit piece in pieces { piece.completed = units.get(piece.id) else 0 }
+  for edit piece in pieces {
+    done = units.get(piece.id) else 0
+    if not was_signed_for(piece, done, versions) {
+      fail InvalidEstimate {
+        reason: "more of \"{piece.title()}\" is completed than was signed for",
+      }
+    }
+
+    piece.completed = done
+  }
 }
 
 fn check_answers(given: Answers, book: RateBook) {

@@ -48,6 +48,11 @@ pub fn Estimate.signed_units(self, at: Size) -> Count {
   if @signed() is some(version) { @pieces[at].charged_units(version.answers) } else { 0 }
 }
 
+// Any version will do, since work may have been completed and then dropped.
+fn was_signed_for(piece: Piece, units: Count, versions: [Version]) -> Bool {
+  units == 0 or versions.any(version => piece.needed_units(version.answers) >= units)
+}
+
 // Records that this many units of the piece are now completed in all.
 pub fn Estimate.complete(edit self, at: Size, units: Count) {
   require at < @pieces.size, @pieces[at].completed < units <= @signed_units(at)

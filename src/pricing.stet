@@ -16,7 +16,7 @@ pub data Piece {
   // The kind of screen that it has a unit for each of. Without one, it's a single unit.
   per_screen: Text? = none,
   completed: Count = 0,
-}
+} where per_screen is not none or completed <= 1
 
 // One reason to do a piece of work, whether for itself or as groundwork.
 pub data Need {
@@ -68,7 +68,7 @@ pub fn Piece.needed_units(self, answers: Answers) -> Count {
 
 pub fn Piece.charged_units(self, answers: Answers) -> Count {
   // **Charged once,** however many choices need it.
-  claim if @per_screen is none and @completed <= 1 { result <= 1 }
+  claim if @per_screen is none { result <= 1 }
 
   // **Never credited back,** whatever the answers are.
   claim result >= @completed
