@@ -22,7 +22,7 @@
 - A screen count is at most 9,999. A budget, or one of each piece of work in a rate book, is at most a trillion.
 - Up to eight features are optional at once. Combinations within the budget come first, by most features and then lowest price, and the rest follow by price.
 - A proposal needs a client's name and, if the book has any, a platform.
-- Signing writes the document again, and fails if it can't. A signed document is never written over, but an unsigned one is.
+- Signing writes the document again and saves the estimate before the screen says "Signed", and fails if it can't do both. A signed document is never written over, but an unsigned one is. No document is written while the estimate can't be saved.
 - Only work that has been signed for can be marked completed. A file with more completed than any version was signed for is refused. Completed work that was dropped is free to add back.
 - An estimate keeps the rate book that it began with. If `--rates` names a different one, `r` offers it. A draft takes all of it, and loses the choices that have gone, apart from ticked languages, which are priced as typed ones. A signed estimate takes only new choices, work and roles, and only in the same currency.
 - A change is saved within a fifth of a second, and at exit. If saving fails, the screen says so and it's tried again. If it fails at exit, the estimate is printed and the exit code is 1.

@@ -13,8 +13,16 @@ pub fn file_name(version: Size) -> Text {
   if version == 0 { "proposal.txt" } else { "change-{version}.txt" }
 }
 
+pub proof fn file_names_differ(a: Size, b: Size) {
+  require a != b
+
+  claim file_name(a) != file_name(b)
+}
+
 // The document for the client to sign next.
 pub fn next(estimate: Estimate, today: Date) -> Document {
+  claim result.file_name == file_name(estimate.versions.size)
+
   text = if estimate.signed() is some(signed) {
     change_order(estimate, signed, today)
   } else {

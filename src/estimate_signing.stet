@@ -27,8 +27,11 @@ pub fn Estimate.lacks_platform(self) -> Bool {
 
 pub fn Estimate.sign(edit self, date: Date) {
   claim succeeds == ((old self).obstacle() is none)
+  claim @versions.size == (old @versions).size + if succeeds { 1 } else { 0 }
   claim if succeeds {
-    @signed() is some(version) and version.total == (old self).total()
+    @signed() is some(version)
+      and version.total == (old self).total()
+      and identical(version.answers, old @answers)
   }
 
   if @obstacle() is some(refusal) { fail refusal }

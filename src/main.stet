@@ -24,6 +24,19 @@ data Options {
 
 Options is cli.Cli { folder as "FOLDER", rates as "--rates FILE" }
 
+// Nothing can sign or write a file without going through storage's rules.
+claim never uses Estimate.sign except [storage.sign]
+
+claim never uses storage.save_document except [storage.write_document]
+
+claim never uses files except [
+  files.read,
+  io.make_folders,
+  io.lock,
+  storage.save,
+  storage.save_document,
+]
+
 // How long the program has to finish after a signal such as SIGTERM.
 const time_to_stop = 5s
 

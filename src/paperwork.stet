@@ -19,32 +19,27 @@ pub fn show(edit app: App, folder: Path, today: Date) {
     document.file_name,
     () => ui.scroll_list("document", lines.size, at => ui.text(lines[at])),
   )
-  if ui.is_pressed(:char('w'), help: "write the file") { _ = write(edit app, folder, document) }
-  if ui.is_pressed(:char('s'), help: "sign") {
-    if app.estimate.obstacle() is some(refusal) {
-      app.notice = refusal.message
-    } else {
-      app.pending = :sign
-    }
+  if ui.is_pressed(:char('w'), help: "write the file") and is_ready(edit app) {
+    write(edit app, folder, today)
   }
 
+  if ui.is_pressed(:char('s'), help: "sign") and is_ready(edit app) { app.pending = :sign }
   if app.estimate.has_changes() and ui.is_pressed(:char('d'), help: "discard") {
     app.pending = :discard_changes
   }
 
-  if app.pending == :sign { ask_to_sign(edit app, folder, document, today) }
+  if app.pending == :sign { ask_to_sign(edit app, folder, today) }
   if app.pending == :discard_changes { ask_to_discard(edit app) }
 }
 
-fn ask_to_sign(edit app: App, folder: Path, document: documents.Document, today: Date) {
+fn ask_to_sign(edit app: App, folder: Path, today: Date) {
   price = app.estimate.format(app.estimate.total())
   explanation =
     "This fixes the price at {price}. Later changes are priced against it, at the same rates."
 
-  // The document is written first, so that the file is always the version that was signed.
-  if confirm.ask(edit app, "Has the client signed?", explanation)
-      and write(edit app, folder, document) {
-    app.estimate.sign(today) catch _ { panic("an estimate that can be written can be signed") }
+  if confirm.ask(edit app, "Has the client signed?", explanation) and is_ready(edit app) {
+    app.notice = wrote(app.estimate, folder)
+    storage.sign(folder, edit app, today) catch e { app.notice = "Not written: {e}" }
   }
 }
 
@@ -66,18 +61,18 @@ fn history(estimate: Estimate) {
   })
 }
 
-// Returns whether the document was written, and tells the producer either way.
-fn write(edit app: App, folder: Path, document: documents.Document) -> Bool {
-  if app.estimate.obstacle() is some(refusal) {
-    app.notice = refusal.message
-    return false
-  }
+// Returns whether there's a document to put to the client, and tells the producer why if not.
+fn is_ready(edit app: App) -> Bool {
+  refusal = app.estimate.obstacle() else return true
+  app.notice = refusal.message
+  false
+}
 
-  storage.write_document(folder, document) catch e {
-    app.notice = "Not written: {e}"
-    return false
-  }
+fn write(edit app: App, folder: Path, today: Date) {
+  app.notice = wrote(app.estimate, folder)
+  storage.write_document(folder, edit app, today) catch e { app.notice = "Not written: {e}" }
+}
 
-  app.notice = "Wrote {document.file_name} in {folder.display()}."
-  true
+fn wrote(estimate: Estimate, folder: Path) -> Text {
+  "Wrote {documents.file_name(estimate.versions.size)} in {folder.display()}."
 }

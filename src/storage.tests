@@ -1,8 +1,9 @@
 import sim
-import system { FakeDisk }
-import ./fixtures { estimate_of }
+import system { FakeDisk, FakeLog }
+import ./fixtures { estimate_of, today }
+import ./money
 
-with Fs, Disk, FileInfo, FileControl = FakeDisk.new()
+with Fs, Disk, FileInfo, FileControl = FakeDisk.new(), Log = FakeLog.new()
 
 test "whatever fails, the file holds the old estimate or the new, and the new if it's called saved" {
   io.make_folders("acme")
@@ -20,4 +21,37 @@ test "whatever fails, the file holds the old estimate or the new, and the new if
 
   found = load("acme")
   expect found == app.estimate or (is_unsaved and found == estimate_of(["Web"]))
+}
+
+// Adds a feature and signs for it. It logs the number of each version that the screen would show.
+fn sign_for(feature: Str, edit app: App) {
+  app.estimate.answer(feature, 1)
+  if app.estimate.obstacle() is not none { return }
+  sign("acme", edit app, today()) catch _ { return }
+  Log.line("{app.estimate.versions.size}")
+}
+
+test "whatever fails, a signing that was shown is kept, and each version has its own document" {
+  io.make_folders("acme")
+  var first = App { estimate: estimate_of(["Web"]) }
+  first.estimate.client = "Acme"
+  save_changes("acme", edit first)
+
+  simulate(() => sim.with_crashes(() => {
+    saved = load("acme") catch _ { none } else return
+    var app = App { estimate: saved, saved }
+
+    // If a signing fails, the next one writes the same file with another price.
+    for feature in ["Chat", "Shop"] { sign_for(feature, edit app) }
+  }))
+
+  Disk.restart(Sim.below(9))
+
+  versions = load("acme")?.versions else panic("the estimate is lost")
+  expect Log.lines.all(line => line.to_int() is some(shown) and shown <= versions.size)
+  for at, version in versions {
+    price = money.format(version.total, "$")
+    text = io.read_text("acme/{documents.file_name(at)}")
+    expect text.contains(if at == 0 { "Total: {price}" } else { "{price}\n\nAccepted by" })
+  }
 }
