@@ -7,6 +7,14 @@ pub data Combination { features: List<Text>, total: Money, is_within_budget: Boo
 // Those within the budget come first, from the most features to the fewest, and the cheapest first
 // among equals. The rest follow, starting with the nearest miss.
 pub fn ranked(estimate: Estimate) -> List<Combination> {
+  // Whichever of the optional features a client wants, there's a row for just those.
+  claim every wanted: List<Text> {
+    any row in result {
+      row.features == estimate.shortlist.filter(name => wanted.has(name))
+    }
+  }
+
+  claim result.size == 1 << estimate.shortlist.size
   claim every row in result { row.total == estimate.total_with(row.features) }
   claim if estimate.budget is some(budget) {
     every row in result { row.is_within_budget == (row.total <= budget) }
@@ -22,7 +30,18 @@ pub fn ranked(estimate: Estimate) -> List<Combination> {
 }
 
 fn subsets(features: [Text]) -> List<List<Text>> {
+  claim result.size == 1 << features.size
+  claim every wanted: List<Text> { result.has(features.filter(name => wanted.has(name))) }
+
   var found: List<List<Text>> = [[]]
-  for feature in features { found += found.map(subset => subset + [feature]) }
+  for at, feature in features {
+    invariant found.size == 1 << at
+    invariant every wanted: List<Text> {
+      found.has(features[..at].filter(name => wanted.has(name)))
+    }
+
+    found += found.map(subset => subset + [feature])
+  }
+
   found
 }

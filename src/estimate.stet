@@ -137,10 +137,30 @@ pub fn Estimate.answer(edit self, choice: Str, count: Count) {
 }
 
 pub fn Estimate.toggle(edit self, choice: Str) {
+  claim @answers.count(choice) == if (old @answers).count(choice) == 0 { 1 } else { 0 }
+  claim every other: Text {
+    other == choice or @answers.count(other) == (old @answers).count(other)
+  }
+
+  // **True prices,** for the key that ticks and unticks.
+  claim if (old @answers).count(choice) == 0 {
+    @total() == (old self).total() + (old self).added_cost(choice)
+  }
+
+  claim if (old @answers).count(choice) == 1 {
+    @total() == (old self).total() - (old self).saving(choice)
+  }
+
   @answer(choice, if @answers.has(choice) { 0 } else { 1 })
 }
 
 pub fn Estimate.toggle_optional(edit self, feature: Str) {
+  claim identical(self, Estimate { ..old self, shortlist: @shortlist })
+  claim fails == (not (old @shortlist).has(feature) and (old @shortlist).size == 8)
+  claim every name: Text {
+    (@shortlist.has(name) != (old @shortlist).has(name)) == (succeeds and name == feature)
+  }
+
   if @shortlist.has(feature) { return @shortlist.retain(other => other != feature) }
   if @shortlist.size == max_shortlist { fail Refusal.shortlist_full }
   @shortlist.push(feature)
@@ -157,6 +177,15 @@ pub fn Estimate.total_with(self, features: [Text]) -> Money {
 
 pub fn Estimate.pick(edit self, features: [Text]) {
   claim @total() == (old self).total_with(features)
+  claim every feature in @shortlist {
+    @answers.count(feature) == if features.has(feature) { 1 } else { 0 }
+  }
+
+  // Nothing else changes.
+  claim identical(self, Estimate { ..old self, answers: @answers })
+  claim every other: Text {
+    @shortlist.has(other) or @answers.count(other) == (old @answers).count(other)
+  }
 
   @answers = @answers_with(features)
 }

@@ -39,7 +39,9 @@ pub fn Estimate.sign(edit self, date: Date) {
 }
 
 pub fn Estimate.discard_changes(edit self) {
-  claim if @signed() is some(version) { @total() == version.total }
+  claim if @signed() is some(version) {
+    identical(@answers, version.answers) and @total() == version.total
+  }
 
   if @signed() is some(version) { @answers = version.answers }
 }
@@ -61,6 +63,7 @@ pub fn Estimate.complete(edit self, at: Size, units: Count) {
   require at < @pieces.size, @pieces[at].completed < units <= @signed_units(at)
 
   claim @pieces[at].completed == units
+  claim every other, piece in old @pieces { other == at or identical(@pieces[other], piece) }
 
   @pieces[at].completed = units
 }

@@ -55,7 +55,11 @@ pub fn Piece.is_base_work(self, answers: Answers) -> Bool {
 // The units that the piece has if something needs it. That's 0 unless its platform and its language
 // are ticked.
 pub fn Piece.units(self, answers: Answers) -> Count {
-  claim if @id.platform is none and @id.language is none and @per_screen is none { result == 1 }
+  spec is_in_scope = (@id.platform is not some(name) or answers.count(name) > 0)
+    and (@id.language is not some(name) or answers.count(name) > 0)
+  claim if not is_in_scope { result == 0 }
+  claim if is_in_scope and @per_screen is none { result == 1 }
+  claim if is_in_scope and @per_screen is some(kind) { result == answers.count(kind) }
 
   if @id.platform is some(platform) and not answers.has(platform) { return 0 }
   if @id.language is some(language) and not answers.has(language) { return 0 }
