@@ -1,4 +1,6 @@
+import random
 import ./fixtures { book, edited_book, ticked }
+import ./model
 import ./pricing { total }
 
 test "groundwork that's reached by two routes is charged once" {
@@ -133,4 +135,19 @@ test "work that there's none of doesn't call for its groundwork" {
   expect total(server, ticked(["Web", "Map"])) == 0
   expect total(server, ticked(["Web", choice])) == 0
   expect total(server, ticked(["Web", "Map", choice])) == 3000
+}
+
+test "each piece is charged as in the model, with needs of every kind" (seed: Int) {
+  var rng = random.new(seed)
+  for round in 0..10 {
+    drawn = if round == 0 { sample() } else { model.random_book(edit rng) }
+    answers = model.random_answers(edit rng, drawn)
+    pieces = drawn.pieces()
+    charged = pieces.filter(piece => piece.charged_units(answers) > 0)
+    jobs = model.jobs(drawn, answers)
+    expect charged.map(
+      piece => (piece.id, Int(piece.charged_units(answers)), piece.unit_price.units)
+    ) == jobs.map(job => (job.id, job.units, job.unit_cents))
+    expect total(pieces, answers).units == model.cents(jobs)
+  }
 }

@@ -1,0 +1,116 @@
+// Generated rate books, and a slow, plain way to price them. It follows NOTES.md, and shares no
+// code with the real pricing.
+import random { Rng }
+import ./answers { Answers }
+import ./pricing { PieceId }
+import ./rate_book { Choice, Hundredths, Kind, RateBook, Repeat, Work }
+
+const work_count = 8
+
+// A small book with any web of needs, including circles and repeats. It's drawn from a seed because
+// a test's own generated books seldom have a long chain of needs.
+pub fn random_book(edit rng: Rng) -> RateBook {
+  RateBook {
+    agency: "Any Agency",
+    currency: "$",
+    hourly_rates: Map.of_pairs([("Design", 99.95), ("Code", 120)]),
+    every_app_needs: random_needs(edit rng),
+    platforms: random_choices(edit rng, ["iOS", "Web"]),
+    languages: random_choices(edit rng, ["French", "German"]),
+    other_language_needs: random_needs(edit rng),
+    screens: random_choices(edit rng, ["Forms", "Lists"]),
+    features: random_choices(edit rng, ["Chat", "Shop", "Map"]),
+    work: List.filled_by(work_count, number => random_work(edit rng, number)),
+  }
+}
+
+fn random_choices(edit rng: Rng, names: [Str]) -> List<Choice> {
+  names.map(name => Choice { name, needs: random_needs(edit rng) })
+}
+
+fn random_needs(edit rng: Rng) -> List<Text> {
+  List.filled_by(rng.below(3), _ => "w{rng.below(work_count)}")
+}
+
+fn random_work(edit rng: Rng, number: Int) -> Work {
+  Work {
+    id: "w{number}",
+    name: "Work {number}",
+    role: if rng.below(2) == 0 { "Design" } else { "Code" },
+    hours: Hundredths.units(if rng.below(10) == 0 { 0 } else { rng.below(5000) }),
+    per: Repeat.all.filter(_ => rng.below(3) == 0),
+    per_screen: match rng.below(5) {
+      0 => "Forms"
+      1 => "Lists"
+      else => none
+    },
+    needs: random_needs(edit rng),
+  }
+}
+
+pub fn random_answers(edit rng: Rng, book: RateBook) -> Answers {
+  var answers = Answers.new()
+  for kind in Kind.all {
+    for choice in book.choices(kind) {
+      if rng.below(2) == 0 { continue }
+      answers = answers.changed(choice.name, if kind is :screens { 1 + rng.below(12) } else { 1 })
+    }
+  }
+
+  answers
+}
+
+// A piece of work that some answers need.
+pub data Job { id: PieceId, title: Text, units: Int, unit_cents: Int }
+
+pub fn jobs(book: RateBook, answers: Answers) -> List<Job> {
+  var found = List<Job>()
+  for work in book.work {
+    units = if work.per_screen is some(kind) { answers.count(kind) } else { 1 }
+    unit_cents = (book.hourly_rates[work.role].units * work.hours.units + 50) / 100
+    for platform in places(work.per.has(:platform), book.platforms, answers) {
+      for language in places(work.per.has(:language), book.languages, answers) {
+        starts = book.every_app_needs
+          + chosen_needs(book.platforms, platform, answers)
+          + chosen_needs(book.languages, language, answers)
+          + chosen_needs(book.screens + book.features, none, answers)
+        if units == 0 or not with_groundwork(book, answers, starts).has(work.id) { continue }
+
+        place = [platform, language].filter_map(name => name).join(", ")
+        title = if place.is_empty() { "{work.name}" } else { "{work.name} ({place})" }
+        found.push(Job { id: PieceId { work: work.id, platform, language }, title, units, unit_cents })
+      }
+    }
+  }
+
+  found
+}
+
+pub fn cents(jobs: [Job]) -> Int { jobs.sum(job => job.units * job.unit_cents) }
+
+fn places(is_repeated: Bool, choices: [Choice], answers: Answers) -> List<Text?> {
+  if not is_repeated { return [none] }
+  choices.filter(choice => answers.count(choice.name) > 0).map(choice => some(choice.name))
+}
+
+// A platform's or a language's piece is only needed by its own.
+fn chosen_needs(choices: [Choice], own: Text?, answers: Answers) -> List<Text> {
+  choices
+    .filter(choice => answers.count(choice.name) > 0 and (own is none or own == choice.name))
+    .flat_map(choice => copy choice.needs)
+}
+
+// Marks needed work until nothing can change.
+fn with_groundwork(book: RateBook, answers: Answers, starts: [Text]) -> Set<Text> {
+  has_language = book.languages.any(language => answers.count(language.name) > 0)
+  var needed = Set.of(starts)
+  for _ in book.work {
+    for work in book.work {
+      if work.per.has(:language) and not has_language { continue }
+      if work.per_screen is some(kind) and answers.count(kind) == 0 { continue }
+      if needed.has(work.id) { needed.extend(work.needs) }
+    }
+  }
+
+  needed
+}
