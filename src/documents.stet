@@ -109,12 +109,24 @@ fn group_of(piece: Piece, answers: Answers) -> Group {
   }
 }
 
+fn listed_work(estimate: Estimate, group: Group) -> List<Piece> {
+  estimate.pieces.filter(piece => {
+    piece.charged_units(estimate.answers) > 0 and group_of(piece, estimate.answers) == group
+  })
+}
+
+// The work that a proposal lists adds up to its price.
+pub proof fn listed_work_adds_up(estimate: Estimate) {
+  claim pricing.exact_total(listed_work(estimate, :base), estimate.answers)
+      + pricing.exact_total(listed_work(estimate, :shared), estimate.answers)
+      + pricing.exact_total(listed_work(estimate, :single), estimate.answers)
+    == estimate.total().units
+}
+
 fn work_rows(estimate: Estimate, group: Group) -> List<List<Text>> {
   var rows = List<List<Text>>()
-  for piece in estimate.pieces {
+  for piece in listed_work(estimate, group) {
     units = piece.charged_units(estimate.answers)
-    if units == 0 or group_of(piece, estimate.answers) != group { continue }
-
     var row: List<Text> = [
       piece.title(),
       quantity(estimate, piece, units),
@@ -134,8 +146,31 @@ fn quantity(estimate: Estimate, piece: Piece, units: Int) -> Text {
   if piece.per_screen is none { "" } else { "{units} x {estimate.format(piece.unit_price)}" }
 }
 
-fn change_order(estimate: Estimate, signed: Version, today: Date) -> Text {
+data ChangedWork { added: List<Difference>, credited: List<Difference> }
+
+fn changed_work(estimate: Estimate, signed: Version) -> ChangedWork {
+  // The work that a change order lists adds up to the new total less the signed one.
+  claim if estimate.signed() is some(latest) and identical(latest, signed) {
+    result.added.sum(line => line.amount.units) + result.credited.sum(line => line.amount.units)
+      == pricing.exact_total(estimate.pieces, estimate.answers) - signed.total.units
+  }
+
+  claim every line in result.added { line.amount >= 0 }
+  claim every line in result.credited { line.amount <= 0 }
+
   lines = pricing.differences(estimate.pieces, signed.answers, estimate.answers)
+  prove every line in lines { line.units != 0 or line.amount == 0 }
+  prove lines.filter(line => line.units > 0).sum(line => line.amount.units)
+    + lines.filter(line => line.units < 0).sum(line => line.amount.units)
+    == lines.sum(line => line.amount.units)
+  ChangedWork {
+    added: lines.filter(line => line.units > 0),
+    credited: lines.filter(line => line.units < 0),
+  }
+}
+
+fn change_order(estimate: Estimate, signed: Version, today: Date) -> Text {
+  work = changed_work(estimate, signed)
   total = estimate.total()
   summary: List<List<Text>> = [
     ["Signed on {signed.date}", estimate.format(signed.total)],
@@ -145,8 +180,8 @@ fn change_order(estimate: Estimate, signed: Version, today: Date) -> Text {
 
   letterhead("CHANGE ORDER {estimate.versions.size}", estimate, today)
     + section("What changes", change_rows(estimate, signed), [])
-    + difference_section("Work added", estimate, lines.filter(line => line.units > 0))
-    + difference_section("Work credited", estimate, lines.filter(line => line.units < 0))
+    + difference_section("Work added", estimate, work.added)
+    + difference_section("Work credited", estimate, work.credited)
     + section("Not credited, because it's still needed", still_needed_rows(estimate, signed), [
       :left,
       :right,

@@ -61,29 +61,47 @@ pub fn random_answers(edit rng: Rng, book: RateBook) -> Answers {
 }
 
 // A piece of work that some answers need.
-pub data Job { id: PieceId, title: Text, units: Int, unit_cents: Int }
+pub data Job {
+  id: PieceId,
+  title: Text,
+  is_per_screen: Bool,
+  units: Int,
+  unit_cents: Int,
+  is_for_every_app: Bool,
+  users: List<Text>,
+}
 
 pub fn jobs(book: RateBook, answers: Answers) -> List<Job> {
+  base_work = with_groundwork(book, answers, book.every_app_needs)
+  chosen = (book.platforms + book.languages + book.screens + book.features)
+    .filter(choice => answers.count(choice.name) > 0)
+    .map(choice => (choice, with_groundwork(book, answers, choice.needs)))
+
   var found = List<Job>()
   for work in book.work {
-    units = if work.per_screen is some(kind) { answers.count(kind) } else { 1 }
-    unit_cents = (book.hourly_rates[work.role].units * work.hours.units + 50) / 100
     for platform in places(work.per.has(:platform), book.platforms, answers) {
       for language in places(work.per.has(:language), book.languages, answers) {
-        starts = book.every_app_needs
-          + chosen_needs(book.platforms, platform, answers)
-          + chosen_needs(book.languages, language, answers)
-          + chosen_needs(book.screens + book.features, none, answers)
-        if units == 0 or not with_groundwork(book, answers, starts).has(work.id) { continue }
+        users = chosen.filter(((choice, needed)) => {
+          needed.has(work.id)
+            and (platform is none or platform == choice.name or not book.platforms.has(choice))
+            and (language is none or language == choice.name or not book.languages.has(choice))
+        })
 
         place = [platform, language].filter_map(name => name).join(", ")
-        title = if place.is_empty() { "{work.name}" } else { "{work.name} ({place})" }
-        found.push(Job { id: PieceId { work: work.id, platform, language }, title, units, unit_cents })
+        found.push(Job {
+          id: PieceId { work: work.id, platform, language },
+          title: if place.is_empty() { "{work.name}" } else { "{work.name} ({place})" },
+          is_per_screen: work.per_screen is not none,
+          units: if work.per_screen is some(kind) { answers.count(kind) } else { 1 },
+          unit_cents: (book.hourly_rates[work.role].units * work.hours.units + 50) / 100,
+          is_for_every_app: base_work.has(work.id),
+          users: users.map(((choice, _)) => "{choice.name}"),
+        })
       }
     }
   }
 
-  found
+  found.filter(job => job.units > 0 and (job.is_for_every_app or not job.users.is_empty()))
 }
 
 pub fn cents(jobs: [Job]) -> Int { jobs.sum(job => job.units * job.unit_cents) }
@@ -91,13 +109,6 @@ pub fn cents(jobs: [Job]) -> Int { jobs.sum(job => job.units * job.unit_cents) }
 fn places(is_repeated: Bool, choices: [Choice], answers: Answers) -> List<Text?> {
   if not is_repeated { return [none] }
   choices.filter(choice => answers.count(choice.name) > 0).map(choice => some(choice.name))
-}
-
-// A platform's or a language's piece is only needed by its own.
-fn chosen_needs(choices: [Choice], own: Text?, answers: Answers) -> List<Text> {
-  choices
-    .filter(choice => answers.count(choice.name) > 0 and (own is none or own == choice.name))
-    .flat_map(choice => copy choice.needs)
 }
 
 // Marks needed work until nothing can change.

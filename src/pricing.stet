@@ -103,6 +103,11 @@ pub data Difference { piece: Piece, units: Int, amount: Money }
 // Says for each piece what's charged or credited in going from one set of answers to another.
 pub fn differences(pieces: [Piece], from: Answers, to: Answers) -> List<Difference> {
   claim result.sum(line => line.amount) == total(pieces, to) - total(pieces, from)
+  claim result.sum(line => line.amount.units) == exact_total(pieces, to) - exact_total(pieces, from)
+
+  claim every line in result {
+    line.amount.units == line.piece.unit_price.units * line.units
+  }
 
   // No line credits a unit that's completed.
   claim every line in result {
