@@ -161,7 +161,7 @@ fn changed_work(estimate: Estimate, signed: Version) -> ChangedWork {
   lines = pricing.differences(estimate.pieces, signed.answers, estimate.answers)
   prove every line in lines { line.units != 0 or line.amount == 0 }
   prove lines.filter(line => line.units > 0).sum(line => line.amount.units)
-    + lines.filter(line => line.units < 0).sum(line => line.amount.units)
+      + lines.filter(line => line.units < 0).sum(line => line.amount.units)
     == lines.sum(line => line.amount.units)
   ChangedWork {
     added: lines.filter(line => line.units > 0),

@@ -4,6 +4,8 @@ import scan
 import ./money { Price }
 import ./pricing { Need, Piece, PieceId }
 
+part rate_book_rules
+
 pub data RateBook {
   agency: Name,
   currency: Text,
@@ -105,27 +107,49 @@ fn RateBook.missing(self, choices: [Choice]) -> List<Choice> {
   choices.filter(choice => @kind_of(choice.name) is none)
 }
 
-// Lists every piece of work that any answers could call for, once each.
+// Lists every piece of work that any answers could call for.
 pub fn RateBook.pieces(self) -> List<Piece> {
+  // **Each piece is listed once.**
+  claim if succeeds { @is_listed_in(result) }
+  claim if succeeds {
+    every piece in result { piece.completed == 0 }
+  }
+
   @check_choices()
-  var needs = @needs_by_work()
+  needs = @needs_by_work(@work_by_id())
   var pieces = List<Piece>()
-  for work in @work {
-    unit_price = @unit_price(work)
-    work_needs = needs.swap_remove(work.id) else []
-    for id in @piece_ids(work) {
-      pieces.push(Piece {
-        id,
-        name: work.name,
-        unit_price,
-        needs: work_needs.filter(need => @is_for_piece(need, id)),
-        per_screen: work.per_screen,
-      })
+  for at, work in @work {
+    invariant has_distinct_ids(pieces)
+    invariant every piece in pieces {
+      any earlier in @work[..at] { @describes(earlier, piece) }
     }
+
+    invariant every earlier in @work[..at] { @is_covered(earlier, pieces) }
+    invariant every piece in pieces { piece.completed == 0 }
+
+    pieces += @pieces_of(work, needs.get(work.id) else [])
   }
 
   check_sum(pieces)
   pieces
+}
+
+fn RateBook.pieces_of(self, work: Work, needs: [Need]) -> List<Piece> {
+  proved require has_distinct_names(@platforms) and has_distinct_names(@languages)
+
+  claim if succeeds { has_distinct_ids(result) and @is_covered(work, result) }
+  claim if succeeds {
+    every piece in result { @describes(work, piece) and piece.completed == 0 }
+  }
+
+  unit_price = @unit_price(work)
+  @piece_ids(work).map(id => Piece {
+    id,
+    name: work.name,
+    unit_price,
+    needs: needs.filter(need => @is_for_piece(need, id)),
+    per_screen: work.per_screen,
+  })
 }
 
 // A platform or a language needs only its own piece. If iOS needs a store release for each
@@ -140,8 +164,7 @@ fn is_another(choice: Str, own: Text?, of_its_kind: [Choice]) -> Bool {
   own is some(name) and name != choice and of_its_kind.any(other => other.name == choice)
 }
 
-fn RateBook.needs_by_work(self) -> Map<Text, List<Need>> {
-  work = @work_by_id()
+fn RateBook.needs_by_work(self, work: Map<Text, Work>) -> Map<Text, List<Need>> {
   var pending = @every_app_needs.map(id => (id, Need { choice: none }))
   for kind in Kind.all {
     for choice in @choices(kind) {
@@ -179,8 +202,15 @@ fn RateBook.passed_down(self, need: Need, work: Work) -> Need {
 fn unknown_work(id: Str) -> InvalidBook { InvalidBook { reason: "no work has the id \"{id}\"" } }
 
 fn RateBook.work_by_id(self) -> Map<Text, Work> {
+  claim if succeeds { @has_distinct_work() }
+
   var by_id = Map<Text, Work>()
-  for work in @work {
+  for at, work in @work {
+    invariant every earlier in @work[..at] { by_id.has(earlier.id) }
+    invariant every a in 0..at {
+      every b in 0..a { @work[a].id != @work[b].id }
+    }
+
     if by_id.has(work.id) {
       fail InvalidBook { reason: "the id \"{work.id}\" is used twice" }
     }
@@ -196,15 +226,12 @@ fn RateBook.work_by_id(self) -> Map<Text, Work> {
 }
 
 fn RateBook.check_choices(self) {
-  var names = Set<Text>()
-  for kind in Kind.all {
-    for choice in @choices(kind) {
-      if not names.add(choice.name) {
-        fail InvalidBook { reason: "the name \"{choice.name}\" is used twice" }
-      }
-    }
+  claim if succeeds {
+    has_distinct_names(@platforms) and has_distinct_names(@languages)
   }
 
+  var names = Set<Text>()
+  for kind in Kind.all { add_names(edit names, @choices(kind)) }
   for work in @work {
     if work.per_screen is some(name) and @kind_of(name) != :screens {
       fail InvalidBook { reason: "no kind of screen is named \"{name}\"" }
@@ -212,7 +239,25 @@ fn RateBook.check_choices(self) {
   }
 }
 
+fn add_names(edit names: Set<Text>, choices: [Choice]) {
+  claim if succeeds { has_distinct_names(choices) }
+
+  for at, choice in choices {
+    invariant every earlier in choices[..at] { names.has(earlier.name) }
+    invariant has_distinct_names(choices[..at])
+
+    if not names.add(choice.name) {
+      fail InvalidBook { reason: "the name \"{choice.name}\" is used twice" }
+    }
+  }
+}
+
 fn RateBook.unit_price(self, work: Work) -> Price {
+  claim if succeeds {
+    @hourly_rates.get(work.role) is some(hourly)
+      and result.units == (hourly.units * work.hours.units + 50) / 100
+  }
+
   rate: money.Money = @hourly_rates.get(work.role)
     else fail InvalidBook { reason: "there's no hourly rate for \"{work.role}\"" }
   price = rate.mul(work.hours, :half_up) else fail too_expensive()
@@ -220,17 +265,42 @@ fn RateBook.unit_price(self, work: Work) -> Price {
 }
 
 fn RateBook.piece_ids(self, work: Work) -> List<PieceId> {
+  proved require has_distinct_names(@platforms) and has_distinct_names(@languages)
+
+  claim every a in 0..result.size {
+    every b in 0..a { result[a] != result[b] }
+  }
+
+  claim every id: PieceId { result.has(id) == @has_piece(work, id) }
+
+  platforms = repeats(work.per.has(:platform), @platforms)
+  languages = repeats(work.per.has(:language), @languages)
   var ids = List<PieceId>()
-  for platform in repeats(work.per.has(:platform), @platforms) {
-    for language in repeats(work.per.has(:language), @languages) {
-      ids.push(PieceId { work: work.id, platform, language })
+  for at, platform in platforms {
+    invariant every a in 0..ids.size {
+      every b in 0..a { ids[a] != ids[b] }
     }
+
+    invariant every id: PieceId {
+      ids.has(id)
+        == (id.work == work.id and platforms[..at].has(id.platform) and languages.has(id.language))
+    }
+
+    ids += languages.map(language => PieceId { work: work.id, platform, language })
   }
 
   ids
 }
 
 fn repeats(is_repeated: Bool, choices: [Choice]) -> List<Text?> {
+  proved require has_distinct_names(choices)
+
+  claim every a in 0..result.size {
+    every b in 0..a { result[a] != result[b] }
+  }
+
+  claim every place: Text? { result.has(place) == is_place(place, is_repeated, choices) }
+
   if is_repeated { choices.map(choice => some(choice.name)) } else { [none] }
 }
 
