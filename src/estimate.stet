@@ -20,6 +20,8 @@ pub type Estimate {
   pub readonly shortlist: Shortlist = [],
   pub readonly versions: List<Version> = [],
 }
+  claim @book.is_listed_in(@pieces)
+
   // **The signed price doesn't move.** The signed answers always come to the signed total, and no
   // version is altered or removed.
   claim if @versions.last() is some(version) {
@@ -95,6 +97,18 @@ pub fn Estimate.with_language(self, typed: Name) -> Estimate {
 }
 
 pub fn Estimate.total(self) -> Money { pricing.total(@pieces, @answers) }
+
+// **Work is charged exactly while a remaining choice leads to it,** or once it's completed.
+pub proof fn is_charged_as_the_book_says(estimate: Estimate, piece: Piece, answers: Answers) {
+  require estimate.pieces.has(piece)
+
+  claim piece.charged_units(answers)
+    == if estimate.book.calls_for(piece.id, answers) {
+      max(piece.units(answers), piece.completed)
+    } else {
+      piece.completed
+    }
+}
 
 // What ticking this choice would add to the total, or for screens, what one more would.
 pub fn Estimate.added_cost(self, choice: Str) -> Money {

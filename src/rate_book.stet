@@ -1,10 +1,11 @@
 // The agency's rate book: the choices on the form, the work that each needs, and what work costs.
 import json { Json }
 import scan
+import ./answers { Answers }
 import ./money { Price }
 import ./pricing { Need, Piece, PieceId }
 
-part rate_book_rules
+part rate_book_proofs, rate_book_rules
 
 pub data RateBook {
   agency: Name,
@@ -109,7 +110,6 @@ fn RateBook.missing(self, choices: [Choice]) -> List<Choice> {
 
 // Lists every piece of work that any answers could call for.
 pub fn RateBook.pieces(self) -> List<Piece> {
-  // **Each piece is listed once.**
   claim if succeeds { @is_listed_in(result) }
   claim if succeeds {
     every piece in result { piece.completed == 0 }
@@ -136,6 +136,7 @@ pub fn RateBook.pieces(self) -> List<Piece> {
 
 fn RateBook.pieces_of(self, work: Work, needs: [Need]) -> List<Piece> {
   proved require has_distinct_names(@platforms) and has_distinct_names(@languages)
+  proved require @are_needs_of(work.id, needs)
 
   claim if succeeds { has_distinct_ids(result) and @is_covered(work, result) }
   claim if succeeds {
@@ -147,14 +148,22 @@ fn RateBook.pieces_of(self, work: Work, needs: [Need]) -> List<Piece> {
     id,
     name: work.name,
     unit_price,
-    needs: needs.filter(need => @is_for_piece(need, id)),
+    needs: @needs_of_piece(needs, id),
     per_screen: work.per_screen,
   })
+}
+
+fn RateBook.needs_of_piece(self, needs: [Need], piece: PieceId) -> List<Need> {
+  claim if @are_needs_of(piece.work, needs) { @has_true_needs(piece, result) }
+
+  needs.filter(need => @is_for_piece(need, piece))
 }
 
 // A platform or a language needs only its own piece. If iOS needs a store release for each
 // platform, that doesn't call for one on the web.
 fn RateBook.is_for_piece(self, need: Need, piece: PieceId) -> Bool {
+  claim result == @may_need(need.choice, piece)
+
   choice = need.choice else return true
   not is_another(choice, piece.platform, @platforms)
     and not is_another(choice, piece.language, @languages)
@@ -165,22 +174,85 @@ fn is_another(choice: Str, own: Text?, of_its_kind: [Choice]) -> Bool {
 }
 
 fn RateBook.needs_by_work(self, work: Map<Text, Work>) -> Map<Text, List<Need>> {
-  var pending = @every_app_needs.map(id => (id, Need { choice: none }))
-  for kind in Kind.all {
-    for choice in @choices(kind) {
-      for id in choice.needs { pending.push((id, Need { choice: choice.name })) }
-    }
+  proved require @is_indexed_by(work)
+
+  claim if succeeds {
+    every id: Text { @are_needs_of(id, result.get(id) else []) }
   }
 
-  pending.reverse()  // This keeps each work's needs in the order of the form.
+  found = @all_needs(work)
+  var needs = Map<Text, List<Need>>()
+  for at, entry in found {
+    invariant every id: Text {
+      every need: Need {
+        (needs.get(id) else []).has(need) == found[..at].has((id, need))
+      }
+    }
+
+    needs.get_or_insert(entry.0, []).push(entry.1)
+  }
+
+  prove every id: Text { @are_needs_of(id, needs.get(id) else []) } by {
+    search_is_exact(self, found, id, needs.get(id) else [])
+  }
+
+  needs
+}
+
+// Lists each need with the id of its work, in the order of the form.
+fn RateBook.all_needs(self, work: Map<Text, Work>) -> List<(Text, Need)> {
+  proved require @is_indexed_by(work)
+
+  claim if succeeds {
+    @has_direct_needs(result) and @are_sound(result) and @is_closed(result, result)
+  }
+
+  var pending = @direct_needs()
+  spec direct = pending
+  pending.reverse()
 
   // Work may need other work in a circle, so each need is followed just once.
-  var needs = Map<Text, List<Need>>(), seen = Set<(Text, Need)>()
+  var seen = Set<(Text, Need)>()
   while pending.pop() is some((id, need)) {
+    invariant every entry in pending { @is_sound(entry.0, entry.1) }
+    invariant every entry in seen { @is_sound(entry.0, entry.1) }
+    invariant every entry in direct { seen.has(entry) or pending.has(entry) }
+    invariant @is_closed(seen.keys(), seen.keys() + pending)
+
     if not seen.add((id, need)) { continue }
     needed = work.get(id) else fail unknown_work(id)
-    for groundwork in needed.needs { pending.push((groundwork, @passed_down(need, needed))) }
-    needs.get_or_insert(id, []).push(need)
+    passed = @passed_down(need, needed)
+    prove every groundwork in needed.needs { @is_sound(groundwork, passed) } by {
+      groundwork_is_sound(self, need, needed, passed, groundwork)
+    }
+
+    pending += needed.needs.map(groundwork => (groundwork, passed))
+  }
+
+  seen.into_list()
+}
+
+// The needs that are written in the book, without their groundwork.
+fn RateBook.direct_needs(self) -> List<(Text, Need)> {
+  claim @has_direct_needs(result) and @are_sound(result)
+
+  var needs = @every_app_needs.map(id => (id, Need { choice: none }))
+  listed = @platforms + @languages + @screens + @features
+  for at, choice in listed {
+    invariant every entry in needs {
+      @names_work(entry.1.choice, entry.0) and entry.1.only_with.is_empty()
+    }
+
+    invariant every id in @every_app_needs { needs.has((id, Need { choice: none })) }
+    invariant every earlier in listed[..at] {
+      every id in earlier.needs { needs.has((id, Need { choice: earlier.name })) }
+    }
+
+    needs += choice.needs.map(id => (id, Need { choice: choice.name }))
+  }
+
+  prove every entry in needs { @is_sound(entry.0, entry.1) } by {
+    direct_need_is_sound(self, entry.0, entry.1)
   }
 
   needs
@@ -189,6 +261,8 @@ fn RateBook.needs_by_work(self, work: Map<Text, Work>) -> Map<Text, List<Need>> 
 // Work calls for its groundwork only while there's some of it to do. Platforms don't come into
 // this, since every app that's proposed has one.
 fn RateBook.passed_down(self, need: Need, work: Work) -> Need {
+  claim @passes_down(need, work, result)
+
   var only_with = copy need.only_with
   if work.per.has(:language) {
     only_with.push_unique(@languages.map(language => language.name))
@@ -202,7 +276,7 @@ fn RateBook.passed_down(self, need: Need, work: Work) -> Need {
 fn unknown_work(id: Str) -> InvalidBook { InvalidBook { reason: "no work has the id \"{id}\"" } }
 
 fn RateBook.work_by_id(self) -> Map<Text, Work> {
-  claim if succeeds { @has_distinct_work() }
+  claim if succeeds { @has_distinct_work() and @is_indexed_by(result) }
 
   var by_id = Map<Text, Work>()
   for at, work in @work {
@@ -210,6 +284,9 @@ fn RateBook.work_by_id(self) -> Map<Text, Work> {
     invariant every a in 0..at {
       every b in 0..a { @work[a].id != @work[b].id }
     }
+
+    invariant every earlier in @work[..at] { by_id.get(earlier.id) == earlier }
+    invariant every id, known in by_id { known.id == id and @work.has(known) }
 
     if by_id.has(work.id) {
       fail InvalidBook { reason: "the id \"{work.id}\" is used twice" }

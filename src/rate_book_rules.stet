@@ -1,9 +1,10 @@
 // What a rate book means, for claims. None of this runs.
 part of rate_book
 
-// The pieces are the book's work: all of it, once each, and at the book's prices.
+// **Each piece is listed once.** The pieces are all of the book's work, with its prices and needs.
 pub spec fn RateBook.is_listed_in(self, pieces: [Piece]) -> Bool {
-  has_distinct_ids(pieces)
+  @has_distinct_work()
+    and has_distinct_ids(pieces)
     and (every piece in pieces {
       any work in @work { @describes(work, piece) }
     })
@@ -27,6 +28,7 @@ spec fn RateBook.is_covered(self, work: Work, pieces: [Piece]) -> Bool {
 pub spec fn RateBook.describes(self, work: Work, piece: Piece) -> Bool {
   @has_piece(work, piece.id)
     and piece.per_screen == work.per_screen
+    and @has_true_needs(piece.id, piece.needs)
     and @hourly_rates.get(work.role) is some(rate)
     and piece.unit_price.units == (rate.units * work.hours.units + 50) / 100
 }
@@ -56,4 +58,61 @@ pub spec fn RateBook.has_distinct_work(self) -> Bool {
   every a in 0..@work.size {
     every b in 0..a { @work[a].id != @work[b].id }
   }
+}
+
+// **A piece is needed exactly when a remaining choice leads to it,** or the work that every app
+// needs does, which is written as the choice `none`.
+pub spec fn RateBook.calls_for(self, piece: PieceId, answers: Answers) -> Bool {
+  any choice: Text? {
+    remains(choice, answers) and @may_need(choice, piece) and @leads_to(choice, piece.work, answers)
+  }
+}
+
+pub spec fn RateBook.has_true_needs(self, piece: PieceId, needs: [Need]) -> Bool {
+  opaque
+  every answers: Answers {
+    (any need in needs { need.applies(answers) }) == @calls_for(piece, answers)
+  }
+}
+
+spec fn remains(choice: Text?, answers: Answers) -> Bool {
+  choice is not some(name) or answers.count(name) > 0
+}
+
+// A platform never needs another platform's piece, nor a language another language's.
+spec fn RateBook.may_need(self, choice: Text?, piece: PieceId) -> Bool {
+  name = choice else return true
+  (piece.platform is none or piece.platform == name or not is_named(@platforms, name))
+    and (piece.language is none or piece.language == name or not is_named(@languages, name))
+}
+
+spec data Links { count: Int }
+
+spec fn RateBook.leads_to(self, choice: Text?, id: Text, answers: Answers) -> Bool {
+  opaque
+  any links: Links { @leads_within(choice, id, answers, links.count) }
+}
+
+// The choice names this work, or leads to work that names it and that there's some of to do.
+spec fn RateBook.leads_within(self, choice: Text?, id: Text, answers: Answers, links: Int) -> Bool {
+  decreases links
+
+  if links <= 0 { return @names_work(choice, id) }
+  any work in @work {
+    work.needs.has(id)
+      and @has_some(work, answers)
+      and @leads_within(choice, work.id, answers, links - 1)
+  }
+}
+
+spec fn RateBook.names_work(self, choice: Text?, id: Text) -> Bool {
+  name = choice else return @every_app_needs.has(id)
+  any listed in @platforms + @languages + @screens + @features {
+    listed.name == name and listed.needs.has(id)
+  }
+}
+
+spec fn RateBook.has_some(self, work: Work, answers: Answers) -> Bool {
+  (not work.per.has(:language) or any language in @languages { answers.count(language.name) > 0 })
+    and (work.per_screen is not some(kind) or answers.count(kind) > 0)
 }
