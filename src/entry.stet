@@ -50,7 +50,7 @@ fn store(edit app: App, field: Field, typed: Str) {
       estimate.budget = budget
     }
     :language => if Name.of(typed) is some(name) {
-      estimate = estimate.with_language(name) catch e { fail InvalidEntry { advice: e.reason } }
+      estimate.add_language(name) catch e { fail InvalidEntry { advice: e.reason } }
     }
     :screens(kind) => estimate.answer(kind, parse_count(typed, 0, max_count))
     :completed(at) => {

@@ -35,8 +35,14 @@ pub type Estimate {
   // **Only signed work is completed,** and no more of it than some version was signed for.
   claim every piece in @pieces { was_signed_for(piece, piece.completed, @versions) }
 
-  // **Completed work stays completed,** at the same price.
+  // **Completed work stays completed,** at the same price. Only a draft can be repriced.
   claim every method {
+    (old @versions).is_empty() or pricing.keeps_work(old @pieces, @pieces)
+  }
+  claim every method { (old @versions).is_empty() or @book.includes(old @book) }
+
+  // Nothing else moves a piece or, even in a draft, reprices one.
+  claim every method except [take_book, add_language] {
     @pieces.size == (old @pieces).size and every at in 0..@pieces.size {
       @pieces[at].completed >= (old @pieces)[at].completed
         and @pieces[at].unit_price == (old @pieces)[at].unit_price
@@ -57,9 +63,15 @@ pub table Refusal | message: Str {
 
 pub fn Estimate.new(take book: RateBook) -> Estimate { Estimate { pieces: book.pieces(), book } }
 
-// Returns this estimate under a newer rate book. A draft takes the whole book, and loses the
-// choices that aren't in it. A signed estimate takes only what's new.
-pub fn Estimate.with_book(self, newer: RateBook) -> Estimate {
+// A draft takes the whole of a newer rate book, and loses the choices that aren't in it. A signed
+// estimate takes only what's new.
+pub fn Estimate.take_book(edit self, newer: RateBook) {
+  claim if fails { identical(self, old self) }
+  claim @client == old @client and @budget == old @budget
+  claim if not @versions.is_empty() {
+    identical(@answers, old @answers) and @shortlist == old @shortlist
+  }
+
   var saved = @to_saved()
   if @signed() is none {
     saved.book = newer
@@ -80,20 +92,29 @@ pub fn Estimate.with_book(self, newer: RateBook) -> Estimate {
     saved.book = @book.extended_by(newer)
   }
 
-  restore(saved)
+  self = @rebuilt(saved)
 }
 
-// Returns this estimate with a language ticked, which the rate book needn't list.
-pub fn Estimate.with_language(self, typed: Name) -> Estimate {
+// Ticks a language, which the rate book needn't list.
+pub fn Estimate.add_language(edit self, typed: Name) {
+  claim if fails { identical(self, old self) }
+  claim pricing.keeps_work(old @pieces, @pieces)
+  claim @client == old @client and @budget == old @budget and @shortlist == old @shortlist
+  claim every choice: Text {
+    if (old @answers).has(choice) { @answers.has(choice) }
+  }
+
   var saved = @to_saved()
   key = unicode.name_key(typed)
-  listed = @book.languages.first_where(language => unicode.name_key(language.name) == key)
+  listed = @book.languages
+    .map(language => language.name)
+    .first_where(name => unicode.name_key(name) == key)
   if listed is none and not saved.book.add_language(typed) {
     fail InvalidEstimate { reason: "The rate book can't price {typed} as a language." }
   }
 
-  saved.answers = @answers.changed(listed?.name else typed, 1)
-  restore(saved)
+  saved.answers = @answers.changed(listed else typed, 1)
+  self = @rebuilt(saved)
 }
 
 pub fn Estimate.total(self) -> Money { pricing.total(@pieces, @answers) }

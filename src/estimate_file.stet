@@ -23,7 +23,60 @@ pub fn Estimate.from_json(source: [u8]) -> Estimate {
   restore(json.decode_saved<Saved>(source) catch e { fail InvalidEstimate { reason: "{e}" } })
 }
 
+// **Saving loses nothing.** This starts from the record, so the JSON in between is only tested.
+pub proof fn reopening_keeps_everything(estimate: Estimate) {
+  claim if estimate.rebuilt(estimate.to_saved()) returns reopened {
+    identical(reopened, Estimate { ..estimate, pieces: reopened.pieces })
+      and pricing.keeps_work(estimate.pieces, reopened.pieces)
+  }
+}
+
+// Restores a saved copy of this estimate, which may have been given another book or other answers.
+fn Estimate.rebuilt(self, saved: Saved) -> Estimate {
+  claim if succeeds { result.holds(saved) }
+  claim if succeeds and saved.book.includes(@book) and saved.records(@pieces) {
+    pricing.keeps_work(@pieces, result.pieces)
+  }
+
+  restored = restore(saved)
+  prove if saved.book.includes(@book) {
+    every piece in @pieces {
+      any kept in restored.pieces { kept.id == piece.id and kept.unit_price == piece.unit_price }
+    }
+  } by {
+    prove every piece in @pieces {
+      any kept in restored.pieces { kept.id == piece.id and kept.unit_price == piece.unit_price }
+    } by {
+      rate_book.prices_carry_over(@book, piece, restored.book, restored.pieces)
+    }
+  }
+
+  restored
+}
+
+spec fn Saved.records(self, pieces: [Piece]) -> Bool {
+  every piece in pieces {
+    piece.completed == 0
+      or any work in @completed { work.piece == piece.id and work.units == piece.completed }
+  }
+}
+
+spec fn Estimate.holds(self, saved: Saved) -> Bool {
+  @client == saved.client
+    and @budget == saved.budget
+    and @shortlist == saved.shortlist
+    and identical(@answers, saved.answers)
+    and identical(@versions, saved.signed)
+    and identical(@book, saved.book)
+    and saved.records(@pieces)
+    and every work in saved.completed {
+      any piece in @pieces { piece.id == work.piece and piece.completed == work.units }
+    }
+}
+
 fn Estimate.to_saved(self) -> Saved {
+  claim @holds(result)
+
   Saved {
     client: @client,
     budget: @budget,
@@ -38,8 +91,11 @@ fn Estimate.to_saved(self) -> Saved {
 }
 
 fn restore(take saved: Saved) -> Estimate {
+  claim if succeeds { result.holds(old saved) }
+
   var pieces = saved.book.pieces() catch e { fail InvalidEstimate { reason: e.reason } }
-  restore_completed(edit pieces, saved.completed, saved.signed)
+  units = completed_units(saved.completed, pieces)
+  restore_completed(edit pieces, units, saved.signed)
   check_answers(saved.answers, saved.book)
   check_shortlist(saved.shortlist, saved.book)
   if saved.signed.last() is some(version) {
@@ -60,11 +116,39 @@ fn restore(take saved: Saved) -> Estimate {
   }
 }
 
-fn restore_completed(edit pieces: List<Piece>, completed: [Completed], versions: [Version]) {
-  units = Map.of(completed, work => (work.piece, work.units))
-  if pieces.count(piece => units.has(piece.id)) != completed.size {
-    fail InvalidEstimate {
-      reason: "its completed work has to be in its rate book, and listed once",
+fn completed_units(completed: [Completed], pieces: [Piece]) -> Map<PieceId, Count> {
+  claim if succeeds {
+    every work in completed {
+      result.get(work.piece) == work.units and any piece in pieces { piece.id == work.piece }
+    }
+  }
+
+  claim if succeeds {
+    every id, done in result {
+      any work in completed { work.piece == id and work.units == done }
+    }
+  }
+
+  ids = Set.of(pieces.map(piece => piece.id))
+  var units = Map<PieceId, Count>()
+  for work in completed {
+    if not ids.has(work.piece) or units.has(work.piece) {
+      fail InvalidEstimate {
+        reason: "its completed work has to be in its rate book, and listed once",
+      }
+    }
+
+    units[work.piece] = work.units
+  }
+
+  units
+}
+
+fn restore_completed(edit pieces: List<Piece>, units: Map<PieceId, Count>, versions: [Version]) {
+  claim pieces.size == (old pieces).size
+  claim if succeeds {
+    every at, piece in pieces {
+      piece.id == (old pieces)[at].id and piece.completed == (units.get(piece.id) else 0)
     }
   }
 

@@ -97,6 +97,17 @@ pub fn completed_value(pieces: [Piece]) -> Money {
   pieces.sum(piece => piece.unit_price * piece.completed)
 }
 
+// Each of the earlier pieces is still there, at the same price and no less completed.
+pub spec fn keeps_work(earlier: [Piece], later: [Piece]) -> Bool {
+  every piece in earlier {
+    any kept in later {
+      kept.id == piece.id
+        and kept.unit_price == piece.unit_price
+        and kept.completed >= piece.completed
+    }
+  }
+}
+
 // The units of a piece that are charged or, if they're negative, credited.
 pub data Difference { piece: Piece, units: Int, amount: Money }
 

@@ -83,6 +83,8 @@ pub fn RateBook.kind_of(self, name: Str) -> Kind? {
 // Returns this book with the roles, choices and work that only `newer` has. What's here already
 // stays as it is.
 pub fn RateBook.extended_by(self, newer: RateBook) -> RateBook {
+  claim result.includes(self)
+
   var book = copy self
   for role, rate in newer.hourly_rates {
     if not book.hourly_rates.has(role) { book.hourly_rates[role] = rate }
@@ -98,6 +100,8 @@ pub fn RateBook.extended_by(self, newer: RateBook) -> RateBook {
 
 // Returns false if the book doesn't price other languages, or already has a choice of that name.
 pub fn RateBook.add_language(edit self, name: Name) -> Bool {
+  claim @includes(old self)
+
   needs = @other_language_needs else return false
   if @kind_of(name) is not none { return false }
   @languages.push(Choice { name, needs })

@@ -152,3 +152,10 @@ proof fn search_is_exact(book: RateBook, found: [(Text, Need)], id: Text, needs:
     search_finds(book, found, choice, id, answers, links.count)
   }
 }
+
+pub proof fn prices_carry_over(older: RateBook, piece: Piece, newer: RateBook, pieces: [Piece]) {
+  require any work in older.work { older.describes(work, piece) }
+  require newer.includes(older), newer.is_listed_in(pieces)
+
+  claim any kept in pieces { kept.id == piece.id and kept.unit_price == piece.unit_price }
+}

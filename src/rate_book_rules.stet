@@ -116,3 +116,12 @@ spec fn RateBook.has_some(self, work: Work, answers: Answers) -> Bool {
   (not work.per.has(:language) or any language in @languages { answers.count(language.name) > 0 })
     and (work.per_screen is not some(kind) or answers.count(kind) > 0)
 }
+
+// This book has all of the older one's work, at the same rates and for the same places.
+pub spec fn RateBook.includes(self, older: RateBook) -> Bool {
+  @currency == older.currency
+    and (every role, rate in older.hourly_rates { @hourly_rates.get(role) == rate })
+    and (every work in older.work { @work.has(work) })
+    and (every platform in older.platforms { @platforms.has(platform) })
+    and every language in older.languages { @languages.has(language) }
+}

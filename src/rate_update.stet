@@ -13,10 +13,13 @@ pub fn offer(edit app: App, take book: RateBook) {
 }
 
 fn updated_estimate(edit app: App, book: RateBook) -> Estimate? {
-  app.estimate.with_book(book) catch e {
+  var updated = copy app.estimate
+  updated.take_book(book) catch e {
     app.notice = "The new rate book doesn't fit this estimate: {e.reason}"
     return none
   }
+
+  updated
 }
 
 pub fn show(edit app: App) {

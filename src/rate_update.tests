@@ -51,7 +51,11 @@ test "a signed estimate doesn't mix currencies" {
 }
 
 test "a language that was typed in is kept, and priced by the new book" {
-  draft = estimate_of(["Web"]).with_language("Welsh")
-  expect draft.with_book(fixtures.book()) == draft
-  expect draft.with_book(next_years_book()).saving("Welsh") == 140
+  var draft = estimate_of(["Web"])
+  draft.add_language("Welsh")
+  before = copy draft
+  draft.take_book(fixtures.book())
+  expect draft == before
+  draft.take_book(next_years_book())
+  expect draft.saving("Welsh") == 140
 }
