@@ -1,6 +1,7 @@
 // These tests run the real main on a fake terminal. Time is simulated, so waiting takes no time.
 import sockets { FakeSignals }
 import system { FakeDisk, FakeEnv, FakeLog, FakeStdin, FakeStdout }
+import tasks
 import unix { FakeTerminal }
 import ./fixtures { book_json, estimate_of }
 
@@ -74,4 +75,38 @@ test "a rate book with a mistake stops the program" {
   Fs.files["rates.json"] = book_json.replace(`["map"]`, `["nap"]`).into_bytes()
   expect main() == 1
   expect Log.lines == [`scope: the rate book has a mistake: no work has the id "nap"`]
+}
+
+test "an estimate is saved within a fifth of a second, even while keys keep coming" {
+  run_as_written()
+  Stdin.after(1s, " ")
+  for at in 1..20 { Stdin.after(1s + 30ms * at, "\x1b[B") }
+  Stdin.after(2s, "q")
+  (_, found) = tasks.all(
+    () => main(),
+    () => {
+      _ = tasks.sleep(1210ms)
+      storage.load("acme")
+    },
+  )
+
+  expect found == estimate_of(["iOS"])
+}
+
+test "a save that fails is tried again" {
+  run_as_written()
+  Fs.free_bytes = 0
+  Stdin.after(1s, " ")
+  Stdin.after(4s, "q")
+  (_, found) = tasks.all(
+    () => main(),
+    () => {
+      _ = tasks.sleep(2s)
+      Fs.free_bytes = 1_000_000
+      _ = tasks.sleep(210ms)
+      storage.load("acme")
+    },
+  )
+
+  expect Stdout.out.contains("Not saved") and found == estimate_of(["iOS"])
 }

@@ -1,6 +1,9 @@
+import random
 import ./fixtures { edited_book, estimate_of, signed_estimate }
+import ./model
 import ./rate_book { Choice, Work }
 import ./screen { Screen }
+import ./pricing
 
 // The rate has doubled, Map has gone, Polls is new, and every app now needs its work.
 fn next_years_book() -> RateBook {
@@ -58,4 +61,31 @@ test "a language that was typed in is kept, and priced by the new book" {
   expect draft == before
   draft.take_book(next_years_book())
   expect draft.saving("Welsh") == 140
+}
+
+// The proofs allow a book to be refused, so this also shows that one that fits is taken.
+test "any book that fits leaves what a signed estimate's own choices cost" (seed: Int) {
+  var rng = random.new(seed)
+  first = model.random_book(edit rng)
+  var job = Estimate.new(first)
+  job.client = "Acme"
+  for choice in model.random_answers(edit rng, first).choices() + ["Web"] { job.answer(choice, 1) }
+  job.sign(fixtures.today())
+  for at in 0..job.pieces.size {
+    if job.signed_units(at) > 0 and rng.below(2) == 0 { job.complete(at, 1) }
+  }
+
+  var newer = model.random_book(edit rng)
+  newer.hourly_rates["Code"] = 200
+  newer.platforms[0].name = "Watch"
+  newer.languages[0].name = "Welsh"
+  newer.features[0].name = "Polls"
+
+  before = copy job
+  job.take_book(newer)
+  expect ["Watch", "Welsh", "Polls"].all(name => job.book.kind_of(name) is not none)
+  for _ in 0..5 {
+    answers = model.random_answers(edit rng, first)
+    expect pricing.total(job.pieces, answers) == pricing.total(before.pieces, answers)
+  }
 }

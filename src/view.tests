@@ -1,9 +1,10 @@
 // Presses keys at random, and checks the rules in NOTES.md after each one.
 import io
 import system { FakeDisk }
+import ./documents
 import ./fixtures { Pick, estimate_of, signed_estimate }
 import ./pricing
-import ./rate_book { RateBook }
+import ./rate_book { Choice, RateBook, Work }
 import ./screen { Screen, down, up }
 
 with Fs, Disk, FileInfo, FileControl = FakeDisk.new()
@@ -26,37 +27,76 @@ table Move | keys: Str {
   complete | "4 y"
   yes      | "y"
   language | "1lWelsh\r"
+  left     | "\x1b[D"
+  write    | "3w"
+  ask      | "3s"
+  rates    | "ry"
 }
 
 type Moves = List<Move> where it.size <= 30
 
-test "no keys credit completed work, move the signed price or spoil the file" (
-  is_signed: Bool,
-  moves: Moves,
-) {
+// Each year's book has a higher rate, and a new platform, language and feature at the top of its
+// lists. Map has gone.
+fn book_for(year: Size) -> RateBook {
+  var book = fixtures.edited_book(`"Developer": 10`, "\"Developer\": {11 + year}")
+  book.platforms.insert(0, Choice { name: "Watch {year}", needs: ["store"] })
+  book.languages.insert(0, Choice { name: "Language {year}", needs: ["translate"] })
+  book.features[2] = Choice { name: "Polls {year}", needs: ["polls {year}", "server"] }
+  book.work.insert(0, Work { id: "polls {year}", name: "Voting", role: "Developer", hours: 6 })
+  book
+}
+
+fn signed_documents(estimate: Estimate) -> List<Text> {
+  List.filled_by(estimate.versions.size, at => io.read_text("acme/{documents.file_name(at)}"))
+}
+
+fn expect_rules_to_hold(is_signed: Bool, moves: [Move]) {
   io.make_folders("acme")
-  var screen = Screen.new(
-    if is_signed {
-      signed_estimate(["Web", "Chat", "Shop"], forms: 4)
-    } else {
-      estimate_of(["Web", "Chat"])
-    }
-  )
+  var screen = Screen.new(estimate_of(["Web", "Chat"]))
   screen.app.estimate.client = "Acme"
-  for move in moves {
+  if is_signed {
+    screen.app.estimate.toggle("Shop")
+    screen.app.estimate.answer("Forms", 4)
+    screen.press("3sy1")
+  }
+
+  for at, move in moves {
     before = copy screen.app.estimate
+    documents_before = signed_documents(before)
+    if move is :rates { rate_update.offer(edit screen.app, book_for(at)) }
     screen.press(move.keys)
     now = screen.app.estimate
     expect now.total()
       >= pricing.completed_value(now.pieces)
       >= pricing.completed_value(before.pieces)
     expect now.versions[..before.versions.size] == before.versions
+    expect signed_documents(before) == documents_before
     if now.signed() is some(version) and not now.has_changes() {
       expect now.total() == version.total
     }
+
+    if before.signed() is none { continue }
+    expect storage.load("acme")?.versions == now.versions
+    expect before.pieces.all(piece => now.pieces.any(kept => {
+      kept.id == piece.id
+        and kept.unit_price == piece.unit_price
+        and kept.completed >= piece.completed
+    }))
   }
 
   expect Estimate.from_json(screen.app.estimate.to_json()) == screen.app.estimate
+}
+
+test "no keys credit completed work, move the signed price or spoil a file" (
+  is_signed: Bool,
+  moves: Moves,
+) {
+  expect_rules_to_hold(is_signed, moves)
+}
+
+test "the rules hold through a job that takes every kind of step" {
+  job: List<Move> = [:write, :rates, :sign, :complete, :end, :complete, :language, :rates, :tick]
+  expect_rules_to_hold(each(false, true), job + job + [:discard])
 }
 
 test "the figure on the screen is what Space does to the total" (
