@@ -68,6 +68,12 @@ pub fn Estimate.new(take book: RateBook) -> Estimate { Estimate { pieces: book.p
 pub fn Estimate.take_book(edit self, newer: RateBook) {
   claim if fails { identical(self, old self) }
   claim @client == old @client and @budget == old @budget
+  claim if succeeds and @versions.is_empty() { @book.includes(newer) }
+  claim every choice: Text {
+    @book.kind_of(choice) != (old @book).kind_of(choice)
+      or @answers.count(choice) == (old @answers).count(choice)
+  }
+
   claim if not @versions.is_empty() {
     identical(@answers, old @answers) and @shortlist == old @shortlist
   }

@@ -75,3 +75,20 @@ test "work that was completed and then dropped from the signed scope is read bac
   estimate.sign(fixtures.today())
   expect estimate.total() == 1250 and Estimate.from_json(estimate.to_json()) == estimate
 }
+
+test "a file whose shortlist, completed work or rate book has a mistake is refused" {
+  saved = fixtures.signed_estimate(["Web"]).to_saved()
+  setup = Completed { piece: PieceId { work: "setup" }, units: 1 }
+  edited = each(
+    Saved { ..saved, shortlist: ["Chat", "Chat"] },
+    Saved { ..saved, shortlist: ["Web"] },
+    Saved { ..saved, completed: [setup, setup] },
+    Saved { ..saved, book: fixtures.edited_book(`"id": "map"`, `"id": "shop"`) },
+  )
+  expect Estimate.from_json(json.encode(edited)) fails InvalidEstimate { .. }
+}
+
+test "a misspelled field is refused, since saving would drop what it held" {
+  edited = estimate_of([]).to_json().replace(`"completed"`, `"complete"`)
+  expect Estimate.from_json(edited) fails InvalidEstimate { .. }
+}

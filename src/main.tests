@@ -4,6 +4,7 @@ import system { FakeDisk, FakeEnv, FakeLog, FakeStdin, FakeStdout }
 import tasks
 import unix { FakeTerminal }
 import ./fixtures { book_json, estimate_of }
+import ./money
 
 fn disk_with_rates() -> FakeDisk {
   var disk = FakeDisk.new()
@@ -109,4 +110,13 @@ test "a save that fails is tried again" {
   )
 
   expect Stdout.out.contains("Not saved") and found == estimate_of(["iOS"])
+}
+
+test "an estimate that's opened with other rates keeps its own until r takes them" {
+  run_as_written()
+  Fs.files["acme/estimate.json"] = estimate_of(["Web"]).to_json().into_bytes()
+  Fs.files["rates.json"] = book_json.replace(`"Developer": 10`, `"Developer": 20`).into_bytes()
+  (keys, total) = each(("q", 1000), ("rnq", 1000), ("ryq", 2000))
+  Stdin.after(1s, keys)
+  expect main() == 0 and storage.load("acme")?.total() == money.Money(total)
 }

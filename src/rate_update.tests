@@ -89,3 +89,20 @@ test "any book that fits leaves what a signed estimate's own choices cost" (seed
     expect pricing.total(job.pieces, answers) == pricing.total(before.pieces, answers)
   }
 }
+
+test "new work in a signed estimate is priced at the newer rate only if its role is new" {
+  var newer = next_years_book()
+  newer.hourly_rates["Writer"] = 50
+  newer.features.push(Choice { name: "Help", needs: ["help"] })
+  newer.work.push(Work { id: "help", name: "Help pages", role: "Writer", hours: 3 })
+  var job = signed_estimate(["Web", "Chat"])
+  job.take_book(newer)
+  expect job.added_cost("Help") == 150 and job.added_cost("Polls") == 60
+}
+
+test "a draft loses a language that the new book can't price" {
+  var draft = estimate_of(["Web", "French"])
+  draft.take_book(RateBook { ..fixtures.book(), languages: [], other_language_needs: none })
+  expect draft.answers == fixtures.ticked(["Web"])
+  expect draft.add_language("French") fails estimate.InvalidEstimate { .. }
+}
