@@ -129,7 +129,6 @@ pub fn RateBook.pieces(self) -> List<Piece> {
     }
 
     invariant every earlier in @work[..at] { @is_covered(earlier, pieces) }
-    invariant every piece in pieces { piece.completed == 0 }
 
     pieces += @pieces_of(work, needs.get(work.id) else [])
   }
@@ -243,11 +242,6 @@ fn RateBook.direct_needs(self) -> List<(Text, Need)> {
   var needs = @every_app_needs.map(id => (id, Need { choice: none }))
   listed = @platforms + @languages + @screens + @features
   for at, choice in listed {
-    invariant every entry in needs {
-      @names_work(entry.1.choice, entry.0) and entry.1.only_with.is_empty()
-    }
-
-    invariant every id in @every_app_needs { needs.has((id, Need { choice: none })) }
     invariant every earlier in listed[..at] {
       every id in earlier.needs { needs.has((id, Need { choice: earlier.name })) }
     }
@@ -255,9 +249,7 @@ fn RateBook.direct_needs(self) -> List<(Text, Need)> {
     needs += choice.needs.map(id => (id, Need { choice: choice.name }))
   }
 
-  prove every entry in needs { @is_sound(entry.0, entry.1) } by {
-    direct_need_is_sound(self, entry.0, entry.1)
-  }
+  prove every entry in needs { @is_sound(entry.0, entry.1) }
 
   needs
 }
@@ -288,9 +280,6 @@ fn RateBook.work_by_id(self) -> Map<Text, Work> {
     invariant every a in 0..at {
       every b in 0..a { @work[a].id != @work[b].id }
     }
-
-    invariant every earlier in @work[..at] { by_id.get(earlier.id) == earlier }
-    invariant every id, known in by_id { known.id == id and @work.has(known) }
 
     if by_id.has(work.id) {
       fail InvalidBook { reason: "the id \"{work.id}\" is used twice" }
@@ -323,10 +312,7 @@ fn RateBook.check_choices(self) {
 fn add_names(edit names: Set<Text>, choices: [Choice]) {
   claim if succeeds { has_distinct_names(choices) }
 
-  for at, choice in choices {
-    invariant every earlier in choices[..at] { names.has(earlier.name) }
-    invariant has_distinct_names(choices[..at])
-
+  for choice in choices {
     if not names.add(choice.name) {
       fail InvalidBook { reason: "the name \"{choice.name}\" is used twice" }
     }
@@ -358,10 +344,6 @@ fn RateBook.piece_ids(self, work: Work) -> List<PieceId> {
   languages = repeats(work.per.has(:language), @languages)
   var ids = List<PieceId>()
   for at, platform in platforms {
-    invariant every a in 0..ids.size {
-      every b in 0..a { ids[a] != ids[b] }
-    }
-
     invariant every id: PieceId {
       ids.has(id)
         == (id.work == work.id and platforms[..at].has(id.platform) and languages.has(id.language))

@@ -70,16 +70,6 @@ proof fn links_lead(book: RateBook, choice: Text?, id: Text, answers: Answers, l
   claim book.leads_to(choice, id, answers)
 }
 
-proof fn direct_need_is_sound(book: RateBook, id: Text, need: Need) {
-  require book.names_work(need.choice, id)
-
-  claim book.is_sound(id, need)
-
-  prove every answers: Answers { book.leads_to(need.choice, id, answers) } by {
-    links_lead(book, need.choice, id, answers, Links { count: 0 })
-  }
-}
-
 proof fn one_more_link(book: RateBook, choice: Text?, work: Work, id: Text, answers: Answers) {
   require book.work.has(work), work.needs.has(id), book.has_some(work, answers)
   require book.leads_to(choice, work.id, answers)
