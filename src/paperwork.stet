@@ -39,6 +39,8 @@ fn ask_to_sign(edit app: App, folder: Path, today: Date) {
 
   if confirm.ask(edit app, "Has the client signed?", explanation) and is_ready(edit app) {
     app.notice = wrote(app.estimate, folder)
+
+    // allow(slow-guard): it runs once, when the producer agrees.
     storage.sign(folder, edit app, today) catch e { app.notice = "Not written: {e}" }
   }
 }

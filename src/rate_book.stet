@@ -120,7 +120,7 @@ pub fn RateBook.pieces(self) -> List<Piece> {
   }
 
   @check_choices()
-  needs = @needs_by_work(@work_by_id())
+  var needs = @needs_by_work(@work_by_id())
   var pieces = List<Piece>()
   for at, work in @work {
     invariant has_distinct_ids(pieces)
@@ -129,8 +129,9 @@ pub fn RateBook.pieces(self) -> List<Piece> {
     }
 
     invariant every earlier in @work[..at] { @is_covered(earlier, pieces) }
+    invariant every later in @work[at..] { @are_needs_of(later.id, needs.get(later.id) else []) }
 
-    pieces += @pieces_of(work, needs.get(work.id) else [])
+    pieces.append(@pieces_of(work, needs.swap_remove(work.id) else []))
   }
 
   check_sum(pieces)
@@ -185,18 +186,19 @@ fn RateBook.needs_by_work(self, work: Map<Text, Work>) -> Map<Text, List<Need>> 
 
   found = @all_needs(work)
   var needs = Map<Text, List<Need>>()
-  for at, entry in found {
+  spec listed = found
+  for at, (work_id, work_need) in take found {
     invariant every id: Text {
       every need: Need {
-        (needs.get(id) else []).has(need) == found[..at].has((id, need))
+        (needs.get(id) else []).has(need) == listed[..at].has((id, need))
       }
     }
 
-    needs.get_or_insert(entry.0, []).push(entry.1)
+    needs.get_or_insert(work_id, []).push(work_need)
   }
 
   prove every id: Text { @are_needs_of(id, needs.get(id) else []) } by {
-    search_is_exact(self, found, id, needs.get(id) else [])
+    search_is_exact(self, listed, id, needs.get(id) else [])
   }
 
   needs
@@ -229,7 +231,7 @@ fn RateBook.all_needs(self, work: Map<Text, Work>) -> List<(Text, Need)> {
       groundwork_is_sound(self, need, needed, passed, groundwork)
     }
 
-    pending += needed.needs.map(groundwork => (groundwork, passed))
+    pending.append(needed.needs.map(groundwork => (groundwork, passed)))
   }
 
   seen.into_list()
