@@ -2,7 +2,7 @@
 
 ## Open questions
 - **Which rates price a change?** The spec doesn't say. The signed ones do, however much later the change comes. Work that a newer rate book adds is priced at them too, unless its role is new.
-- **Can work be un-completed?** That would credit it back, so it can't, and the program asks before it records any. A slip has to be taken out of `completed` in estimate.json by hand.
+- **Can work be un-completed?** That would credit it back, so it can't, and the program asks before it records any. A slip has to be taken out of `completed` in estimate.json by hand. If the client has since signed a change that drops that work, its price is in the latest signed `total`, which has to be lowered too or the file is refused.
 - **What about work that's half done?** A piece of work, or one screen of it, is either completed or not. Until it's marked, dropping it credits it in full.
 
 ## Rules that must always hold

@@ -42,16 +42,24 @@ Copy sample-rates.json and edit it. Here is a small one:
 - `every_app_needs` lists the work that's always done, and `other_language_needs` the work for a language that's typed in.
 
 ## What's proved
-These hold for any list of priced work:
-- A piece of work that isn't per screen is charged at most once. While one choice needs a piece, adding or dropping another feature doesn't change its charge. Once nothing needs it, only what's completed is charged.
-- Making a choice moves the total by exactly the cost or saving that was worked out for it, and asking for less never costs more.
-- No answers bring the total below the value of the completed work. Answering, signing and discarding changes never undo or reprice that work.
-- A combination is called within the budget exactly when its total is. Using it gives that total, and leaves the other answers alone.
-- The latest signed answers always come to the signed total, even in a file that was edited. The charges and credits for a change add up to the difference between the two totals.
+These hold for any rate book that's accepted, and any answers:
+- **Shared work is charged once.** The book gives each piece of work exactly once, at its hours times its rate. A piece that isn't per screen is never charged for more than one unit.
+- **Work goes when nothing needs it, and only then.** A piece is charged exactly when it's completed, or when its platform and language are ticked and a remaining choice, or the work that every app needs, leads to it. src/rate_book_rules.stet says what "leads to" means.
+- **Prices are true.** Ticking or unticking a choice, or counting one screen more or fewer, moves the total by exactly the cost or saving that was worked out for it, and changes no other answer. Asking for less never costs more.
+- **Completed work is never credited back.** No answers bring the total below its value. Answering, signing, discarding changes, adding a language and taking a new rate book never undo or reprice it, and never alter a signed version. A new rate book also keeps each answer whose choice is still there.
+- **Every combination is listed,** and is called within the budget exactly when its total is. Using one ticks just its optional features, gives that total, and leaves the other answers alone.
+- **The documents add up.** The latest signed answers always come to the signed total. The work that's picked out for a proposal adds up to its price, and the charges and credits for a change order add up to the new total less the signed one.
+- **Signing counts only once it's saved,** first the document and then the estimate. A document is only written after the estimate has been saved, and under a name that none of its signed versions has.
+- **Reopening loses nothing.** If the record that's saved is accepted again, it gives back the same answers, signed versions and completed work.
+
+The proofs stop at the keys, the printed text and the JSON. They don't say that a good rate book or file is accepted, or that a total can't overflow.
 
 ## What's only tested
-- Turning a rate book into that list of work, which is also compared with a plain model.
-- That every combination is listed, and that the screens and documents print the right figures.
-- That saving, loading, adding a language and taking a new rate book keep the signed versions and the completed work. Saving is also tested with crashes, power cuts and a second copy of the program.
+- That each key does what it should, that the screens show the right figures, and the order of the combinations. The rules are also tested under random keys, with new rate books along the way.
+- The figures printed in proposals and change orders. For generated rate books, answers and completed work, each is read back and compared with a plain model.
+- That good rate books and files are accepted, that an estimate's JSON reads back the same, and that the largest book's total fits.
+- That a typed language is ticked, and that a signed estimate gains a new book's choices while its own cost the same.
+- That a change is saved in time, and what's on the disk after a crash, a power cut or a failed write during a save or a signing. A second copy of the program is tested too.
 
-Rate books, saved estimates and typed numbers are checked as they're read. That only signed work is marked completed is checked on every call.
+## What's checked as it runs
+Rate books, saved estimates and typed numbers are checked as they're read. An estimate is refused if its rates don't give the latest signed total, or if more work is completed than was signed for. Earlier versions' totals aren't checked again, and a hand edit that keeps to both rules is taken as it is. That only signed work is marked completed is checked on every call.
