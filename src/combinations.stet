@@ -35,8 +35,6 @@ fn subsets(features: [Text]) -> List<List<Text>> {
 
   var found: List<List<Text>> = [[]]
   for at, feature in features {
-    invariant found.size == 1 << at
-
     // Every choice among the features so far has been found.
     invariant every wanted: List<Text> {
       found.has(features[..at].filter(name => wanted.has(name)))

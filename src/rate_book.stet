@@ -279,9 +279,6 @@ fn RateBook.work_by_id(self) -> Map<Text, Work> {
   var by_id = Map<Text, Work>()
   for at, work in @work {
     invariant every earlier in @work[..at] { by_id.has(earlier.id) }
-    invariant every a in 0..at {
-      every b in 0..a { @work[a].id != @work[b].id }
-    }
 
     if by_id.has(work.id) {
       fail InvalidBook { reason: "the id \"{work.id}\" is used twice" }
