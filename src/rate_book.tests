@@ -151,3 +151,8 @@ test "each piece is charged as in the model, with needs of every kind" (seed: In
     expect total(pieces, answers).units == model.cents(jobs)
   }
 }
+
+test "a book with work for each platform, but no platforms, is refused" {
+  expect problem(`{"name": "iOS", "needs": ["store"]}, {"name": "Web"}`, "")
+    == `"store" is done for each platform, but there are no platforms`
+}
