@@ -156,3 +156,31 @@ test "a book with work for each platform, but no platforms, is refused" {
   expect problem(`{"name": "iOS", "needs": ["store"]}, {"name": "Web"}`, "")
     == `"store" is done for each platform, but there are no platforms`
 }
+
+fn everything_in(book: RateBook) -> Answers {
+  ticked(Kind.all.flat_map(kind => book.choices(kind).map(choice => choice.name[..])))
+}
+
+test "whichever lists a book leaves out, it's refused or its work is charged" (per: List<Repeat>) {
+  work = Work { id: "app", name: "App", role: "Developer", hours: 1, per }
+  small = RateBook {
+    ..book(),
+    every_app_needs: ["app"],
+    platforms: each([], [Choice { name: "Web" }]),
+    languages: each([], [Choice { name: "French" }]),
+    other_language_needs: none,
+    screens: each([], [Choice { name: "Forms" }]),
+    features: [],
+    work: [Work { ..work, per_screen: each(none, some("Forms")) }],
+  }
+
+  accepted = parse(json.encode(small)) catch _ {
+    // A book is only refused if its work has nowhere to go.
+    expect total(small.pieces() catch _ { [] }, everything_in(small)) == 0
+    return
+  }
+
+  // Languages are extra ones, so an agency that offers none has no such work to do.
+  expected = if per.has(:language) and small.languages.is_empty() { 0 } else { 10 }
+  expect total(accepted.pieces(), everything_in(accepted)) == money.Money(expected)
+}
