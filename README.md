@@ -38,7 +38,7 @@ Copy sample-rates.json and edit it. Here is a small one:
 ```
 
 - `platforms`, `languages`, `screens` and `features` are the choices on the form. Each `needs` work, by its id, and work may need other work.
-- Work is done once, unless it's `per` platform, language or both, or `per_screen` of one kind.
+- Work is done once, unless it's `per` platform, language or both, or `per_screen` of one kind. A book with work per platform has to list a platform.
 - `every_app_needs` lists the work that's always done, and `other_language_needs` the work for a language that's typed in.
 
 ## What's proved
