@@ -184,3 +184,8 @@ test "whichever lists a book leaves out, it's refused or its work is charged" (p
   expected = if per.has(:language) and small.languages.is_empty() { 0 } else { 10 }
   expect total(accepted.pieces(), everything_in(accepted)) == money.Money(expected)
 }
+
+test "a misspelled id in what other languages need is found before the meeting" {
+  expect problem(`"other_language_needs": ["translate"]`, `"other_language_needs": ["translat"]`)
+    == `no work has the id "translat"`
+}
