@@ -2,6 +2,7 @@ import random
 import ./fixtures { book, edited_book, ticked }
 import ./model
 import ./pricing { total }
+import ./estimate
 
 test "groundwork that's reached by two routes is charged once" {
   pieces = book().pieces()
@@ -188,4 +189,18 @@ test "whichever lists a book leaves out, it's refused or its work is charged" (p
 test "a misspelled id in what other languages need is found before the meeting" {
   expect problem(`"other_language_needs": ["translate"]`, `"other_language_needs": ["translat"]`)
     == `no work has the id "translat"`
+}
+
+// The price of every choice in the book, and of a language that's typed in.
+fn full_price(source: RateBook) -> money.Money {
+  var job = estimate.Estimate.new(source)
+  job.add_language("Welsh")
+  total(job.pieces, everything_in(job.book))
+}
+
+test "a book with any one word misspelled is refused, or prices everything as before" {
+  var parts = fixtures.book_json.split('"').map(part => "{part}")
+  parts[each(0..parts.size / 2) * 2 + 1] += "x"
+  misspelled = parse(parts.join(`"`)) catch _ { return }
+  expect full_price(misspelled) == full_price(book())
 }
