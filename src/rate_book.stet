@@ -64,16 +64,20 @@ pub fn parse(source: Str) -> RateBook {
   }
 
   _ = book.pieces()  // This finds the mistakes that the types can't.
-  book.check_omissions()
+  book.check_references()
   book
 }
 
 // A book with these mistakes still has pieces, so an estimate that was saved with one still opens.
-fn RateBook.check_omissions(self) {
+fn RateBook.check_references(self) {
   if @platforms.is_empty() and @work.first_where(work => work.per.has(:platform)) is some(work) {
     fail InvalidBook {
       reason: "\"{work.id}\" is done for each platform, but there are no platforms",
     }
+  }
+
+  for id in @other_language_needs else [] {
+    if not @work.any(work => work.id == id) { fail unknown_work(id) }
   }
 }
 
