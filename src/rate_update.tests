@@ -106,3 +106,29 @@ test "a draft loses a language that the new book can't price" {
   expect draft.answers == fixtures.ticked(["Web"])
   expect draft.add_language("French") fails estimate.InvalidEstimate { .. }
 }
+
+// Welsh is listed now, and needs more than a language that's typed in.
+fn book_with_welsh() -> RateBook {
+  var book = fixtures.book()
+  book.languages.push(Choice { name: "Welsh", needs: ["translate", "map"] })
+  book
+}
+
+test "a typed language becomes the one that a new book lists, whatever its case" {
+  var screen = Screen.new(estimate_of(["Web"]))
+  screen.press("lwelsh\r")
+  offer(edit screen.app, book_with_welsh())
+  screen.press("r")
+  expect screen.shows("from $1,070.00 to $1,320.00") and not screen.shows("no longer")
+  screen.press("ylwelsh\r")
+  expect screen.shows("Total $1,320.00") and screen.shows("[x] Welsh")
+}
+
+test "a signed language isn't charged again when a new book lists it in another case" {
+  var job = signed_estimate(["Web"])
+  job.add_language("welsh")
+  job.sign(fixtures.today())
+  job.take_book(book_with_welsh())
+  job.add_language("Welsh")
+  expect not job.has_changes() and job.book.kind_of("Welsh") is none
+}
