@@ -4,6 +4,7 @@ import ./model
 import ./rate_book { Choice, Work }
 import ./screen { Screen }
 import ./pricing
+import ./money
 
 // The rate has doubled, Map has gone, Polls is new, and every app now needs its work.
 fn next_years_book() -> RateBook {
@@ -131,4 +132,35 @@ test "a signed language isn't charged again when a new book lists it in another 
   job.take_book(book_with_welsh())
   job.add_language("Welsh")
   expect not job.has_changes() and job.book.kind_of("Welsh") is none
+}
+
+table Spelling | text: Str | language: Str {
+  welsh        | "Welsh"   | "Welsh"
+  lower_welsh  | "welsh"   | "Welsh"
+  upper_welsh  | "WELSH"   | "Welsh"
+  french       | "French"  | "French"
+  lower_french | "french"  | "French"
+}
+
+type LanguageStep = type_in(Spelling) | take_book_with(Spelling) | sign
+type LanguageSteps = List<LanguageStep> where it.size <= 8
+
+test "each language that's asked for is charged once, however it's spelled" (steps: LanguageSteps) {
+  var job = estimate_of(["Web"]), asked_for = Set<Text>()
+  job.client = "Acme"
+  for step in steps {
+    match step {
+      :type_in(name) => {
+        job.add_language(name.text)
+        asked_for.add(name.language)
+      }
+      :take_book_with(name) => job.take_book(edited_book("French", name.text))
+      :sign => if job.obstacle() is none { job.sign(fixtures.today()) }
+    }
+
+    expect job.total() == money.Money(1000 + 70 * asked_for.size)
+    for language in ["Welsh", "French"] {
+      expect job.book.languages.count(listed => listed.name.equals_no_case_ascii(language)) <= 1
+    }
+  }
 }
