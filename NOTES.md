@@ -16,6 +16,7 @@
 
 ## Other rules
 - The app's first language is in the base price. The languages on the form are extra ones.
+- Languages whose names differ only in case are one language. A draft takes a new book's spelling and price for it, and a signed estimate keeps its own.
 - A unit of work costs its hours times its role's rate, rounded half up to the cent. There's no tax or discount.
 - Work for one platform or language never pays for another's. A platform or a language that needs such work needs only its own piece.
 - Per-language or per-screen work calls for its groundwork only while there's such a language or screen. Per-platform work does even with no platform ticked.

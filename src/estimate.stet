@@ -2,7 +2,6 @@
 // quoted doesn't move when the agency's book does.
 import json { Json }
 import time { Date }
-import unicode
 import ./answers { Answers, Count, max_count }
 import ./money { Money, Price }
 import ./pricing { Piece, PieceId }
@@ -70,8 +69,18 @@ pub fn Estimate.take_book(edit self, newer: RateBook) {
   claim @client == old @client and @budget == old @budget
   claim if succeeds and @versions.is_empty() { @book.includes(newer) }
   claim every choice: Text {
-    @book.kind_of(choice) != (old @book).kind_of(choice)
-      or @answers.count(choice) == (old @answers).count(choice)
+    if (old @answers).has(choice) and @book.kind_of(choice) == (old @book).kind_of(choice) {
+      @answers.count(choice) == (old @answers).count(choice)
+    }
+  }
+
+  // It ticks nothing, apart from its own spelling of a language that was ticked.
+  claim every choice: Text {
+    if @answers.has(choice) and not (old @answers).has(choice) {
+      any language in (old @book).languages {
+        (old @answers).has(language.name) and rate_book.is_same_language(choice, language.name)
+      }
+    }
   }
 
   claim if not @versions.is_empty() {
@@ -82,14 +91,24 @@ pub fn Estimate.take_book(edit self, newer: RateBook) {
   if @signed() is none {
     saved.book = newer
 
-    // These may have been typed in, and so be in no book.
+    // These may have been typed in, and so be in no book, or be spelled differently in this one.
+    var languages = List<Text>()
     for language in @book.languages {
-      if @answers.has(language.name) { _ = saved.book.add_language(language.name) }
+      invariant every name in languages {
+        any earlier in @book.languages {
+          @answers.has(earlier.name) and rate_book.is_same_language(name, earlier.name)
+        }
+      }
+
+      if @answers.has(language.name) and saved.book.add_language(language.name) is some(listed) {
+        languages.push(listed)
+      }
     }
 
     saved.shortlist.retain(feature => saved.book.kind_of(feature) == :feature)
     gone = @answers.choices().filter(choice => saved.book.kind_of(choice) != @book.kind_of(choice))
-    saved.answers = @answers.with_only([], among: gone)
+    respelled = languages.filter(name => not @answers.has(name))
+    saved.answers = @answers.with_only(respelled, among: gone + respelled)
   } else {
     if newer.currency != @book.currency {
       fail InvalidEstimate { reason: "it's in another currency" }
@@ -111,15 +130,9 @@ pub fn Estimate.add_language(edit self, typed: Name) {
   }
 
   var saved = @to_saved()
-  key = unicode.name_key(typed)
-  listed = @book.languages
-    .map(language => language.name)
-    .first_where(name => unicode.name_key(name) == key)
-  if listed is none and not saved.book.add_language(typed) {
-    fail InvalidEstimate { reason: "The rate book can't price {typed} as a language." }
-  }
-
-  saved.answers = @answers.changed(listed else typed, 1)
+  listed = saved.book.add_language(typed)
+    else fail InvalidEstimate { reason: "The rate book can't price {typed} as a language." }
+  saved.answers = @answers.changed(listed, 1)
   self = @rebuilt(saved)
 }
 

@@ -1,6 +1,7 @@
 // The agency's rate book: the choices on the form, the work that each needs, and what work costs.
 import json { Json }
 import scan
+import unicode
 import ./answers { Answers }
 import ./money { Price }
 import ./pricing { Need, Piece, PieceId }
@@ -105,21 +106,37 @@ pub fn RateBook.extended_by(self, newer: RateBook) -> RateBook {
   }
 
   book.platforms += @missing(newer.platforms)
-  book.languages += @missing(newer.languages)
+  book.languages += @missing(newer.languages).filter(added => @find_language(added.name) is none)
   book.screens += @missing(newer.screens)
   book.features += @missing(newer.features)
   book.work += newer.work.filter(work => not @work.any(known => known.id == work.id))
   book
 }
 
-// Returns false if the book doesn't price other languages, or already has a choice of that name.
-pub fn RateBook.add_language(edit self, name: Name) -> Bool {
-  claim @includes(old self)
+// People type languages, so "hebrew" is the same one as "Hebrew".
+pub fn is_same_language(a: Str, b: Str) -> Bool {
+  a == b or unicode.name_key(a) == unicode.name_key(b)
+}
 
-  needs = @other_language_needs else return false
-  if @kind_of(name) is not none { return false }
+// Returns the language as this book spells it.
+pub fn RateBook.find_language(self, name: Str) -> Text? {
+  claim if result is some(listed) { is_same_language(listed, name) }
+
+  if @kind_of(name) == :language { return name }
+  @languages.first_where(language => is_same_language(language.name, name))?.name
+}
+
+// Adds the language unless it's there, and returns it as this book spells it. Returns none if the
+// book doesn't price other languages, or has another kind of choice by that name.
+pub fn RateBook.add_language(edit self, name: Name) -> Text? {
+  claim @includes(old self)
+  claim if result is some(listed) { is_same_language(listed, name) }
+
+  if @find_language(name) is some(listed) { return listed }
+  needs = try @other_language_needs
+  if @kind_of(name) is not none { return none }
   @languages.push(Choice { name, needs })
-  true
+  name
 }
 
 fn RateBook.missing(self, choices: [Choice]) -> List<Choice> {

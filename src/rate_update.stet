@@ -46,6 +46,7 @@ fn consequences(current: Estimate, updated: Estimate) -> Text {
 
   totals =
     "The total goes from {current.format(current.total())} to {updated.format(updated.total())}."
-  lost = current.answers.choices().filter(choice => not updated.answers.has(choice))
+  lost = current.answers.choices()
+    .filter(choice => not updated.answers.has(updated.book.find_language(choice) else choice))
   if lost.is_empty() { totals } else { "{totals} It no longer has {lost.join(", ")}." }
 }
