@@ -164,3 +164,11 @@ test "each language that's asked for is charged once, however it's spelled" (ste
     }
   }
 }
+
+test "a language that was typed and then unticked doesn't look like a change of book" {
+  var app = App { estimate: estimate_of(["Web"]) }
+  app.estimate.add_language("Welsh")
+  app.estimate.toggle("Welsh")
+  offer(edit app, fixtures.book())
+  expect app.newer_book is none and app.notice.is_empty()
+}
