@@ -172,3 +172,25 @@ test "a language that was typed and then unticked doesn't look like a change of 
   offer(edit app, fixtures.book())
   expect app.newer_book is none and app.notice.is_empty()
 }
+
+type FormStep = type_in(Spelling) | toggle_language(u8) | toggle(fixtures.Pick) | sign
+type FormSteps = List<FormStep> where it.size <= 8
+
+test "whatever is entered, the same book isn't offered, and a changed one is" (steps: FormSteps) {
+  var job = estimate_of(["Web"])
+  job.client = "Acme"
+  for step in steps {
+    match step {
+      :type_in(name) => job.add_language(name.text)
+      :toggle_language(at) => job.toggle(job.book.languages[at % job.book.languages.size].name)
+      :toggle(pick) => job.toggle(pick.choice)
+      :sign => if job.obstacle() is none { job.sign(fixtures.today()) }
+    }
+  }
+
+  var app = App { estimate: job }
+  offer(edit app, fixtures.book())
+  expect app.newer_book is none and app.notice.is_empty()
+  offer(edit app, next_years_book())
+  expect app.newer_book is not none
+}
