@@ -139,6 +139,13 @@ pub fn RateBook.add_language(edit self, name: Name) -> Text? {
   name
 }
 
+// Returns whether this is just `listed`, with any languages that have been typed in since.
+pub fn RateBook.is_copy_of(self, listed: RateBook) -> Bool {
+  var book = copy listed
+  for language in @languages { _ = book.add_language(language.name) }
+  book == self
+}
+
 fn RateBook.missing(self, choices: [Choice]) -> List<Choice> {
   choices.filter(choice => @kind_of(choice.name) is none)
 }

@@ -6,6 +6,7 @@ import ./estimate { Estimate }
 import ./rate_book { RateBook }
 
 pub fn offer(edit app: App, take book: RateBook) {
+  if app.estimate.book.is_copy_of(book) { return }
   if updated_estimate(edit app, book) is some(updated) and updated != app.estimate {
     app.newer_book = book
     app.notice = "The rate book has changed since this estimate was made. Press r to review."
