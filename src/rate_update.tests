@@ -194,3 +194,20 @@ test "whatever is entered, the same book isn't offered, and a changed one is" (s
   offer(edit app, next_years_book())
   expect app.newer_book is not none
 }
+
+test "a new kind of screen isn't free in a signed estimate when every app needs its work" {
+  var newer = fixtures.book()
+  newer.screens.push(Choice { name: "Lists" })
+  newer.work.push(Work {
+    id: "list",
+    name: "Build lists",
+    role: "Developer",
+    hours: 3,
+    per_screen: "Lists",
+  })
+
+  newer.every_app_needs.push("list")
+  var job = signed_estimate(["Web"])
+  job.take_book(newer)
+  expect job.total() == 1000 and job.added_cost("Lists") == 30
+}
