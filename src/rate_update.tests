@@ -211,3 +211,47 @@ test "a new kind of screen isn't free in a signed estimate when every app needs 
   job.take_book(newer)
   expect job.total() == 1000 and job.added_cost("Lists") == 30
 }
+
+// The book as it was before it had this choice, or any work for each of its screens.
+fn before_it_had(later: RateBook, name: Str) -> RateBook {
+  var book = copy later
+  book.work.retain(work => work.per_screen != name)
+  ids = book.work.map(work => "{work.id}")
+  book.every_app_needs.retain(id => ids.has(id))
+  book.other_language_needs =
+    book.other_language_needs.map(needs => needs.filter(id => ids.has(id)))
+  for edit work in book.work { work.needs.retain(id => ids.has(id)) }
+  book.platforms = without(book.platforms, name, ids)
+  book.languages = without(book.languages, name, ids)
+  book.screens = without(book.screens, name, ids)
+  book.features = without(book.features, name, ids)
+  book
+}
+
+fn without(choices: [Choice], name: Str, ids: [Text]) -> List<Choice> {
+  choices
+    .filter(choice => choice.name != name)
+    .map(choice => Choice { ..choice, needs: choice.needs.filter(id => ids.has(id)) })
+}
+
+test "a choice that a signed estimate gains costs what the new book says" (seed: Int) {
+  var rng = random.new(seed)
+  newer = model.random_book(edit rng)
+  var job = Estimate.new(before_it_had(newer, each("iOS", "German", "Lists", "Map")))
+  job.client = "Acme"
+  job.toggle("Web")
+  job.add_language("Welsh")
+  job.sign(fixtures.today())
+  job.take_book(newer)
+  job.add_language("Polish")
+
+  var whole = copy newer
+  for name in ["Welsh", "Polish"] {
+    whole.languages.push(Choice { name, needs: newer.other_language_needs else [] })
+  }
+
+  for _ in 0..5 {
+    answers = model.random_answers(edit rng, whole)
+    expect pricing.total(job.pieces, answers).units == model.cents(model.jobs(whole, answers))
+  }
+}
