@@ -25,6 +25,6 @@
 - A proposal needs a client's name and, if the book has any, a platform.
 - Signing writes the document again and saves the estimate before the screen says "Signed", and fails if it can't do both. A signed document is never written over, but an unsigned one is. No document is written while the estimate can't be saved.
 - Only work that has been signed for can be marked completed. A file with more completed than any version was signed for is refused. Completed work that was dropped is free to add back.
-- An estimate keeps the rate book that it began with. If `--rates` names a different one, `r` offers it, unless it only lacks languages that could have been typed in. A draft takes all of it, and loses the choices that have gone, apart from ticked languages, which are priced as typed ones. A signed estimate takes only new choices, work and roles, and only in the same currency.
+- An estimate keeps the rate book that it began with. If `--rates` names a different one, `r` offers it, unless it only lacks languages that could have been typed in. A draft takes all of it, and loses the choices that have gone, apart from ticked languages, which are priced as typed ones. A signed estimate takes only new choices, work and roles, and only in the same currency. What it already had needs no more than before, apart from the work for each screen of a new kind.
 - A change is saved within a fifth of a second, and at exit. If saving fails, the screen says so and it's tried again. If it fails at exit, the estimate is printed and the exit code is 1.
 - Only one copy of the program can have a folder open. An estimate that can't be read is refused and left as it is.

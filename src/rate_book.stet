@@ -95,12 +95,17 @@ pub fn RateBook.kind_of(self, name: Str) -> Kind? {
   Kind.all.first_where(kind => @choices(kind).any(choice => choice.name == name))
 }
 
-// Returns this book with the roles, choices and work that only `newer` has. What's here already
-// stays as it is.
+// Returns this book with the roles, choices and work that only `newer` has. Answers that it could
+// already price cost the same.
 pub fn RateBook.extended_by(self, newer: RateBook) -> RateBook {
   claim result.includes(self)
 
-  var book = copy self
+  new_work = newer.work.filter(work => not @work.any(known => known.id == work.id))
+
+  // There's none of this until a new kind of screen is counted, so old choices can need it too.
+  for_new_screens =
+    new_work.filter(work => work.per_screen is some(kind) and @kind_of(kind) is none)
+  var book = @also_needing(Set.of(for_new_screens.map(work => "{work.id}")), newer)
   for role, rate in newer.hourly_rates {
     if not book.hourly_rates.has(role) { book.hourly_rates[role] = rate }
   }
@@ -109,8 +114,50 @@ pub fn RateBook.extended_by(self, newer: RateBook) -> RateBook {
   book.languages += @missing(newer.languages).filter(added => @find_language(added.name) is none)
   book.screens += @missing(newer.screens)
   book.features += @missing(newer.features)
-  book.work += newer.work.filter(work => not @work.any(known => known.id == work.id))
+  book.work += new_work
   book
+}
+
+// Returns this book with a need for each of these ids wherever `newer` has one.
+fn RateBook.also_needing(self, ids: Set<Text>, newer: RateBook) -> RateBook {
+  claim result.includes(self)
+
+  RateBook {
+    ..self,
+    every_app_needs: joined(@every_app_needs, newer.every_app_needs, ids),
+    platforms: @platforms.map(choice => newer.with_its_needs(choice, :platform, ids)),
+    languages: @languages.map(choice => newer.with_its_needs(choice, :language, ids)),
+    other_language_needs: @other_language_needs.map(
+      needs => joined(needs, newer.other_language_needs else [], ids)
+    ),
+    screens: @screens.map(choice => newer.with_its_needs(choice, :screens, ids)),
+    features: @features.map(choice => newer.with_its_needs(choice, :feature, ids)),
+    work: @work.map(work => {
+      later = newer.work.first_where(other => other.id == work.id)
+      Work { ..work, needs: joined(work.needs, later?.needs else [], ids) }
+    }),
+  }
+}
+
+// Returns the choice with any of these ids that it needs in this book.
+fn RateBook.with_its_needs(self, choice: Choice, kind: Kind, ids: Set<Text>) -> Choice {
+  claim result.name == choice.name and every id in choice.needs { result.needs.has(id) }
+
+  Choice { ..choice, needs: joined(choice.needs, @needs_of(choice.name, kind), ids) }
+}
+
+fn RateBook.needs_of(self, name: Str, kind: Kind) -> List<Text> {
+  listed = if kind is :language {
+    @find_language(name) else return @other_language_needs else []
+  } else {
+    "{name}"
+  }
+
+  @choices(kind).first_where(choice => choice.name == listed)?.needs else []
+}
+
+fn joined(needs: [Text], more: [Text], among: Set<Text>) -> List<Text> {
+  needs + more.filter(id => among.has(id))
 }
 
 // People type languages, so "hebrew" is the same one as "Hebrew".

@@ -117,11 +117,28 @@ spec fn RateBook.has_some(self, work: Work, answers: Answers) -> Bool {
     and (work.per_screen is not some(kind) or answers.count(kind) > 0)
 }
 
-// This book has all of the older one's work, at the same rates and for the same places.
+// This book has all of the older one's work, at the same rates and for the same places. They may
+// have come to need more.
 pub spec fn RateBook.includes(self, older: RateBook) -> Bool {
   @currency == older.currency
     and (every role, rate in older.hourly_rates { @hourly_rates.get(role) == rate })
-    and (every work in older.work { @work.has(work) })
-    and (every platform in older.platforms { @platforms.has(platform) })
-    and every language in older.languages { @languages.has(language) }
+    and (every work in older.work {
+      any kept in @work {
+        identical(kept, Work { ..work, needs: kept.needs }) and keeps_needs(work.needs, kept.needs)
+      }
+    })
+    and keeps_choices(older.platforms, @platforms)
+    and keeps_choices(older.languages, @languages)
+}
+
+spec fn keeps_choices(earlier: [Choice], later: [Choice]) -> Bool {
+  every choice in earlier {
+    any kept in later {
+      kept.name == choice.name and keeps_needs(choice.needs, kept.needs)
+    }
+  }
+}
+
+spec fn keeps_needs(earlier: [Text], later: [Text]) -> Bool {
+  every id in earlier { later.has(id) }
 }
