@@ -39,20 +39,39 @@ fn run_session(command: Command, steps: [(Str, Str)]) {
   if not exec.wait_for_end(child) is :exited(0) { panic("it didn't end cleanly") }
 }
 
+// Repeats the JSON, with # as its number and ^ as an earlier one.
+fn numbered(count: Size, item: Str) -> Text {
+  List.filled_by(count, i => item.replace("#", "{i}").replace("^", "{i / 2}")).join(",")
+}
+
 // Far larger than an agency's book: 300 features on 4 platforms, each built on an earlier feature.
 fn large_book() -> Text {
-  platforms = List.filled_by(4, i => `{"name": "Platform #"}`.replace("#", "{i}"))
-  features = List.filled_by(300, i => `{"name": "Feature #", "needs": ["#"]}`.replace("#", "{i}"))
-  work = List.filled_by(300, i => {
-    `{"id": "#", "name": "Work #", "role": "A", "hours": 1, "per": ["platform"], "needs": ["^"]}`
-      .replace("#", "{i}")
-      .replace("^", "{i / 2}")
-  })
+  platforms = numbered(4, `{"name": "Platform #"}`)
+  features = numbered(300, `{"name": "Feature #", "needs": ["#"]}`)
+  work = numbered(
+    300,
+    `{"id": "#", "name": "Work #", "role": "A", "hours": 1, "per": ["platform"], "needs": ["^"]}`,
+  )
 
   """
     \{"agency": "Large", "currency": "$", "hourly_rates": \{"A": 100},
-      "platforms": [{platforms.join(",")}], "features": [{features.join(",")}],
-      "work": [{work.join(",")}]}
+      "platforms": [{platforms}], "features": [{features}], "work": [{work}]}
+    """
+}
+
+// 120 features, each with a check for every one of 4 platforms and 40 languages.
+fn multilingual_book() -> Text {
+  platforms = numbered(4, `{"name": "Platform #"}`)
+  languages = numbered(40, `{"name": "Language #"}`)
+  features = numbered(120, `{"name": "Feature #", "needs": ["#"]}`)
+  work = numbered(
+    120,
+    `{"id": "#", "name": "#", "role": "A", "hours": 1, "per": ["platform", "language"], "needs": ["^"]}`,
+  )
+
+  """
+    \{"agency": "Large", "currency": "$", "hourly_rates": \{"A": 100}, "platforms": [{platforms}],
+      "languages": [{languages}], "features": [{features}], "work": [{work}]}
     """
 }
 
@@ -79,4 +98,18 @@ fn main() {
     ("\x1b[F\r", "Total $0.00"),
     ("\x1b[H\rcLarge\r3sy4", "Completed so far"),
   ])
+
+  // Every screen keeps up with the keys. The limit leaves room for a slow machine.
+  io.save("languages.json", multilingual_book())
+  start = Clock.monotonic()
+  run_session("{program} languages --rates languages.json", [
+    (" " + "\x1b[B".repeat(4) + " \x1b[F ", "Total $800.00"),
+    ("o\x1b[A".repeat(4) + "2", "16 combinations"),
+    ("1" + "o\x1b[A".repeat(4) + "2", "256 combinations"),
+    ("\x1b[B".repeat(5) + "\x1b[F\r", "Total $0.00"),
+    ("\x1b[H\rcA\r3sy4", "Completed so far"),
+  ])
+
+  elapsed = Clock.monotonic() - start
+  if elapsed > 45s { panic("the session took {elapsed}") }
 }
