@@ -1,6 +1,7 @@
 // Prices every combination of the optional features, on top of the other answers.
 import ./estimate { Estimate }
 import ./money { Money }
+import ./pricing
 
 pub data Combination { features: List<Text>, total: Money, is_within_budget: Bool }
 
@@ -20,8 +21,13 @@ pub fn ranked(estimate: Estimate) -> List<Combination> {
     every row in result { row.is_within_budget == (row.total <= budget) }
   }
 
+  // Most of a large book's pieces are in no combination, so they're left out just once.
+  fullest = estimate.answers_with(estimate.shortlist)
+  pieces = pricing.charged_pieces(estimate.pieces, fullest)
   var rows = subsets(estimate.shortlist).map(features => {
-    total = estimate.total_with(features)
+    answers = estimate.answers_with(features)
+    proof pricing.charged_pieces_are_enough(estimate.pieces, answers, fullest)
+    total = pricing.total(pieces, answers)
     Combination { features, total, is_within_budget: estimate.is_within_budget(total) }
   })
 

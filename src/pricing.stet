@@ -11,8 +11,9 @@ pub data Piece {
   id: PieceId,
   name: Text,
   unit_price: Price,
-  // The piece is needed while any of these applies.
-  needs: List<Need>,
+  // The piece is needed while any of these applies. They're frozen because they're most of an
+  // estimate's size, and the interface copies and compares the estimate at every key.
+  needs: Frozen<List<Need>>,
   // The kind of screen that it has a unit for each of. Without one, it's a single unit.
   per_screen: Text? = none,
   completed: Count = 0,
@@ -67,7 +68,9 @@ pub fn Piece.units(self, answers: Answers) -> Count {
 }
 
 pub fn Piece.needed_units(self, answers: Answers) -> Count {
-  if @needs.any(need => need.applies(answers)) { @units(answers) } else { 0 }
+  // Most pieces are for a platform or a language that isn't ticked, and can have many needs.
+  units = @units(answers)
+  if units > 0 and @needs.any(need => need.applies(answers)) { units } else { 0 }
 }
 
 pub fn Piece.charged_units(self, answers: Answers) -> Count {
@@ -91,6 +94,10 @@ pub fn total(pieces: [Piece], answers: Answers) -> Money {
   claim result.units == exact_total(pieces, answers)
 
   pieces.sum(piece => piece.charge(answers))
+}
+
+pub fn charged_pieces(pieces: [Piece], answers: Answers) -> List<Piece> {
+  pieces.filter(piece => piece.charged_units(answers) > 0)
 }
 
 pub fn completed_value(pieces: [Piece]) -> Money {
@@ -170,4 +177,16 @@ pub proof fn less_never_costs_more(pieces: [Piece], less: Answers, more: Answers
   claim exact_total(pieces, less) <= exact_total(pieces, more)
 
   prove every piece in pieces { piece.charged_units(less) <= piece.charged_units(more) }
+}
+
+// The pieces that some answers are charged for are enough to price any lesser ones.
+pub proof fn charged_pieces_are_enough(pieces: [Piece], less: Answers, more: Answers) {
+  require every choice: Text { less.count(choice) <= more.count(choice) }
+
+  claim exact_total(charged_pieces(pieces, more), less) == exact_total(pieces, less)
+
+  prove every piece in pieces { piece.charged_units(less) <= piece.charged_units(more) }
+  prove every piece in pieces {
+    piece.charged_units(more) > 0 or piece.unit_price.units * piece.charged_units(less) == 0
+  }
 }

@@ -5,7 +5,7 @@ fn piece(name: Str, unit_price: Price, needed_by: [Str]) -> Piece {
     id: PieceId { work: name },
     name,
     unit_price,
-    needs: needed_by.map(choice => Need { choice }),
+    needs: Frozen.of(needed_by.map(choice => Need { choice })),
   }
 }
 

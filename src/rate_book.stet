@@ -216,14 +216,14 @@ pub fn RateBook.pieces(self) -> List<Piece> {
     invariant every earlier in @work[..at] { @is_covered(earlier, pieces) }
     invariant every later in @work[at..] { @are_needs_of(later.id, needs.get(later.id) else []) }
 
-    pieces.append(@pieces_of(work, needs.swap_remove(work.id) else []))
+    pieces.append(@pieces_of(work, Frozen.of(needs.swap_remove(work.id) else [])))
   }
 
   check_sum(pieces)
   pieces
 }
 
-fn RateBook.pieces_of(self, work: Work, needs: [Need]) -> List<Piece> {
+fn RateBook.pieces_of(self, work: Work, needs: Frozen<List<Need>>) -> List<Piece> {
   proved require has_distinct_names(@platforms) and has_distinct_names(@languages)
   proved require @are_needs_of(work.id, needs)
 
@@ -242,10 +242,12 @@ fn RateBook.pieces_of(self, work: Work, needs: [Need]) -> List<Piece> {
   })
 }
 
-fn RateBook.needs_of_piece(self, needs: [Need], piece: PieceId) -> List<Need> {
+fn RateBook.needs_of_piece(self, needs: Frozen<List<Need>>, piece: PieceId) -> Frozen<List<Need>> {
   claim if @are_needs_of(piece.work, needs) { @has_true_needs(piece, result) }
 
-  needs.filter(need => @is_for_piece(need, piece))
+  // The pieces of one work usually have the same needs, and then share them.
+  if needs.all(need => @is_for_piece(need, piece)) { return needs }
+  Frozen.of(needs.filter(need => @is_for_piece(need, piece)))
 }
 
 // A platform or a language needs only its own piece. If iOS needs a store release for each
