@@ -186,7 +186,4 @@ pub proof fn charged_pieces_are_enough(pieces: [Piece], less: Answers, more: Ans
   claim exact_total(charged_pieces(pieces, more), less) == exact_total(pieces, less)
 
   prove every piece in pieces { piece.charged_units(less) <= piece.charged_units(more) }
-  prove every piece in pieces {
-    piece.charged_units(more) > 0 or piece.unit_price.units * piece.charged_units(less) == 0
-  }
 }
