@@ -2,8 +2,13 @@
 
 ## Open questions
 - **Which rates price a change?** The spec doesn't say. The signed ones do, however much later the change comes. Work that a newer rate book adds is priced at them too, unless its role is new.
-- **Can work be un-completed?** That would credit it back, so it can't, and the program asks before it records any. A slip has to be taken out of `completed` in estimate.json by hand. If the client has since signed a change that drops that work, its price is in the latest signed `total`, which has to be lowered too or the file is refused.
+- **Can work be un-completed?** That would credit it back, so it can't, and the program asks before it records any. A slip has to be taken out of `completed` in estimate.json by hand, with the program closed, since it would save over the edit. If the client has since signed a change that drops that work, its price is in the latest signed `total`, which has to be lowered too or the file is refused. That change order then shows another total, and nothing says so.
 - **What about work that's half done?** A piece of work, or one screen of it, is either completed or not. Until it's marked, dropping it credits it in full.
+- **Should signing stop if the form has changed since the document was sent?** It doesn't. It shows the price and writes the document again, so swapping French for German goes unnoticed. It could warn that the file differs.
+- **Should a document that's already in the folder be kept?** Only estimate.json says which are signed. If it's deleted or put back from an older copy, `w` and `s` write over a signed document, as they do over a proposal.txt of your own. They could keep a copy of each file that they replace.
+- **What happens to the budget when a draft takes a book in another currency?** It keeps its number, so $20,000 becomes ¥20,000. That suits a move from the sample rates to your own. It could be cleared instead.
+- **Can a change order drop the last platform?** It can, though a proposal needs one. The features that are still ticked then keep their server work in the price, with no app to use it. It could be refused while any are ticked.
+- **What if a newer book renames work that's signed?** Work is known by its id, so a new feature is charged for the renamed groundwork again. The program could warn of new work that has a signed piece's name.
 
 ## Rules that must always hold
 1. Shared work is charged once, however many features need it.

@@ -37,7 +37,7 @@ Copy sample-rates.json and edit it. Here is a small one:
 }
 ```
 
-- `platforms`, `languages`, `screens` and `features` are the choices on the form. Each `needs` work, by its id, and work may need other work.
+- `platforms`, `languages`, `screens` and `features` are the choices on the form. Each `needs` work, by its id, and work may need other work. Keep the ids when you revise a book, since a signed estimate takes a new id for new work.
 - Work is done once, unless it's `per` platform, language or both, or `per_screen` of one kind. A book with work per platform has to list a platform.
 - `every_app_needs` lists the work that's always done, and `other_language_needs` the work for a language that's typed in.
 
@@ -46,19 +46,22 @@ These hold for any rate book that's accepted, and any answers:
 - **Shared work is charged once.** The book gives each piece of work exactly once, at its hours times its rate. A piece that isn't per screen is never charged for more than one unit.
 - **Work goes when nothing needs it, and only then.** A piece is charged exactly when it's completed, or when its platform and language are ticked and a remaining choice, or the work that every app needs, leads to it. src/rate_book_rules.stet says what "leads to" means.
 - **Prices are true.** Ticking or unticking a choice, or counting one screen more or fewer, moves the total by exactly the cost or saving that was worked out for it, and changes no other answer. Asking for less never costs more.
-- **Completed work is never credited back.** No answers bring the total below its value. Answering, signing, discarding changes, adding a language and taking a new rate book never undo or reprice it, and never alter a signed version. A new rate book also keeps each answer whose choice is still there.
+- **Completed work is never credited back.** No answers bring the total below its value. Answering, signing, discarding changes, adding a language and taking a new rate book never undo or reprice it, and never alter a signed version. A new rate book also keeps each answer whose choice is still there, and ticks nothing but its own spelling of a language that was ticked.
 - **Every combination is listed,** and is called within the budget exactly when its total is. Using one ticks just its optional features, gives that total, and leaves the other answers alone.
 - **The documents add up.** The latest signed answers always come to the signed total. The work that's picked out for a proposal adds up to its price, and the charges and credits for a change order add up to the new total less the signed one.
 - **Signing counts only once it's saved,** first the document and then the estimate. A document is only written after the estimate has been saved, and under a name that none of its signed versions has.
 - **Reopening loses nothing.** If the record that's saved is accepted again, it gives back the same answers, signed versions and completed work.
 
-The proofs stop at the keys, the printed text and the JSON. They don't say that a good rate book or file is accepted, or that a total can't overflow.
+The proofs stop at the keys, the printed text, the JSON and the paths that files are saved to. They don't say that a good rate book or file is accepted, that an estimate takes all it should from a new book, or that a total can't overflow.
 
 ## What's only tested
 - That each key does what it should, that the screens show the right figures, and the order of the combinations. The rules are also tested under random keys, with new rate books along the way.
 - The figures printed in proposals and change orders. For generated rate books, answers and completed work, each is read back and compared with a plain model.
 - That good rate books and files are accepted, that an estimate's JSON reads back the same, and that the largest book's total fits.
-- That a typed language is ticked, and that a signed estimate gains a new book's choices while its own cost the same.
+- That a book with a misspelled id, or with per-platform work and no platform, is refused.
+- That a typed language is ticked, and is charged once however it's capitalized.
+- That a new book is offered only if it has changed, and that a signed estimate gains its choices and their work while its own cost the same.
+- That the screens keep up with a book of 120 features and 40 languages.
 - That a change is saved in time, and what's on the disk after a crash, a power cut or a failed write during a save or a signing. A second copy of the program is tested too.
 
 ## What's checked as it runs
