@@ -1,9 +1,6 @@
 # Notes
 
 ## Open questions
-- **Which rates price a change?** The spec doesn't say. The signed ones do, however much later the change comes. Work that a newer rate book adds is priced at them too, unless its role is new.
-- **Can work be un-completed?** That would credit it back, so it can't, and the program asks before it records any. A slip has to be taken out of `completed` in estimate.json by hand, with the program closed, since it would save over the edit. If the client has since signed a change that drops that work, its price is in the latest signed `total`, which has to be lowered too or the file is refused. That change order then shows another total, and nothing says so.
-- **What about work that's half done?** A piece of work, or one screen of it, is either completed or not. Until it's marked, dropping it credits it in full.
 - **Should signing stop if the form has changed since the document was sent?** It doesn't. It shows the price and writes the document again, so swapping French for German goes unnoticed. It could warn that the file differs.
 - **Should a document that's already in the folder be kept?** Only estimate.json says which are signed. If it's deleted or put back from an older copy, `w` and `s` write over a signed document, as they do over a proposal.txt of your own. They could keep a copy of each file that they replace.
 - **What happens to the budget when a draft takes a book in another currency?** It keeps its number, so $20,000 becomes ¥20,000. That suits a move from the sample rates to your own. It could be cleared instead.
@@ -29,7 +26,11 @@
 - Up to eight features are optional at once. Combinations within the budget come first, by most features and then lowest price, and the rest follow by price.
 - A proposal needs a client's name and, if the book has any, a platform.
 - Signing writes the document again and saves the estimate before the screen says "Signed", and fails if it can't do both. A signed document is never written over, but an unsigned one is. No document is written while the estimate can't be saved.
+- The signed rates price every change, however much later it comes. Work that a newer rate book adds is priced at them too, unless its role is new.
+- A piece of work, or one screen of it, is either completed or not. Until it's marked, dropping it credits it in full.
+- Completed work can't be un-completed, so the program asks before it records any.
 - Only work that has been signed for can be marked completed. A file with more completed than any version was signed for is refused. Completed work that was dropped is free to add back.
 - An estimate keeps the rate book that it began with. If `--rates` names a different one, `r` offers it, unless it only lacks languages that could have been typed in. A draft takes all of it, and loses the choices that have gone, apart from ticked languages, which are priced as typed ones. A signed estimate takes only new choices, work and roles, and only in the same currency. What it already had needs no more than before, apart from the work for each screen of a new kind.
 - A change is saved within a fifth of a second, and at exit. If saving fails, the screen says so and it's tried again. If it fails at exit, the estimate is printed and the exit code is 1.
 - Only one copy of the program can have a folder open. An estimate that can't be read is refused and left as it is.
+- Hand edits to estimate.json are checked only as far as README.md says. One that's made while the program is open is saved over.
