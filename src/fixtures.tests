@@ -64,6 +64,14 @@ pub fn estimate_of(choices: [Str]) -> Estimate {
   draft
 }
 
+// An estimate for Acme at the sample rates.
+pub fn sample_estimate(choices: [Str]) -> Estimate {
+  var draft = Estimate.new(rate_book.sample()) catch _ { panic("the book is valid") }
+  draft.client = "Acme"
+  for choice in choices { draft.toggle(choice) }
+  draft
+}
+
 pub fn today() -> Date { Date.of(2027, 1, 8) else panic("that's a date") }
 
 pub fn signed_estimate(choices: [Str], forms: answers.Count = 0) -> Estimate {

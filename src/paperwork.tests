@@ -1,6 +1,6 @@
 import io
 import system { FakeDisk }
-import ./fixtures { estimate_of }
+import ./fixtures { estimate_of, sample_estimate }
 import ./screen { Screen }
 
 with Fs, Disk, FileInfo, FileControl = FakeDisk.new()
@@ -61,4 +61,59 @@ test "a change is priced against the latest signed version, and can be discarded
   screen.press("3dy")
   expect screen.shows("Total $1,100.00") and screen.shows("change-1.txt $1,100.00")
   expect io.read_text("acme/proposal.txt") == proposal
+}
+
+fn sample_screen(choices: [Str]) -> Screen {
+  io.make_folders("acme")
+  var screen = Screen.new(sample_estimate(choices), (80, 24))
+  screen.press("3")
+  screen
+}
+
+// Quits, and opens the estimate again at this screen.
+fn reopen(edit screen: Screen) {
+  storage.save_changes("acme", edit screen.app)
+  screen = Screen.new(storage.load("acme") else panic("it was saved"), (80, 24))
+  screen.press("3")
+}
+
+fn file(name: Str) -> Text { io.read_text("acme/{name}") }
+
+test "a proposal isn't signed if the form has changed since it was written" {
+  var screen = sample_screen(["iOS", "French"])
+  screen.press("w")
+  french = file("proposal.txt")
+  screen.toggle(["French", "German"])
+  for _ in 0..2 {
+    screen.press("sy")
+    expect screen.app.estimate.signed() is none
+    expect screen.shows("proposal.txt differs") and screen.shows("Press w to write it again")
+    expect file("proposal.txt") == french and french.contains("French")
+    reopen(edit screen)
+  }
+
+  screen.press("w")
+  expect file("proposal.txt").contains("German")
+  screen.press("sy")
+  expect screen.shows("Signed $12,930.00")
+}
+
+test "signing leaves a document as it was sent, and a change order has to match too" {
+  var screen = sample_screen(["iOS"])
+  screen.press("ww")
+  proposal = file("proposal.txt").replace("2027-01-08", "2026-12-01")
+  io.save("acme/proposal.txt", proposal)
+  screen.press("sy")
+  expect screen.shows("Signed $10,500.00") and file("proposal.txt") == proposal
+
+  screen.toggle(["Analytics"])
+  screen.press("w")
+  change = file("change-1.txt")
+  screen.toggle(["Android"])
+  screen.press("sy")
+  expect screen.shows("change-1.txt differs") and screen.shows("Signed $10,500.00")
+  screen.toggle(["Android"])
+  screen.press("sy")
+  expect screen.shows("Signed $11,500.00") and file("change-1.txt") == change
+  expect io.list_names("acme") == ["change-1.txt", "estimate.json", "proposal.txt"]
 }

@@ -44,3 +44,15 @@ pub fn Screen.select(edit self, text: Str) {
 
   panic("no row has {text}")
 }
+
+// Presses Space on each of these choices, and goes back to the screen that it was on.
+pub fn Screen.toggle(edit self, choices: [Str]) {
+  tab = @app.tab
+  @press("1")
+  for choice in choices {
+    @select(choice)
+    @press(" ")
+  }
+
+  @press("{tab.key}")
+}
