@@ -1,4 +1,5 @@
 // Runs the interface with no terminal, for the tests of each screen.
+import time { Date }
 import extra/term_ui as ui
 import extra/tui { Frame }
 import ./app { App }
@@ -10,7 +11,7 @@ pub const up = "\x1b[A"
 pub const down = "\x1b[B"
 pub const home = "\x1b[H"
 
-pub data Screen { app: App, session: ui.Session }
+pub data Screen { app: App, session: ui.Session, today: Date = fixtures.today() }
 
 pub fn Screen.new(take estimate: Estimate, size: (Int, Int) = (100, 30)) -> Screen {
   Screen { app: App { estimate }, session: ui.Session.new(size) }
@@ -18,7 +19,7 @@ pub fn Screen.new(take estimate: Estimate, size: (Int, Int) = (100, 30)) -> Scre
 
 pub fn Screen.render(edit self) -> Frame {
   @session.render((edit provider) => with ui.View = edit provider {
-    view.show(edit @app, "acme", fixtures.today())
+    view.show(edit @app, "acme", @today)
   })
 }
 
