@@ -1,7 +1,6 @@
 # Notes
 
 ## Open questions
-- **Should signing stop if the form has changed since the document was sent?** It doesn't. It shows the price and writes the document again, so swapping French for German goes unnoticed. It could warn that the file differs.
 - **Should a document that's already in the folder be kept?** Only estimate.json says which are signed. If it's deleted or put back from an older copy, `w` and `s` write over a signed document, as they do over a proposal.txt of your own. They could keep a copy of each file that they replace.
 - **What happens to the budget when a draft takes a book in another currency?** It keeps its number, so $20,000 becomes ¥20,000. That suits a move from the sample rates to your own. It could be cleared instead.
 - **Can a change order drop the last platform?** It can, though a proposal needs one. The features that are still ticked then keep their server work in the price, with no app to use it. It could be refused while any are ticked.
@@ -15,6 +14,7 @@
 5. A combination shown as within the budget really is, and picking it gives the total that was shown.
 6. The signed price doesn't move. A change costs the new total less the signed one, and its lines add up to that.
 7. What I entered in the meeting isn't lost or overwritten.
+8. What's recorded as signed is what the document in the folder says at that moment.
 
 ## Other rules
 - The app's first language is in the base price. The languages on the form are extra ones.
@@ -25,7 +25,8 @@
 - A screen count is at most 9,999. A budget, or one of each piece of work in a rate book, is at most a trillion.
 - Up to eight features are optional at once. Combinations within the budget come first, by most features and then lowest price, and the rest follow by price.
 - A proposal needs a client's name and, if the book has any, a platform.
-- Signing writes the document again and saves the estimate before the screen says "Signed", and fails if it can't do both. A signed document is never written over, but an unsigned one is. No document is written while the estimate can't be saved.
+- If the next document's file exists and, its letterhead date aside, isn't what `w` would write, signing is refused, and nothing is signed or written. The file is compared when the producer answers yes, and its date has to be a real one in the form 2026-12-01. If it matches, it's left byte for byte, and the version is dated the day of signing. If there's no file, signing writes it.
+- The document and the estimate are both on the disk before the screen says "Signed", and signing fails if they can't be. A signed document is never written over, but an unsigned one is. No document is written while the estimate can't be saved.
 - The signed rates price every change, however much later it comes. Work that a newer rate book adds is priced at them too, unless its role is new.
 - A piece of work, or one screen of it, is either completed or not. Until it's marked, dropping it credits it in full.
 - Completed work can't be un-completed, so the program asks before it records any.

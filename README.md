@@ -15,7 +15,7 @@ Up and Down move, 1 to 4 or Left and Right change the screen, `c` names the clie
 |-|-|-|
 | 1 Form | Each choice's added cost or saving, and the work behind it | Space ticks. `+`, `-` or Enter counts screens. `l` adds a language. `o` makes a feature optional. Tab moves to the work, to scroll it |
 | 2 Options | Every combination of the optional features, against the budget | Enter uses one |
-| 3 Paperwork | The proposal, or once that's signed, the next change order | `w` writes it. `s` records that the client has signed. `d` discards unsigned changes |
+| 3 Paperwork | The proposal, or once that's signed, the next change order | `w` writes it. `s` records that the client has signed, unless the file says something else. `d` discards unsigned changes |
 | 4 Progress | The signed work | Space marks it completed |
 
 ## The rate book
@@ -49,6 +49,7 @@ These hold for any rate book that's accepted, and any answers:
 - **Completed work is never credited back.** No answers bring the total below its value. Answering, signing, discarding changes, adding a language and taking a new rate book never undo or reprice it, and never alter a signed version. A new rate book also keeps each answer whose choice is still there, and ticks nothing but its own spelling of a language that was ticked.
 - **Every combination is listed,** and is called within the budget exactly when its total is. Using one ticks just its optional features, gives that total, and leaves the other answers alone.
 - **The documents add up.** The latest signed answers always come to the signed total. The work that's picked out for a proposal adds up to its price, and the charges and credits for a change order add up to the new total less the signed one.
+- **What's signed is what was sent.** If signing finds the document's file, it succeeds only when that's the document for the answers being signed, with some date in its letterhead. It writes the document only if it found none.
 - **Signing counts only once it's saved,** first the document and then the estimate. A document is only written after the estimate has been saved, and under a name that none of its signed versions has.
 - **Reopening loses nothing.** If the record that's saved is accepted again, it gives back the same answers, signed versions and completed work.
 
@@ -57,6 +58,7 @@ The proofs stop at the keys, the printed text, the JSON and the paths that files
 ## What's only tested
 - That each key does what it should, that the screens show the right figures, and the order of the combinations. The rules are also tested under random keys, with new rate books along the way.
 - The figures printed in proposals and change orders. For generated rate books, answers and completed work, each is read back and compared with a plain model.
+- That a document which matches can be signed, whatever its date, and that a refusal changes no file.
 - That good rate books and files are accepted, that an estimate's JSON reads back the same, and that the largest book's total fits.
 - That a book with a misspelled id, or with per-platform work and no platform, is refused.
 - That a typed language is ticked, and is charged once however it's capitalized.

@@ -32,6 +32,18 @@ pub fn next(estimate: Estimate, today: Date) -> Document {
   Document { file_name: file_name(estimate.versions.size), text }
 }
 
+// These bytes are the document for the client to sign next, as it was written on some day.
+pub spec fn is_written_for(estimate: Estimate, contents: [u8]) -> Bool {
+  any day: Date { next(estimate, day).text.bytes == contents }
+}
+
+pub fn is_next(estimate: Estimate, contents: [u8]) -> Bool {
+  claim if result { is_written_for(estimate, contents) }
+
+  sent = letterhead_date(contents) else return false
+  next(estimate, sent).text.bytes == contents
+}
+
 table Group | title: Str {
   base      | "Work that every app needs"
   shared    | "Shared groundwork, charged once"
@@ -58,6 +70,12 @@ fn letterhead(title: Str, estimate: Estimate, today: Date) -> Text {
     [["For", estimate.client], ["From", estimate.book.agency], ["Date", "{today}"]],
     [],
   ).trim_start()
+}
+
+// The date follows the title, its underline, the client and the agency.
+fn letterhead_date(contents: [u8]) -> Date? {
+  line = try contents.split('\n').get(4)
+  Date.parse(try line.strip_prefix("Date  "))
 }
 
 // A section with no rows is left out.

@@ -33,6 +33,7 @@ claim never uses files except [
   files.read,
   io.make_folders,
   io.lock,
+  io.sync,
   storage.save,
   storage.save_document,
 ]

@@ -1,4 +1,5 @@
 // The screen that shows the client's next document, writes it and records its signing.
+import io
 import time { Date }
 import unicode
 import extra/term_ui as ui
@@ -6,7 +7,7 @@ import ./app { App }
 import ./confirm
 import ./documents
 import ./estimate { Estimate }
-import ./storage
+import ./storage { DocumentDiffers, Outcome }
 
 pub fn show(edit app: App, folder: Path, today: Date) {
   if app.estimate.signed() is not none and not app.estimate.has_changes() {
@@ -38,10 +39,16 @@ fn ask_to_sign(edit app: App, folder: Path, today: Date) {
     "This fixes the price at {price}. Later changes are priced against it, at the same rates."
 
   if confirm.ask(edit app, "Has the client signed?", explanation) and is_ready(edit app) {
-    app.notice = wrote(app.estimate, folder)
+    file_name = documents.file_name(app.estimate.versions.size)
 
     // allow(slow-guard): it runs once, when the producer agrees.
-    storage.sign(folder, edit app, today) catch e { app.notice = "Not written: {e}" }
+    app.notice = describe(storage.sign(folder, edit app, today), file_name, folder) catch e {
+      match e {
+        DocumentDiffers(_) =>
+          "{file_name} differs from this. Nothing is signed. Press w to write it again."
+        io.Error(error) => "Not written: {error}"
+      }
+    }
   }
 }
 
@@ -71,10 +78,19 @@ fn is_ready(edit app: App) -> Bool {
 }
 
 fn write(edit app: App, folder: Path, today: Date) {
-  app.notice = wrote(app.estimate, folder)
-  storage.write_document(folder, edit app, today) catch e { app.notice = "Not written: {e}" }
+  file_name = documents.file_name(app.estimate.versions.size)
+  app.notice = describe(
+    storage.write_document(folder, edit app, today),
+    file_name,
+    folder,
+  ) catch e {
+    "Not written: {e}"
+  }
 }
 
-fn wrote(estimate: Estimate, folder: Path) -> Text {
-  "Wrote {documents.file_name(estimate.versions.size)} in {folder.display()}."
+fn describe(outcome: Outcome, file_name: Str, folder: Path) -> Text {
+  match outcome {
+    :written => "Wrote {file_name} in {folder.display()}."
+    :left_as_sent => "Signed {file_name} as it was sent."
+  }
 }

@@ -39,7 +39,7 @@ test "signing asks first, and leaves the signed version in the file" {
   var screen = screen_for_acme(["Web"])
   screen.press("wsn1 3")
   expect screen.shows("Not signed")
-  screen.press("sy")
+  screen.press("wsy")
   expect screen.shows("Signed $1,100.00") and screen.shows("2027-01-08 proposal.txt $1,100.00")
   expect io.read_text("acme/proposal.txt").contains("Price: $1,100.00")
 }

@@ -5,6 +5,12 @@ import ./app { App }
 import ./documents { Document }
 import ./estimate { Estimate }
 
+// What writing or signing did to the document's file.
+pub type Outcome = written | left_as_sent
+
+// The file isn't the document for the answers on the form.
+pub data DocumentDiffers {}
+
 // Returns none if the folder has no estimate yet.
 pub fn load(folder: Path) -> Estimate? {
   source = io.read("{folder}/estimate.json") catch io.Error { reason: :missing, .. } { return none }
@@ -26,7 +32,7 @@ fn save(folder: Path, estimate: Estimate, edit saved: Estimate?) {
 }
 
 // Writes the document that the client would sign next.
-pub fn write_document(folder: Path, edit app: App, today: Date) {
+pub fn write_document(folder: Path, edit app: App, today: Date) -> Outcome {
   claim identical(app.estimate, old app.estimate)
   claim if succeeds { save_document returned _ }
 
@@ -40,6 +46,7 @@ pub fn write_document(folder: Path, edit app: App, today: Date) {
   // that back, so the file never calls a document signed once it has been written over.
   save(folder, app.estimate, edit app.saved)
   save_document(folder, documents.next(app.estimate, today))
+  :written
 }
 
 fn save_document(folder: Path, document: Document) {
@@ -48,12 +55,32 @@ fn save_document(folder: Path, document: Document) {
   io.save("{folder}/{document.file_name}", document.text)
 }
 
+// Returns none if there's no such file.
+fn read_document(folder: Path, file_name: Str) -> List<u8>? {
+  io.read("{folder}/{file_name}") catch io.Error { reason: :missing, .. } { none }
+}
+
 // Records that the client has signed. The screen only hears of it once both files are on the disk.
-pub fn sign(folder: Path, edit app: App, today: Date) {
+pub fn sign(folder: Path, edit app: App, today: Date) -> Outcome {
   require app.estimate.obstacle() is none
 
+  // **What's signed is what the file says,** and it's on the disk first.
   claim before save(_, estimate, _) {
-    estimate.versions.size == (old app.estimate).versions.size or write_document returned _
+    estimate.versions.size == (old app.estimate).versions.size
+      or any read_document(_, name) returned found {
+        name == documents.file_name((old app.estimate).versions.size)
+          and if found is some(sent) {
+            documents.is_written_for(old app.estimate, sent) and io.sync returned _
+          } else {
+            write_document returned _
+          }
+      }
+  }
+
+  claim before write_document(_, _, _) { last read_document returned none }
+  claim if succeeds {
+    app.estimate.signed() is some(version)
+      and identical(version.answers, (old app.estimate).answers)
   }
 
   claim if succeeds {
@@ -66,9 +93,20 @@ pub fn sign(folder: Path, edit app: App, today: Date) {
 
   claim if fails { identical(app.estimate, old app.estimate) }
 
-  write_document(folder, edit app, today)
+  file_name = documents.file_name(app.estimate.versions.size)
+  outcome = if read_document(folder, file_name) is some(sent) {
+    if not documents.is_next(app.estimate, sent) { fail DocumentDiffers {} }
+
+    // It can be read before it's on the disk, if an editor or a write that failed left it.
+    io.sync("{folder}/{file_name}")
+    Outcome.left_as_sent
+  } else {
+    write_document(folder, edit app, today)
+  }
+
   var signed = copy app.estimate
   signed.sign(today) catch _ { panic("there's no obstacle") }
   save(folder, signed, edit app.saved)
   app.estimate = signed
+  outcome
 }

@@ -23,11 +23,18 @@ test "whatever fails, the file holds the old estimate or the new, and the new if
   expect found == app.estimate or (is_unsaved and found == estimate_of(["Web"]))
 }
 
+fn sign_or_write_again(edit app: App) -> Outcome {
+  sign("acme", edit app, today()) catch DocumentDiffers(_) {
+    _ = write_document("acme", edit app, today())
+    sign("acme", edit app, today())
+  }
+}
+
 // Adds a feature and signs for it. It logs the number of each version that the screen would show.
 fn sign_for(feature: Str, edit app: App) {
   app.estimate.answer(feature, 1)
   if app.estimate.obstacle() is not none { return }
-  sign("acme", edit app, today()) catch _ { return }
+  _ = sign_or_write_again(edit app) catch _ { return }
   Log.line("{app.estimate.versions.size}")
 }
 
@@ -54,4 +61,15 @@ test "whatever fails, a signing that was shown is kept, and each version has its
     text = io.read_text("acme/{documents.file_name(at)}")
     expect text.contains(if at == 0 { "Total: {price}" } else { "{price}\n\nAccepted by" })
   }
+}
+
+test "a document that was signed as it was sent outlasts a power cut" {
+  io.make_folders("acme")
+  var app = App { estimate: fixtures.sample_estimate(["iOS"]) }
+  sent = documents.next(app.estimate, today()).text
+  io.save("acme/proposal.txt", sent, durable: false)
+  expect sign("acme", edit app, today()) == :left_as_sent
+
+  Disk.restart(each(0..9))
+  expect load("acme") == app.estimate and io.read_text("acme/proposal.txt") == sent
 }

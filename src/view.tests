@@ -95,7 +95,19 @@ test "no keys credit completed work, move the signed price or spoil a file" (
 }
 
 test "the rules hold through a job that takes every kind of step" {
-  job: List<Move> = [:write, :rates, :sign, :complete, :end, :complete, :language, :rates, :tick]
+  job: List<Move> = [
+    :write,
+    :rates,
+    :sign,
+    :write,
+    :sign,
+    :complete,
+    :end,
+    :complete,
+    :language,
+    :rates,
+    :tick,
+  ]
   expect_rules_to_hold(each(false, true), job + job + [:discard])
 }
 
