@@ -94,8 +94,10 @@ test "a proposal isn't signed if the form has changed since it was written" {
 
   screen.press("w")
   expect file("proposal.txt").contains("German")
+  expect screen.shows("proposal.old-1.txt") and file("proposal.old-1.txt") == french
   screen.press("sy")
   expect screen.shows("Signed $12,930.00")
+  expect io.list_names("acme") == ["estimate.json", "proposal.old-1.txt", "proposal.txt"]
 }
 
 test "signing leaves a document as it was sent, and a change order has to match too" {
@@ -116,4 +118,26 @@ test "signing leaves a document as it was sent, and a change order has to match 
   screen.press("sy")
   expect screen.shows("Signed $11,500.00") and file("change-1.txt") == change
   expect io.list_names("acme") == ["change-1.txt", "estimate.json", "proposal.txt"]
+}
+
+test "a signed proposal is kept when its estimate is lost, and so is a file that has a copy's name" {
+  var screen = sample_screen(["iOS"])
+  screen.press("sy")
+  signed = file("proposal.txt")
+  io.remove("acme/estimate.json")
+  io.save("acme/proposal.old-1.txt", "my own")
+
+  screen = sample_screen(["Android"])
+  screen.press("w")
+  expect screen.shows("proposal.old-2.txt") and file("proposal.txt").contains("Android")
+  expect file("proposal.old-2.txt") == signed and file("proposal.old-1.txt") == "my own"
+}
+
+test "a document that can't be kept isn't replaced" {
+  var screen = sample_screen(["iOS"])
+  io.save("acme/proposal.txt", "my terms")
+  Fs.denied.push(each("acme/proposal.txt", "acme/proposal.old-1.txt"))
+  screen.press("w")
+  expect screen.shows("Not written: the old proposal.txt can't be kept") and screen.shows("denied")
+  expect Fs.files["acme/proposal.txt"] == "my terms"
 }
