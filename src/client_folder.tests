@@ -1,6 +1,7 @@
 // Changes the form and the folder at random, and checks what w and s then do to the documents.
 import io
 import system { FakeDisk }
+import ./app { App }
 import ./documents
 import ./fixtures { Pick, estimate_of }
 import ./screen { Screen }
@@ -15,9 +16,12 @@ type Step =
   | add_to_line(u8)
   | add_bytes(List<u8>)
   | delete_document
+  | add_own_copy(CopyNumber)
+  | lose_estimate
   | write
   | sign
 
+type CopyNumber = Int where 1 <= it <= 3
 type Steps = List<Step> where it.size <= 12
 
 // Every file in the folder but the estimate.
@@ -27,6 +31,8 @@ fn papers() -> Map<Text, List<u8>> {
 }
 
 fn next_name(screen: Screen) -> Text { documents.file_name(screen.app.estimate.versions.size) }
+
+fn copy_name(name: Str, number: Int) -> Text { name.replace(".txt", ".old-{number}.txt") }
 
 fn edit_by_hand(name: Str, change: fn(List<u8>) -> List<u8>) {
   io.save("acme/{name}", change(papers().get(name) else []))
@@ -48,6 +54,12 @@ fn take_step(edit screen: Screen, step: Step) {
     :add_to_line(line) => edit_by_hand(next_name(screen), text => with_note(text, line))
     :add_bytes(bytes) => edit_by_hand(next_name(screen), text => text + bytes)
     :delete_document => io.remove("acme/{next_name(screen)}")
+    :add_own_copy(number) => io.save("acme/{copy_name(next_name(screen), number)}", "my own")
+    :lose_estimate => {
+      io.remove("acme/estimate.json")
+      screen.app = App { estimate: estimate_of(["iOS"]) }
+      screen.press("cAcme\r3")
+    }
     :write => screen.press("w")
     :sign => screen.press("sy")
   }
@@ -87,6 +99,32 @@ test "signing succeeds just when the folder has no document or the right one, an
       _ = expected.get_or_insert(name, documents.next(before, screen.today).text.into_bytes())
     } else {
       expect screen.app.estimate == before
+    }
+
+    expect papers() == expected
+  }
+}
+
+test "w keeps what it replaces under the lowest free number, and changes no other file" (
+  is_change: Bool,
+  steps: Steps,
+) {
+  var screen = screen_with_document(is_change)
+  for step in steps + [:write] {
+    (name, earlier) = (next_name(screen), papers())
+    take_step(edit screen, step)
+    if step is not :write { continue }
+
+    var expected = copy earlier
+    if screen.app.estimate.obstacle() is none {
+      expected[name] = documents.next(screen.app.estimate, screen.today).text.into_bytes()
+    }
+
+    if earlier.get(name) is some(replaced) and replaced != expected[name] {
+      var number = 1
+      while earlier.has(copy_name(name, number)) { number += 1 }
+      expected[copy_name(name, number)] = replaced
+      expect screen.shows(copy_name(name, number))
     }
 
     expect papers() == expected

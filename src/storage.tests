@@ -73,3 +73,27 @@ test "a document that was signed as it was sent outlasts a power cut" {
   Disk.restart(each(0..9))
   expect load("acme") == app.estimate and io.read_text("acme/proposal.txt") == sent
 }
+
+// Whether some file in the folder has just this text.
+fn has_text(text: Str) -> Bool {
+  Fs.files.any((path, contents) => path.ends_with(".txt") and contents == text.bytes)
+}
+
+test "whatever fails, writing and signing lose no text that was in the folder" {
+  io.make_folders("acme")
+  io.save("acme/proposal.txt", "my terms")
+  io.save("acme/proposal.old-1.txt", "my notes")
+
+  always(
+    () => has_text("my terms") and has_text("my notes"),
+    () => {
+      simulate(() => sim.with_crashes(() => {
+        var app = App { estimate: estimate_of(["Web"]) }
+        app.estimate.client = "Acme"
+        sign_for("Chat", edit app)
+      }))
+
+      Disk.restart(Sim.below(9))
+    },
+  )
+}
