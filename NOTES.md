@@ -1,7 +1,6 @@
 # Notes
 
 ## Open questions
-- **Should a document that's already in the folder be kept?** Only estimate.json says which are signed. If it's deleted or put back from an older copy, `w` and `s` write over a signed document, as they do over a proposal.txt of your own. They could keep a copy of each file that they replace.
 - **What happens to the budget when a draft takes a book in another currency?** It keeps its number, so $20,000 becomes ¥20,000. That suits a move from the sample rates to your own. It could be cleared instead.
 - **Can a change order drop the last platform?** It can, though a proposal needs one. The features that are still ticked then keep their server work in the price, with no app to use it. It could be refused while any are ticked.
 - **What if a newer book renames work that's signed?** Work is known by its id, so a new feature is charged for the renamed groundwork again. The program could warn of new work that has a signed piece's name.
@@ -15,6 +14,7 @@
 6. The signed price doesn't move. A change costs the new total less the signed one, and its lines add up to that.
 7. What I entered in the meeting isn't lost or overwritten.
 8. What's recorded as signed is what the document in the folder says at that moment.
+9. Writing or signing never loses the text of a document in the folder, even if it fails partway.
 
 ## Other rules
 - The app's first language is in the base price. The languages on the form are extra ones.
@@ -26,7 +26,8 @@
 - Up to eight features are optional at once. Combinations within the budget come first, by most features and then lowest price, and the rest follow by price.
 - A proposal needs a client's name and, if the book has any, a platform.
 - If the next document's file exists and, its letterhead date aside, isn't what `w` would write, signing is refused, and nothing is signed or written. The file is compared when the producer answers yes, and its date has to be a real one in the form 2026-12-01. If it matches, it's left byte for byte, and the version is dated the day of signing. If there's no file, signing writes it.
-- The document and the estimate are both on the disk before the screen says "Signed", and signing fails if they can't be. A signed document is never written over, but an unsigned one is. No document is written while the estimate can't be saved.
+- The document and the estimate are both on the disk before the screen says "Signed", and signing fails if they can't be. No document is written while the estimate can't be saved, or under the name of one that the estimate says is signed.
+- Before a document's file is replaced by different text, even if only the date differs, the old one is kept beside it as proposal.old-1.txt or change-2.old-1.txt, with the lowest free number. The notice names the copy, which stays even if the write then fails. If it can't be kept, nothing is replaced and the notice says why.
 - The signed rates price every change, however much later it comes. Work that a newer rate book adds is priced at them too, unless its role is new.
 - A piece of work, or one screen of it, is either completed or not. Until it's marked, dropping it credits it in full.
 - Completed work can't be un-completed, so the program asks before it records any.

@@ -6,7 +6,7 @@ A terminal questionnaire for an agency's first meeting with a client. It prices 
     tmp/main acme                               # tries it with the sample rates
     tmp/main bakery --rates sample-rates.json   # or with a rate book
 
-The folder holds one client's `estimate.json`, which is saved as you go, with `proposal.txt`, `change-1.txt` and so on. Name it again to carry on.
+The folder holds one client's `estimate.json`, which is saved as you go, with `proposal.txt`, `change-1.txt` and so on. Name it again to carry on. When `w` replaces a document with different text, it keeps the old one as `proposal.old-1.txt`, `proposal.old-2.txt` and so on.
 
 ## Keys
 Up and Down move, 1 to 4 or Left and Right change the screen, `c` names the client, `b` sets the budget and `q` quits.
@@ -50,6 +50,7 @@ These hold for any rate book that's accepted, and any answers:
 - **Every combination is listed,** and is called within the budget exactly when its total is. Using one ticks just its optional features, gives that total, and leaves the other answers alone.
 - **The documents add up.** The latest signed answers always come to the signed total. The work that's picked out for a proposal adds up to its price, and the charges and credits for a change order add up to the new total less the signed one.
 - **What's signed is what was sent.** If signing finds the document's file, it succeeds only when that's the document for the answers being signed, with some date in its letterhead. It writes the document only if it found none.
+- **No document is lost.** A document's file is read before it's written, and if it has other text, it's only replaced after a copy has been made. That copy replaces no other file.
 - **Signing counts only once it's saved,** first the document and then the estimate. A document is only written after the estimate has been saved, and under a name that none of its signed versions has.
 - **Reopening loses nothing.** If the record that's saved is accepted again, it gives back the same answers, signed versions and completed work.
 
@@ -59,6 +60,7 @@ The proofs stop at the keys, the printed text, the JSON and the paths that files
 - That each key does what it should, that the screens show the right figures, and the order of the combinations. The rules are also tested under random keys, with new rate books along the way.
 - The figures printed in proposals and change orders. For generated rate books, answers and completed work, each is read back and compared with a plain model.
 - That a document which matches can be signed, whatever its date, and that a refusal changes no file.
+- That a copy has the old text and the lowest free number, and that the text is on the disk through any crash, power cut or failed write.
 - That good rate books and files are accepted, that an estimate's JSON reads back the same, and that the largest book's total fits.
 - That a book with a misspelled id, or with per-platform work and no platform, is refused.
 - That a typed language is ticked, and is charged once however it's capitalized.

@@ -13,6 +13,11 @@ pub fn file_name(version: Size) -> Text {
   if version == 0 { "proposal.txt" } else { "change-{version}.txt" }
 }
 
+// The name under which a document's old text is kept, such as change-2.old-1.txt.
+pub fn copy_name(original: Str, number: Int) -> Text {
+  "{original.trim_suffix(".txt")}.old-{number}.txt"
+}
+
 pub proof fn file_names_differ(a: Size, b: Size) {
   require a != b
 

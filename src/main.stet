@@ -34,6 +34,7 @@ claim never uses files except [
   io.make_folders,
   io.lock,
   io.sync,
+  storage.keep_copy,
   storage.save,
   storage.save_document,
 ]

@@ -1,5 +1,4 @@
 // The screen that shows the client's next document, writes it and records its signing.
-import io
 import time { Date }
 import unicode
 import extra/term_ui as ui
@@ -46,7 +45,7 @@ fn ask_to_sign(edit app: App, folder: Path, today: Date) {
       match e {
         DocumentDiffers(_) =>
           "{file_name} differs from this. Nothing is signed. Press w to write it again."
-        io.Error(error) => "Not written: {error}"
+        else => "Not written: {e}"
       }
     }
   }
@@ -91,6 +90,8 @@ fn write(edit app: App, folder: Path, today: Date) {
 fn describe(outcome: Outcome, file_name: Str, folder: Path) -> Text {
   match outcome {
     :written => "Wrote {file_name} in {folder.display()}."
+    :replaced(kept_as) =>
+      "Wrote {file_name} in {folder.display()}.\nThe old one is kept as {kept_as}."
     :left_as_sent => "Signed {file_name} as it was sent."
   }
 }

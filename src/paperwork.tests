@@ -1,3 +1,4 @@
+import file_details
 import io
 import system { FakeDisk }
 import ./fixtures { estimate_of, sample_estimate }
@@ -140,4 +141,13 @@ test "a document that can't be kept isn't replaced" {
   screen.press("w")
   expect screen.shows("Not written: the old proposal.txt can't be kept") and screen.shows("denied")
   expect Fs.files["acme/proposal.txt"] == "my terms"
+}
+
+test "a copy is named even if the document then can't be written" {
+  var screen = sample_screen(["iOS"])
+  io.save("acme/proposal.txt", "my terms")
+  file_details.set_metadata(io.Folder.open_to_edit("acme"), "proposal.txt", mode: 0o400)
+  screen.press("w")
+  expect screen.shows("Not written") and screen.shows("kept as proposal.old-1.txt")
+  expect file("proposal.txt") == "my terms" and file("proposal.old-1.txt") == "my terms"
 }

@@ -1,4 +1,5 @@
 // Keeps an estimate and its documents in the client's folder.
+import file_details
 import io
 import time { Date }
 import ./app { App }
@@ -6,10 +7,17 @@ import ./documents { Document }
 import ./estimate { Estimate }
 
 // What writing or signing did to the document's file.
-pub type Outcome = written | left_as_sent
+pub type Outcome = written | replaced(kept_as: Text) | left_as_sent
 
 // The file isn't the document for the answers on the form.
 pub data DocumentDiffers {}
+
+// The file holds other text, which couldn't be kept, or was kept and then couldn't be replaced.
+pub data NotReplaced { reason: Text }
+
+pub NotReplaced is Shown {
+  fn text(self) -> Text { @reason }
+}
 
 // Returns none if the folder has no estimate yet.
 pub fn load(folder: Path) -> Estimate? {
@@ -42,11 +50,48 @@ pub fn write_document(folder: Path, edit app: App, today: Date) -> Outcome {
       and document.file_name == documents.file_name(written.versions.size)
   }
 
+  // **No text is lost.** A file that has other text is only replaced once it has been copied.
+  claim before save_document(_, document) {
+    any read_document(_, name) returned found {
+      name == document.file_name
+        and (found is not some(earlier)
+          or earlier == document.text.bytes
+          or keep_copy(file_name: name) returned _)
+    }
+  }
+
   // After a signing that failed, the file may say that this document is signed. Saving first takes
   // that back, so the file never calls a document signed once it has been written over.
   save(folder, app.estimate, edit app.saved)
-  save_document(folder, documents.next(app.estimate, today))
-  :written
+  document = documents.next(app.estimate, today)
+  kept_as = keep_if_different(folder, document) catch e {
+    fail NotReplaced { reason: "the old {document.file_name} can't be kept: {e}" }
+  }
+
+  save_document(folder, document) catch e {
+    copy_name = kept_as else fail e
+    fail NotReplaced { reason: "{e}. The old one is kept as {copy_name}." }
+  }
+
+  if kept_as is some(copy_name) { :replaced(copy_name) } else { :written }
+}
+
+// Returns the name of the copy, or none if the document would replace no other text.
+fn keep_if_different(folder: Path, document: Document) -> Text? {
+  earlier = try read_document(folder, document.file_name)
+  if earlier == document.text.bytes { none } else { keep_copy(folder, document.file_name) }
+}
+
+// Copies the file to the first free name, and returns that. The copy is on the disk by then.
+fn keep_copy(folder: Path, file_name: Str) -> Text {
+  claim if succeeds { file_details.copy_new returned _ }
+  claim never uses files except [files.read, file_details.copy_new]
+
+  var number = 1
+  while io.exists("{folder}/{documents.copy_name(file_name, number)}") { number += 1 }
+  name = documents.copy_name(file_name, number)
+  file_details.copy_new("{folder}/{file_name}", "{folder}/{name}")
+  name
 }
 
 fn save_document(folder: Path, document: Document) {
