@@ -1,5 +1,6 @@
+import json
 import random
-import ./fixtures { edited_book, estimate_of, signed_estimate }
+import ./fixtures { edited_book, estimate_of, sample_estimate, signed_estimate }
 import ./model
 import ./rate_book { Choice, Work }
 import ./screen { Screen }
@@ -254,4 +255,48 @@ test "a choice that a signed estimate gains costs what the new book says" (seed:
     answers = model.random_answers(edit rng, whole)
     expect pricing.total(job.pieces, answers).units == model.cents(model.jobs(whole, answers))
   }
+}
+
+fn with_new_id(book: RateBook, from: Str, to: Str) -> RateBook {
+  rate_book.parse(json.encode(book).replace("\"{from}\"", "\"{to}\""))
+}
+
+// Offers the sample rates with a new feature that needs User accounts, under this id.
+fn offered_loyalty(is_signed: Bool, accounts_id: Str) -> Screen {
+  var book = rate_book.sample()
+  book.features.insert(0, Choice { name: "Loyalty", needs: ["points"] })
+  book.work.push(Work {
+    id: "points",
+    name: "Loyalty points",
+    role: "Server",
+    hours: 10,
+    needs: ["accounts"],
+  })
+
+  var screen = Screen.new(sample_estimate(["iOS", "Email sign-in"]), (80, 24))
+  if is_signed { screen.app.estimate.sign(fixtures.today()) }
+  offer(edit screen.app, with_new_id(book, "accounts", accounts_id))
+  screen
+}
+
+test "a signed estimate refuses a book that gives its groundwork a new id" {
+  var screen = offered_loyalty(true, "users")
+  expect screen.shows(`User accounts has changed its id from "accounts" to "users"`)
+  screen.press("ry")
+  expect screen.shows("Total $23,050.00") and screen.app.estimate.book == rate_book.sample()
+}
+
+test "groundwork is charged once if it keeps its id, or if the estimate is a draft" {
+  (is_signed, id) = each((true, "accounts"), (false, "users"))
+  var screen = offered_loyalty(is_signed, id)
+  screen.press("ry")
+  screen.select("Loyalty")
+  expect screen.shows("Total $23,050.00") and screen.shows("Loyalty add +$1,350.00")
+}
+
+test "a book that was offered to a draft is refused if it no longer fits after signing" {
+  var screen = offered_loyalty(false, "users")
+  screen.app.estimate.sign(fixtures.today())
+  screen.press("r")
+  expect screen.shows("User accounts has changed its id") and screen.app.pending is none
 }
