@@ -2,6 +2,7 @@
 // quoted doesn't move when the agency's book does.
 import json { Json }
 import time { Date }
+import unicode
 import ./answers { Answers, Count, max_count }
 import ./money { Money, Price }
 import ./pricing { Piece, PieceId }
@@ -85,6 +86,19 @@ pub fn Estimate.take_book(edit self, newer: RateBook) {
 
   claim if not @versions.is_empty() {
     identical(@answers, old @answers) and @shortlist == old @shortlist
+  }
+
+  // **Work doesn't come back under another id.** If a signed estimate gains work with a name that
+  // it had, the newer book has both.
+  claim if succeeds and not @versions.is_empty() {
+    every earlier in (old @book).work {
+      every work in @book.work {
+        if unicode.name_key(work.name) == unicode.name_key(earlier.name) {
+          (any known in (old @book).work { known.id == work.id })
+            or any kept in newer.work { kept.id == earlier.id }
+        }
+      }
+    }
   }
 
   var saved = @to_saved()

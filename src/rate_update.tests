@@ -300,3 +300,35 @@ test "a book that was offered to a draft is refused if it no longer fits after s
   screen.press("r")
   expect screen.shows("User accounts has changed its id") and screen.app.pending is none
 }
+
+// What a later edition of a book does to one piece of work.
+type Revision = new_id | new_id_in_capitals | new_name | new_id_and_name
+type Revisions = List<Revision> where it.size <= 3
+
+test "however a book is revised, a signed estimate never has one work under two ids" (
+  seed: Int,
+  revisions: Revisions,
+) {
+  var rng = random.new(seed)
+  var newer = model.random_book(edit rng)
+  var draft = Estimate.new(newer)
+  draft.client = "Acme"
+  draft.toggle("Web")
+  var job = copy draft
+  job.sign(fixtures.today())
+
+  for at, revision in revisions {
+    if revision is not :new_name { newer = with_new_id(newer, "w{at}", "x{at}") }
+    if revision is :new_id_in_capitals { newer.work[at].name = "WORK {at}" }
+    if revision is :new_name | :new_id_and_name { newer.work[at].name = "Task {at}" }
+  }
+
+  draft.take_book(newer)
+  if revisions.any(revision => revision is :new_id | :new_id_in_capitals) {
+    expect job.take_book(newer) fails estimate.InvalidEstimate { .. }
+  } else {
+    job.take_book(newer)
+  }
+
+  expect Set.of(job.book.work.map(work => work.name.lower_ascii())).size == job.book.work.size
+}
