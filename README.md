@@ -37,13 +37,13 @@ Copy sample-rates.json and edit it. Here is a small one:
 }
 ```
 
-- `platforms`, `languages`, `screens` and `features` are the choices on the form. Each `needs` work, by its id, and work may need other work. Keep the ids when you revise a book, since a signed estimate takes a new id for new work.
+- `platforms`, `languages`, `screens` and `features` are the choices on the form. Each `needs` work, by its id, and work may need other work. Keep the ids when you revise a book. A signed estimate refuses one that drops an id and gives that work's name, in any capitals, to a new id. But work with a new id and a new name is new work, and is charged as such.
 - Work is done once, unless it's `per` platform, language or both, or `per_screen` of one kind. A book with work per platform has to list a platform.
 - `every_app_needs` lists the work that's always done, and `other_language_needs` the work for a language that's typed in.
 
 ## What's proved
 These hold for any rate book that's accepted, and any answers:
-- **Shared work is charged once.** The book gives each piece of work exactly once, at its hours times its rate. A piece that isn't per screen is never charged for more than one unit.
+- **Shared work is charged once.** The book gives each piece of work exactly once, at its hours times its rate. A piece that isn't per screen is never charged for more than one unit. A signed estimate never gains work with the name of work whose id the new book has dropped.
 - **Work goes when nothing needs it, and only then.** A piece is charged exactly when it's completed, or when its platform and language are ticked and a remaining choice, or the work that every app needs, leads to it. src/rate_book_rules.stet says what "leads to" means.
 - **Prices are true.** Ticking or unticking a choice, or counting one screen more or fewer, moves the total by exactly the cost or saving that was worked out for it, and changes no other answer. Asking for less never costs more.
 - **Completed work is never credited back.** No answers bring the total below its value. Answering, signing, discarding changes, adding a language and taking a new rate book never undo or reprice it, and never alter a signed version. A new rate book also keeps each answer whose choice is still there, and ticks nothing but its own spelling of a language that was ticked.

@@ -94,8 +94,7 @@ pub fn Estimate.take_book(edit self, newer: RateBook) {
     every earlier in (old @book).work {
       every work in @book.work {
         if unicode.name_key(work.name) == unicode.name_key(earlier.name) {
-          (any known in (old @book).work { known.id == work.id })
-            or any kept in newer.work { kept.id == earlier.id }
+          (old @book).has_work(work.id) or newer.has_work(earlier.id)
         }
       }
     }
@@ -126,6 +125,13 @@ pub fn Estimate.take_book(edit self, newer: RateBook) {
   } else {
     if newer.currency != @book.currency {
       fail InvalidEstimate { reason: "it's in another currency" }
+    }
+
+    if @book.find_new_id(newer) is some((work, new_id)) {
+      fail InvalidEstimate {
+        reason: "{work.name} has changed its id from \"{work.id}\" to \"{new_id}\", so it could be "
+          + "charged twice",
+      }
     }
 
     saved.book = @book.extended_by(newer)

@@ -99,8 +99,9 @@ pub fn RateBook.kind_of(self, name: Str) -> Kind? {
 // already price cost the same.
 pub fn RateBook.extended_by(self, newer: RateBook) -> RateBook {
   claim result.includes(self)
+  claim every work in result.work { @has_work(work.id) or newer.work.has(work) }
 
-  new_work = newer.work.filter(work => not @work.any(known => known.id == work.id))
+  new_work = @missing_work(newer.work)
 
   // There's none of this until a new kind of screen is counted, so old choices can need it too.
   for_new_screens =
@@ -116,6 +117,30 @@ pub fn RateBook.extended_by(self, newer: RateBook) -> RateBook {
   book.features += @missing(newer.features)
   book.work += new_work
   book
+}
+
+// Finds work whose id `newer` has dropped, and whose name it gives to an id that this book lacks.
+// Returns that work and its new id.
+pub fn RateBook.find_new_id(self, newer: RateBook) -> (Work, Text)? {
+  claim if result is none {
+    every earlier in @work {
+      every work in newer.work {
+        if unicode.name_key(work.name) == unicode.name_key(earlier.name) {
+          @has_work(work.id) or newer.has_work(earlier.id)
+        }
+      }
+    }
+  }
+
+  new_work = @missing_work(newer.work)
+  for dropped in newer.missing_work(@work) {
+    name = unicode.name_key(dropped.name)
+    if new_work.first_where(work => unicode.name_key(work.name) == name) is some(work) {
+      return (dropped, work.id)
+    }
+  }
+
+  none
 }
 
 // Returns this book with a need for each of these ids wherever `newer` has one.
@@ -195,6 +220,10 @@ pub fn RateBook.is_copy_of(self, listed: RateBook) -> Bool {
 
 fn RateBook.missing(self, choices: [Choice]) -> List<Choice> {
   choices.filter(choice => @kind_of(choice.name) is none)
+}
+
+fn RateBook.missing_work(self, listed: [Work]) -> List<Work> {
+  listed.filter(work => not @work.any(known => known.id == work.id))
 }
 
 // Lists every piece of work that any answers could call for.

@@ -54,6 +54,10 @@ spec fn has_distinct_names(choices: [Choice]) -> Bool {
   }
 }
 
+pub spec fn RateBook.has_work(self, id: Str) -> Bool {
+  any work in @work { work.id == id }
+}
+
 pub spec fn RateBook.has_distinct_work(self) -> Bool {
   every a in 0..@work.size {
     every b in 0..a { @work[a].id != @work[b].id }

@@ -332,3 +332,26 @@ test "however a book is revised, a signed estimate never has one work under two 
 
   expect Set.of(job.book.work.map(work => work.name.lower_ascii())).size == job.book.work.size
 }
+
+test "two pieces of work may share a name, so long as the book keeps the id that was there" {
+  var newer = fixtures.book()
+  newer.features.push(Choice { name: "Staff", needs: ["staff"] })
+  newer.work.push(Work { id: "staff", name: "Accounts", role: "Developer", hours: 5 })
+  var job = signed_estimate(["Web", "Chat"])
+  job.take_book(newer)
+  expect job.added_cost("Staff") == 50
+
+  // The estimate has both now, so a book may drop either.
+  job.take_book(fixtures.book())
+  job.take_book(with_new_id(fixtures.book(), "accounts", "staff"))
+}
+
+test "the whole of a refusal can be read in 80 columns, however long the names are" {
+  (name, id) = ("Customer accounts, sessions and password recovery", "accounts-and-sessions-v2")
+  book = edited_book(`"Accounts"`, "\"{name}\"")
+  var screen = Screen.new(Estimate.new(book), (80, 24))
+  screen.press(" cAcme\r")
+  screen.app.estimate.sign(fixtures.today())
+  offer(edit screen.app, with_new_id(book, "accounts", id))
+  expect screen.shows("{name} has changed its id from \"accounts\" to \"{id}\"")
+}

@@ -42,7 +42,13 @@ fn book_for(year: Size) -> RateBook {
   book.platforms.insert(0, Choice { name: "Watch {year}", needs: ["store"] })
   book.languages.insert(0, Choice { name: "Language {year}", needs: ["translate"] })
   book.features[2] = Choice { name: "Polls {year}", needs: ["polls {year}", "server"] }
-  book.work.insert(0, Work { id: "polls {year}", name: "Voting", role: "Developer", hours: 6 })
+  book.work.insert(0, Work {
+    id: "polls {year}",
+    name: "Voting {year}",
+    role: "Developer",
+    hours: 6,
+  })
+
   book
 }
 
