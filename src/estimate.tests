@@ -92,3 +92,13 @@ test "a misspelled field is refused, since saving would drop what it held" {
   edited = estimate_of([]).to_json().replace(`"completed"`, `"complete"`)
   expect Estimate.from_json(edited) fails InvalidEstimate { .. }
 }
+
+test "an estimate that was signed with no platform still opens, and its next change needs one" {
+  var saved = fixtures.signed_estimate(["Web", "Chat"]).to_saved()
+  saved.answers = fixtures.ticked(["Chat"])
+  saved.signed.push(Version { date: fixtures.today(), answers: saved.answers, total: 6000 })
+  var opened = Estimate.from_json(json.encode(saved))
+  expect opened.total() == 6000 and opened.obstacle() == :no_changes
+  opened.toggle("Map")
+  expect opened.obstacle() == :no_platform
+}

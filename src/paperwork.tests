@@ -151,3 +151,28 @@ test "a copy is named even if the document then can't be written" {
   expect screen.shows("Not written") and screen.shows("kept as proposal.old-1.txt")
   expect file("proposal.txt") == "my terms" and file("proposal.old-1.txt") == "my terms"
 }
+
+test "a change order needs a platform, as a proposal does" {
+  var screen = sample_screen(["iOS", "Chat"])
+  screen.press("sy")
+  screen.toggle(["iOS"])
+  expect screen.shows("Signed $35,570.00")
+  for key in ["w", "s"] {
+    screen.press(key)
+    expect screen.shows("Tick a platform first") and screen.app.pending is none
+  }
+
+  expect not io.exists("acme/change-1.txt")
+  screen.toggle(["Web"])
+  expect screen.shows("change +$550.00")
+  screen.press("sy")
+  expect screen.shows("Signed $36,120.00")
+}
+
+test "a change that drops the last platform can be discarded" {
+  var screen = sample_screen(["iOS", "Chat"])
+  screen.press("sy")
+  screen.toggle(["iOS"])
+  screen.press("dy")
+  expect screen.shows("Total $35,570.00") and not screen.app.estimate.has_changes()
+}
