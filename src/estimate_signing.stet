@@ -34,6 +34,11 @@ pub fn Estimate.sign(edit self, date: Date) {
       and identical(version.answers, old @answers)
   }
 
+  // **Nobody signs for no app.**
+  claim if succeeds and not @book.platforms.is_empty() {
+    any platform in @book.platforms { @answers.count(platform.name) > 0 }
+  }
+
   if @obstacle() is some(refusal) { fail refusal }
   @versions.push(Version { date, answers: @answers, total: @total() })
 }
