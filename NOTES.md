@@ -2,7 +2,6 @@
 
 ## Open questions
 - **What happens to the budget when a draft takes a book in another currency?** It keeps its number, so $20,000 becomes ¥20,000. That suits a move from the sample rates to your own. It could be cleared instead.
-- **Can a change order drop the last platform?** It can, though a proposal needs one. The features that are still ticked then keep their server work in the price, with no app to use it. It could be refused while any are ticked.
 
 ## Rules that must always hold
 1. Shared work is charged once, however many features need it.
@@ -23,7 +22,7 @@
 - Per-language or per-screen work calls for its groundwork only while there's such a language or screen. Per-platform work does even with no platform ticked.
 - A screen count is at most 9,999. A budget, or one of each piece of work in a rate book, is at most a trillion.
 - Up to eight features are optional at once. Combinations within the budget come first, by most features and then lowest price, and the rest follow by price.
-- A proposal needs a client's name and, if the book has any, a platform.
+- A proposal or a change order needs a client's name and, if the book has any, a platform, before it's written or signed. A change without one can still be discarded, and an estimate that was signed without one still opens.
 - If the next document's file exists and, its letterhead date aside, isn't what `w` would write, signing is refused, and nothing is signed or written. The file is compared when the producer answers yes, and its date has to be a real one in the form 2026-12-01. If it matches, it's left byte for byte, and the version is dated the day of signing. If there's no file, signing writes it.
 - The document and the estimate are both on the disk before the screen says "Signed", and signing fails if they can't be. No document is written while the estimate can't be saved, or under the name of one that the estimate says is signed.
 - Before a document's file is replaced by different text, even if only the date differs, the old one is kept beside it as proposal.old-1.txt or change-2.old-1.txt, with the lowest free number. The notice names the copy, which stays even if the write then fails. If it can't be kept, nothing is replaced and the notice says why.

@@ -13,10 +13,7 @@ pub fn Estimate.has_changes(self) -> Bool {
 // Says why there's nothing to put to the client yet, or returns none if there is.
 pub fn Estimate.obstacle(self) -> Refusal? {
   if @client.is_blank() { return :no_client }
-  if @signed() is not none {
-    return if @has_changes() { none } else { :no_changes }
-  }
-
+  if @signed() is not none and not @has_changes() { return :no_changes }
   if @lacks_platform() { :no_platform } else { none }
 }
 

@@ -183,6 +183,12 @@ test "every figure in a run of change orders is the model's" (seed: Int) {
     ]
 
     expect expected.signed_total == last_printed_total
-    last_printed_total = expected.new_total
+
+    // A change with no platform is shown, but can't be signed.
+    if job.lacks_platform() {
+      job.discard_changes()
+    } else {
+      last_printed_total = expected.new_total
+    }
   }
 }
