@@ -1,4 +1,4 @@
-import ./fixtures { estimate_of }
+import ./fixtures { estimate_of, sample_estimate }
 import ./screen { Screen, down, up }
 
 test "ticking a feature reprices the others" {
@@ -36,4 +36,12 @@ test "it warns that prices are incomplete until a platform is ticked" {
   expect screen.shows("Tick a platform")
   screen.press(" ")
   expect not screen.shows("Tick a platform")
+}
+
+test "the selection stays on its feature when a language is added" {
+  var screen = Screen.new(sample_estimate(["iOS"]))
+  screen.select("Chat")
+  screen.press("lWelsh\r ")
+  expect screen.shows("[x] Chat") and screen.shows("[ ] User profiles")
+  expect screen.shows("Total $38,000.00")
 }
