@@ -1,4 +1,7 @@
-import ./fixtures { estimate_of, sample_estimate }
+import ./app { Tab }
+import ./fixtures { Pick, estimate_of, sample_estimate }
+import ./rate_book { Choice }
+import ./rate_update
 import ./screen { Screen, down, up }
 
 test "ticking a feature reprices the others" {
@@ -44,4 +47,69 @@ test "the selection stays on its feature when a language is added" {
   screen.press("lWelsh\r ")
   expect screen.shows("[x] Chat") and screen.shows("[ ] User profiles")
   expect screen.shows("Total $38,000.00")
+}
+
+// A way for the form to gain, lose or reorder rows. A book can be taken from any screen.
+type Reshaping = add_language | take_book(adds: Kind?, drops: Pick?, is_reversed: Bool, from: Tab)
+type Reshapings = List<Reshaping> where it.size <= 4
+
+fn revised(choices: [Choice], added: Text?, dropped: Str?, is_reversed: Bool) -> List<Choice> {
+  var listed = choices.filter(choice => choice.name != dropped)
+  if added is some(name) { listed.insert(0, Choice { name }) }
+  if is_reversed { listed.reversed() } else { listed }
+}
+
+test "the selection stays on its choice, however the rows around it change" (
+  is_signed: Bool,
+  selected: Pick,
+  steps: Reshapings,
+) {
+  var screen =
+    Screen.new(if is_signed { fixtures.signed_estimate(["Web"]) } else { estimate_of(["Web"]) })
+  screen.select(selected.choice)
+  for at, step in steps {
+    match step {
+      :add_language => screen.press("lTyped {at}\r")
+      :take_book(adds, drops, is_reversed, from) => {
+        dropped = if drops == selected or drops == :forms { none } else { drops?.choice }
+        lists = Kind.all.map(kind => {
+          added = if adds == kind { some("Added {at}") } else { none }
+          revised(fixtures.book().choices(kind), added, dropped, is_reversed)
+        })
+
+        [platforms, languages, screens, features] = lists else panic("there are four kinds")
+        book = RateBook { ..fixtures.book(), platforms, languages, screens, features }
+        rate_update.offer(edit screen.app, book)
+        screen.press("{from.key}ry1")
+      }
+    }
+
+    expect screen.selection().contains(selected.choice)
+  }
+}
+
+test "the selection follows a typed language to a new book's spelling of it" {
+  var screen = Screen.new(estimate_of(["Web"]))
+  screen.press("lwelsh\r")
+  screen.select("welsh")
+  rate_update.offer(edit screen.app, fixtures.edited_book("French", "Welsh"))
+  screen.press("ry")
+  expect screen.selection().contains("[x] Welsh")
+}
+
+test "a language isn't mistaken for the feature that's selected" {
+  var screen = Screen.new(estimate_of(["Web"]))
+  screen.select("Chat")
+  screen.press("lchat\r")
+  expect screen.selection().contains("[ ] Chat")
+}
+
+test "if the selected choice has gone, the selection is on another" {
+  var screen = Screen.new(estimate_of(["Web"])), book = fixtures.book()
+  (gone, next) = each(("Shop", "Map"), ("Map", "Shop"))
+  screen.select(gone)
+  book.features.retain(feature => feature.name != gone)
+  rate_update.offer(edit screen.app, book)
+  screen.press("ry")
+  expect screen.selection().contains(next)
 }
