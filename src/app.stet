@@ -1,7 +1,7 @@
 // The state of the interface.
 import ./answers { Count }
 import ./estimate { Estimate }
-import ./rate_book { RateBook }
+import ./rate_book { Kind, RateBook }
 
 pub data App {
   estimate: Estimate,
@@ -13,6 +13,8 @@ pub data App {
   // The agency's current rate book, while the estimate could take something from it.
   newer_book: RateBook? = none,
   tab: Tab = :form,
+  // The form's selection follows this choice as rows come and go. If it's gone, the row is used.
+  selected_choice: (Kind, Text)? = none,
   question_row: Size = 0,
   combination_row: Size = 0,
   progress_row: Size = 0,

@@ -42,7 +42,16 @@ pub fn show(edit app: App) {
   if ui.is_pressed(:char('l'), help: "language") { app.entry = Entry { field: :language } }
 }
 
+fn find_selected_choice(app: App, rows: [Row]) -> Size? {
+  (kind, name) = try app.selected_choice
+
+  // A new rate book may spell a language differently.
+  listed = if kind is :language { app.estimate.book.find_language(name) else name } else { name }
+  rows.find_where(row => row is :choice(_, other) and other == listed)
+}
+
 fn form(edit app: App, rows: [Row]) {
+  if find_selected_choice(app, rows) is some(row) { app.question_row = row }
   var selected = ui.list("questions", rows.size, app.question_row, at => match rows[at] {
     :heading(kind) => ui.label(kind.title, style: styles.heading)
     :choice(kind, name) => choice_row(app.estimate, kind, name)
@@ -54,6 +63,7 @@ fn form(edit app: App, rows: [Row]) {
   }
 
   app.question_row = selected
+  if rows.get(selected) is some(:choice(kind, name)) { app.selected_choice = (kind, name) }
 }
 
 fn choice_row(estimate: Estimate, kind: Kind, name: Str) {
