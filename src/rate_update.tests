@@ -355,3 +355,13 @@ test "the whole of a refusal can be read in 80 columns, however long the names a
   offer(edit screen.app, with_new_id(book, "accounts", id))
   expect screen.shows("{name} has changed its id from \"accounts\" to \"{id}\"")
 }
+
+test "the question shows a budget that's about to change currency" {
+  var screen = Screen.new(sample_estimate(["iOS"]), (80, 24))
+  screen.press("b20,000\r")
+  offer(edit screen.app, RateBook { ..rate_book.sample(), currency: "£" })
+  screen.press("r")
+  expect screen.shows("budget goes from $20,000.00 to £20,000.00")
+  screen.press("y")
+  expect screen.shows("Budget £20,000.00, £9,500.00 left")
+}
