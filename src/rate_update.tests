@@ -365,3 +365,23 @@ test "the question shows a budget that's about to change currency" {
   screen.press("y")
   expect screen.shows("Budget £20,000.00, £9,500.00 left")
 }
+
+test "the question gives both values of each amount in the header that a new book changes" (
+  budget: money.Price?,
+  ticks: List<fixtures.Pick>,
+  is_dearer: Bool,
+) {
+  var draft = estimate_of(ticks.map(tick => tick.choice))
+  draft.budget = budget
+  book = if is_dearer { next_years_book() } else { fixtures.book() }
+  var updated = copy draft
+  updated.take_book(RateBook { ..book, currency: each("$", "£", "CHF ", "") })
+
+  question = consequences(draft, updated)
+  expect question.contains("{draft.format(draft.total())} to {updated.format(updated.total())}")
+  if budget is some(amount) and draft.format(amount) != updated.format(amount) {
+    expect question.contains("budget goes from {draft.format(amount)} to {updated.format(amount)}")
+  } else {
+    expect not question.contains("budget")
+  }
+}
