@@ -1,7 +1,6 @@
 # Notes
 
 ## Open questions
-- **What happens to the budget when a draft takes a book in another currency?** It keeps its number, so $20,000 becomes ¥20,000. That suits a move from the sample rates to your own. It could be cleared instead.
 
 ## Rules that must always hold
 1. Shared work is charged once, however many features need it.
@@ -32,6 +31,7 @@
 - Completed work can't be un-completed, so the program asks before it records any.
 - Only work that has been signed for can be marked completed. A file with more completed than any version was signed for is refused. Completed work that was dropped is free to add back.
 - An estimate keeps the rate book that it began with. If `--rates` names a different one, `r` offers it, unless it only lacks languages that could have been typed in. A draft takes all of it, and loses the choices that have gone, apart from ticked languages, which are priced as typed ones. A signed estimate takes only new choices, work and roles, and only in the same currency. What it already had needs no more than before, apart from the work for each screen of a new kind.
+- When a draft takes a book in another currency, its budget keeps its number, and the question shows the budget before and after.
 - A signed estimate refuses a book that drops the id of any work in the estimate's own book, signed for or not, and gives that work's name, in any capitals, to an id that the estimate lacks. The notice names the first such work and both ids. Drafts are unaffected.
 - A change is saved within a fifth of a second, and at exit. If saving fails, the screen says so and it's tried again. If it fails at exit, the estimate is printed and the exit code is 1.
 - Only one copy of the program can have a folder open. An estimate that can't be read is refused and left as it is.

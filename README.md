@@ -66,7 +66,7 @@ The proofs stop at the keys, the printed text, the JSON and the paths that files
 - That a book with a misspelled id, or with per-platform work and no platform, is refused.
 - That a typed language is ticked, and is charged once however it's capitalized.
 - That the form's selection stays on its choice as rows come and go.
-- That a new book is offered only if it has changed, and that a signed estimate gains its choices and their work while its own cost the same.
+- That a new book is offered only if it has changed, that the question shows a budget that changes currency, and that a signed estimate gains its choices and their work while its own cost the same.
 - That the screens keep up with a book of 120 features and 40 languages.
 - That a change is saved in time, and what's on the disk after a crash, a power cut or a failed write during a save or a signing. A second copy of the program is tested too.
 

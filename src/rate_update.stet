@@ -45,9 +45,13 @@ fn consequences(current: Estimate, updated: Estimate) -> Text {
     return "Its new choices are added to the form. The signed rates and hours stay as they are."
   }
 
-  totals =
-    "The total goes from {current.format(current.total())} to {updated.format(updated.total())}."
+  var text = ""
+  if current.budget is some(budget) and current.book.currency != updated.book.currency {
+    text += "The budget goes from {current.format(budget)} to {updated.format(budget)}.\n"
+  }
+
+  text += "The total goes from {current.format(current.total())} to {updated.format(updated.total())}."
   lost = current.answers.choices()
     .filter(choice => not updated.answers.has(updated.book.find_language(choice) else choice))
-  if lost.is_empty() { totals } else { "{totals} It no longer has {lost.join(", ")}." }
+  if lost.is_empty() { text } else { "{text} It no longer has {lost.join(", ")}." }
 }
