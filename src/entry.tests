@@ -36,3 +36,12 @@ test "a language that the book doesn't list can be typed in, and isn't charged t
   screen.press("lChat\r")
   expect screen.shows("can't price Chat as a language")
 }
+
+test "a budget needs one to three digits before its first comma" {
+  var screen = Screen.new(estimate_of(["Web"]))
+  screen.press("b{each("12345,678", ",500", "$,500")}\r")
+  expect screen.shows("Type an amount") and screen.app.estimate.budget is none
+  screen.press("\x1b")
+  screen.press("b{each("12,345,678", "12345678")}\r")
+  expect screen.shows("Budget $12,345,678.00")
+}
