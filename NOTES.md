@@ -20,6 +20,7 @@
 - Work for one platform or language never pays for another's. A platform or a language that needs such work needs only its own piece.
 - Per-language or per-screen work calls for its groundwork only while there's such a language or screen. Per-platform work does even with no platform ticked.
 - A screen count is at most 9,999. A budget, or one of each piece of work in a rate book, is at most a trillion.
+- If a budget is typed with commas, one to three digits come before the first, and three after each.
 - The form's selection stays on its choice when a language is added or a rate book is taken, even if the book respells that language. If the choice has gone, the selection keeps its place in the list.
 - Up to eight features are optional at once. Combinations within the budget come first, by most features and then lowest price, and the rest follow by price.
 - A proposal or a change order needs a client's name and, if the book has any, a platform, before it's written or signed. A change without one can still be discarded, and an estimate that was signed without one still opens.

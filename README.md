@@ -64,6 +64,7 @@ The proofs stop at the keys, the printed text, the JSON and the paths that files
 - That a copy has the old text and the lowest free number, and that the text is on the disk through any crash, power cut or failed write.
 - That good rate books and files are accepted, that an estimate's JSON reads back the same, and that the largest book's total fits.
 - That a book with a misspelled id, or with per-platform work and no platform, is refused.
+- That a budget is refused if a comma is out of place.
 - That a typed language is ticked, and is charged once however it's capitalized.
 - That the form's selection stays on its choice as rows come and go.
 - That a new book is offered only if it has changed, that the question shows a budget that changes currency, and that a signed estimate gains its choices and their work while its own cost the same.

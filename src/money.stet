@@ -23,8 +23,10 @@ pub fn format_change(amount: Money, currency: Str) -> Text {
 pub fn parse(typed: Str) -> Price? {
   (whole, fraction) = typed.cut('.')
   if fraction is some(cents) and (cents.size > 2 or cents.has(',')) { return none }
-  for at, group in whole.split(',').list() {
-    if at > 0 and group.size != 3 { return none }
+  (leading, rest) = whole.cut(',')
+  if rest is some(thousands) {
+    if leading.bytes.count(byte => byte.is_digit()) is not 1..=3 { return none }
+    if thousands.split(',').any(group => group.size != 3) { return none }
   }
 
   Price.of(try Money.read(typed.replace(",", "")))
