@@ -80,6 +80,10 @@ fn reopen(edit screen: Screen) {
 
 fn file(name: Str) -> Text { io.read_text("acme/{name}") }
 
+fn set_mode(name: Str, mode: Int) {
+  file_details.set_metadata(io.Folder.open_to_edit("acme"), name, mode: mode)
+}
+
 test "a proposal isn't signed if the form has changed since it was written" {
   var screen = sample_screen(["iOS", "French"])
   screen.press("w")
@@ -143,10 +147,19 @@ test "a document that can't be kept isn't replaced" {
   expect Fs.files["acme/proposal.txt"] == "my terms"
 }
 
+test "a document that's read-only can be signed, but not one that can't be read" {
+  var screen = sample_screen(["iOS"])
+  screen.press("w")
+  (mode, status) = each((0o400, "Signed $10,500.00"), (0o200, "Not signed"))
+  set_mode("proposal.txt", mode)
+  screen.press("sy")
+  expect screen.shows(status)
+}
+
 test "a copy is named even if the document then can't be written" {
   var screen = sample_screen(["iOS"])
   io.save("acme/proposal.txt", "my terms")
-  file_details.set_metadata(io.Folder.open_to_edit("acme"), "proposal.txt", mode: 0o400)
+  set_mode("proposal.txt", 0o400)
   screen.press("w")
   expect screen.shows("Not written") and screen.shows("kept as proposal.old-1.txt")
   expect file("proposal.txt") == "my terms" and file("proposal.old-1.txt") == "my terms"

@@ -102,6 +102,12 @@ fn save_document(folder: Path, document: Document) {
 
 // Returns none if there's no such file.
 fn read_document(folder: Path, file_name: Str) -> List<u8>? {
+  // A file that can't be read is never taken for a missing one.
+  claim if succeeds and result is none { io.read failed io.Error { reason: :missing, .. } }
+  claim if succeeds and result is some(found) {
+    any io.read(_, _) returned contents { contents == found }
+  }
+
   io.read("{folder}/{file_name}") catch io.Error { reason: :missing, .. } { none }
 }
 
