@@ -91,6 +91,17 @@ fn main() {
     panic("the change order doesn't list the completed work")
   }
 
+  // Terms that were added by hand stop the signing, and are kept when it's written again.
+  with_terms = io.read_text("acme/change-1.txt") + "Payment is due in 30 days.\n"
+  io.save("acme/change-1.txt", with_terms)
+  run_session("{program} acme", [
+    ("3sy", "change-1.txt differs"),
+    ("w", "kept as change-1.old-1.txt"),
+    ("sy", "Signed change-1.txt as it was sent"),
+  ])
+
+  if io.read_text("acme/change-1.old-1.txt") != with_terms { panic("the terms are lost") }
+
   io.save("large.json", large_book())
   run_session("{program} large --rates large.json", [
     (" \x1b[F ", "Total $1,000.00"),
@@ -98,6 +109,9 @@ fn main() {
     ("\x1b[F\r", "Total $0.00"),
     ("\x1b[H\rcLarge\r3sy4", "Completed so far"),
   ])
+
+  io.save("renamed.json", large_book().replace(`"299"`, `"last"`))
+  run_session("{program} large --rates renamed.json", [("", `"299" to "last"`)])
 
   // Every screen keeps up with the keys. The limit leaves room for a slow machine.
   io.save("languages.json", multilingual_book())
