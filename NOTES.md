@@ -1,6 +1,8 @@
 # Notes
 
 ## Open questions
+- **What if a newer book keeps an id, but gives its name to a new one?** Only a dropped id is refused, since two pieces of work may share a name. So if "accounts" is left in the book unused, or is given to other work, a signed estimate is charged for "users" as new work. It could refuse any new id that has a name it knows.
+- **Should terms that were added by hand be signable?** They make the file differ, so signing is refused, and `w` moves them to a copy. The signed document never has them.
 
 ## Rules that must always hold
 1. Shared work is charged once, however many features need it.
@@ -33,7 +35,7 @@
 - Only work that has been signed for can be marked completed. A file with more completed than any version was signed for is refused. Completed work that was dropped is free to add back.
 - An estimate keeps the rate book that it began with. If `--rates` names a different one, `r` offers it, unless it only lacks languages that could have been typed in. A draft takes all of it, and loses the choices that have gone, apart from ticked languages, which are priced as typed ones. A signed estimate takes only new choices, work and roles, and only in the same currency. What it already had needs no more than before, apart from the work for each screen of a new kind.
 - When a draft takes a book in another currency, its budget keeps its number, and the question shows the budget before and after.
-- A signed estimate refuses a book that drops the id of any work in the estimate's own book, signed for or not, and gives that work's name, in any capitals, to an id that the estimate lacks. The notice names the first such work and both ids. Drafts are unaffected.
+- A signed estimate refuses a book that drops the id of any work in the estimate's own book, signed for or not, and gives that work's name, in any capitals, to an id that the estimate lacks. It goes by the name that the estimate has, and the notice names the first such work and both ids. Drafts are unaffected.
 - A change is saved within a fifth of a second, and at exit. If saving fails, the screen says so and it's tried again. If it fails at exit, the estimate is printed and the exit code is 1.
 - Only one copy of the program can have a folder open. An estimate that can't be read is refused and left as it is.
 - Hand edits to estimate.json are checked only as far as README.md says. One that's made while the program is open is saved over.
