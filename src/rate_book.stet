@@ -133,11 +133,9 @@ pub fn RateBook.find_new_id(self, newer: RateBook) -> (Work, Text)? {
   }
 
   new_work = @missing_work(newer.work)
+  names = new_work.map(work => unicode.name_key(work.name))
   for dropped in newer.missing_work(@work) {
-    name = unicode.name_key(dropped.name)
-    if new_work.first_where(work => unicode.name_key(work.name) == name) is some(work) {
-      return (dropped, work.id)
-    }
+    if names.find(unicode.name_key(dropped.name)) is some(at) { return (dropped, new_work[at].id) }
   }
 
   none
