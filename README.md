@@ -37,7 +37,7 @@ Copy sample-rates.json and edit it. Here is a small one:
 }
 ```
 
-- `platforms`, `languages`, `screens` and `features` are the choices on the form. Each `needs` work, by its id, and work may need other work. Keep the ids when you revise a book. A signed estimate refuses one that drops an id and gives that work's name, in any capitals, to a new id. But work with a new id and a new name is new work, and is charged as such.
+- `platforms`, `languages`, `screens` and `features` are the choices on the form. Each `needs` work, by its id, and work may need other work. Keep the ids when you revise a book. A signed estimate refuses one that drops an id and gives that work's name, in any capitals, to a new id. But work with a new id and a new name is new work, and is charged as such. So is work with a new id and an old name, if the book still has the old id, so the same job could then be charged twice.
 - Work is done once, unless it's `per` platform, language or both, or `per_screen` of one kind. A book with work per platform has to list a platform.
 - `every_app_needs` lists the work that's always done, and `other_language_needs` the work for a language that's typed in.
 
