@@ -27,7 +27,7 @@ pub fn ranked(estimate: Estimate) -> List<Combination> {
   var rows = subsets(estimate.shortlist).map(features => {
     answers = estimate.answers_with(features)
     proof pricing.charged_pieces_are_enough(estimate.pieces, answers, fullest)
-    total = pricing.total(pieces, answers)
+    total = estimate.terms.total(pricing.total(pieces, answers))
     Combination { features, total, is_within_budget: estimate.is_within_budget(total) }
   })
 

@@ -25,3 +25,13 @@ test "only a feature can be optional, and o again takes it off the list" {
   screen.press("oo2")
   expect screen.shows("On the form, press o")
 }
+
+test "the budget is compared with the total after the discount and tax" {
+  var screen = Screen.new(fixtures.sample_estimate(["iOS"], fixtures.usual_terms), (80, 24))
+  screen.select("Analytics")
+  screen.press("ob12,420\r2")
+  expect screen.shows("A +$1,080.00 $12,420.00 $0.00 left") and screen.shows("2 of 2 combinations")
+  expect screen.shows("Total $11,340.00") and screen.shows("Budget $12,420.00, $1,080.00 left")
+  screen.press("b12,419.99\r")
+  expect screen.shows("A +$1,080.00 $12,420.00 $0.01 over") and screen.shows("1 of 2 combinations")
+}

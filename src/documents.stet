@@ -138,12 +138,12 @@ fn listed_work(estimate: Estimate, group: Group) -> List<Piece> {
   })
 }
 
-// The work that a proposal lists adds up to its price.
+// The work that a proposal lists adds up to the price of all the work.
 pub proof fn listed_work_adds_up(estimate: Estimate) {
   claim pricing.exact_total(listed_work(estimate, :base), estimate.answers)
       + pricing.exact_total(listed_work(estimate, :shared), estimate.answers)
       + pricing.exact_total(listed_work(estimate, :single), estimate.answers)
-    == estimate.total().units
+    == pricing.exact_total(estimate.pieces, estimate.answers)
 }
 
 fn work_rows(estimate: Estimate, group: Group) -> List<List<Text>> {
@@ -172,11 +172,10 @@ fn quantity(estimate: Estimate, piece: Piece, units: Int) -> Text {
 data ChangedWork { added: List<Difference>, credited: List<Difference> }
 
 fn changed_work(estimate: Estimate, signed: Version) -> ChangedWork {
-  // The work that a change order lists adds up to the new total less the signed one.
-  claim if estimate.signed() is some(latest) and identical(latest, signed) {
-    result.added.sum(line => line.amount.units) + result.credited.sum(line => line.amount.units)
-      == pricing.exact_total(estimate.pieces, estimate.answers) - signed.total.units
-  }
+  // The work that a change order lists adds up to the new work less the signed work.
+  claim result.added.sum(line => line.amount.units) + result.credited.sum(line => line.amount.units)
+    == pricing.exact_total(estimate.pieces, estimate.answers)
+      - pricing.exact_total(estimate.pieces, signed.answers)
 
   claim every line in result.added { line.amount >= 0 }
   claim every line in result.credited { line.amount <= 0 }

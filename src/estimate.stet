@@ -7,8 +7,9 @@ import ./answers { Answers, Count, max_count }
 import ./money { Money, Price }
 import ./pricing { Piece, PieceId }
 import ./rate_book { Name, RateBook }
+import ./terms { Terms }
 
-part estimate_file, estimate_signing
+part estimate_file, estimate_signing, estimate_terms
 
 pub type Estimate {
   pub client: Text = "",
@@ -18,6 +19,7 @@ pub type Estimate {
   pub readonly answers: Answers = Answers.new(),
   // The optional features, which may or may not be ticked.
   pub readonly shortlist: Shortlist = [],
+  pub readonly terms: Terms = Terms {},
   pub readonly versions: List<Version> = [],
 }
   claim @book.is_listed_in(@pieces)
@@ -25,8 +27,9 @@ pub type Estimate {
   // **The signed price doesn't move.** The signed answers always come to the signed total, and no
   // version is altered or removed.
   claim if @versions.last() is some(version) {
-    pricing.exact_total(@pieces, version.answers) == version.total.units
+    @terms.exact_total(pricing.exact_total(@pieces, version.answers)) == version.total.units
   }
+  claim every method { (old @versions).is_empty() or identical(@terms, old @terms) }
   claim every method {
     @versions.size >= (old @versions).size
       and every at in 0..(old @versions).size { identical(@versions[at], (old @versions)[at]) }
@@ -59,6 +62,7 @@ pub table Refusal | message: Str {
   no_client       | "Press c to name the client first."
   no_platform     | "Tick a platform first. Without one, the price leaves out building the app."
   no_changes      | "Nothing has changed since the client signed."
+  terms_signed    | "The proposal is signed, so its discount, tax and stages can't be edited."
 }
 
 pub fn Estimate.new(take book: RateBook) -> Estimate { Estimate { pieces: book.pieces(), book } }
@@ -67,7 +71,7 @@ pub fn Estimate.new(take book: RateBook) -> Estimate { Estimate { pieces: book.p
 // estimate takes only what's new.
 pub fn Estimate.take_book(edit self, newer: RateBook) {
   claim if fails { identical(self, old self) }
-  claim @client == old @client and @budget == old @budget
+  claim @client == old @client and @budget == old @budget and identical(@terms, old @terms)
   claim if succeeds and @versions.is_empty() { @book.includes(newer) }
   claim every choice: Text {
     if (old @answers).has(choice) and @book.kind_of(choice) == (old @book).kind_of(choice) {
@@ -145,6 +149,7 @@ pub fn Estimate.add_language(edit self, typed: Name) {
   claim if fails { identical(self, old self) }
   claim pricing.keeps_work(old @pieces, @pieces)
   claim @client == old @client and @budget == old @budget and @shortlist == old @shortlist
+  claim identical(@terms, old @terms)
   claim every choice: Text {
     if (old @answers).has(choice) { @answers.has(choice) }
   }
@@ -156,7 +161,14 @@ pub fn Estimate.add_language(edit self, typed: Name) {
   self = @rebuilt(saved)
 }
 
-pub fn Estimate.total(self) -> Money { pricing.total(@pieces, @answers) }
+// What the client pays: the work, less the discount, plus tax.
+pub fn Estimate.total(self) -> Money { @total_for(@answers) }
+
+fn Estimate.total_for(self, given: Answers) -> Money {
+  claim result.units == @terms.exact_total(pricing.exact_total(@pieces, given))
+
+  @terms.total(pricing.total(@pieces, given))
+}
 
 // **Work is charged exactly while a remaining choice leads to it,** or once it's completed.
 pub proof fn is_charged_as_the_book_says(estimate: Estimate, piece: Piece, answers: Answers) {
@@ -178,18 +190,18 @@ pub fn Estimate.added_cost(self, choice: Str) -> Money {
 
   more = @answers.changed(choice, @answers.count(choice) + 1)
   proof pricing.less_never_costs_more(@pieces, @answers, more)
-  pricing.total(@pieces, more) - @total()
+  @total_for(more) - @total()
 }
 
 // What dropping this choice would take off the total, or for screens, what one fewer would.
 pub fn Estimate.saving(self, choice: Str) -> Money {
   require @answers.has(choice)
 
-  claim 0 <= result <= @total() - pricing.completed_value(@pieces)
+  claim 0 <= result <= @total() - @terms.total(pricing.completed_value(@pieces))
 
   less = @answers.changed(choice, @answers.count(choice) - 1)
   proof pricing.less_never_costs_more(@pieces, less, @answers)
-  @total() - pricing.total(@pieces, less)
+  @total() - @total_for(less)
 }
 
 pub fn Estimate.answer(edit self, choice: Str, count: Count) {
@@ -245,9 +257,7 @@ pub fn Estimate.answers_with(self, features: [Text]) -> Answers {
   @answers.with_only(features, among: @shortlist)
 }
 
-pub fn Estimate.total_with(self, features: [Text]) -> Money {
-  pricing.total(@pieces, @answers_with(features))
-}
+pub fn Estimate.total_with(self, features: [Text]) -> Money { @total_for(@answers_with(features)) }
 
 pub fn Estimate.pick(edit self, features: [Text]) {
   claim @total() == (old self).total_with(features)

@@ -1,4 +1,4 @@
-import ./fixtures { estimate_of }
+import ./fixtures { estimate_of, sample_estimate, usual_terms }
 
 test "a feature costs less to add once its groundwork is paid for" {
   expect estimate_of(["Web"]).added_cost("Chat") == 5400
@@ -23,10 +23,12 @@ test "an estimate is the same after it's saved and read back" (
   ticks: List<fixtures.Pick>,
   client: Text,
   budget: Price?,
+  chosen: Terms,
 ) {
   var estimate = estimate_of(ticks.map(tick => tick.choice))
   (estimate.client, estimate.budget) = (client, budget)
   estimate.toggle_optional("Map")
+  estimate.set_terms(chosen)
   expect Estimate.from_json(estimate.to_json()) == estimate
 }
 
@@ -101,4 +103,25 @@ test "an estimate that was signed with no platform still opens, and its next cha
   expect opened.total() == 6000 and opened.obstacle() == :no_changes
   opened.toggle("Map")
   expect opened.obstacle() == :no_platform
+}
+
+test "the discount and tax are rounded once, so two equal screens can differ by a cent" {
+  var estimate = sample_estimate(["iOS"], Terms { discount: 12.5, tax: 8.25 })
+  expect estimate.total() == 9945.47 and estimate.added_cost("Simple screens") == 563.57
+  estimate.answer("Simple screens", 1)
+  expect estimate.total() == 10_509.04 and estimate.added_cost("Simple screens") == 563.58
+  estimate.answer("Simple screens", 2)
+  expect estimate.total() == 11_072.62 and estimate.saving("Simple screens") == 563.58
+  estimate.answer("Simple screens", 0)
+  expect estimate.total() == 9945.47
+}
+
+test "signing fixes the terms, and a file in which they've been edited is refused" {
+  var estimate = sample_estimate(["iOS"], usual_terms)
+  estimate.sign(fixtures.today())
+  expect estimate.signed()?.total == 11_340 and Estimate.from_json(estimate.to_json()) == estimate
+  expect estimate.set_terms(Terms {}) fails :terms_signed
+
+  edited = estimate.to_json().replace(`"tax": 20.00`, each(`"tax": 21`, `"tax": 120`))
+  expect Estimate.from_json(edited) fails InvalidEstimate { .. }
 }

@@ -6,6 +6,7 @@ data Saved {
   budget: Price?,
   answers: Answers,
   shortlist: Shortlist = [],
+  terms: Terms = Terms {},
   signed: List<Version> = [],
   completed: List<Completed> = [],
   book: RateBook,
@@ -66,6 +67,7 @@ spec fn Estimate.holds(self, saved: Saved) -> Bool {
     and @budget == saved.budget
     and @shortlist == saved.shortlist
     and identical(@answers, saved.answers)
+    and identical(@terms, saved.terms)
     and identical(@versions, saved.signed)
     and identical(@book, saved.book)
     and saved.records(@pieces)
@@ -82,6 +84,7 @@ fn Estimate.to_saved(self) -> Saved {
     budget: @budget,
     answers: copy @answers,
     shortlist: copy @shortlist,
+    terms: copy @terms,
     signed: copy @versions,
     completed: @pieces
       .filter(piece => piece.completed > 0)
@@ -100,7 +103,7 @@ fn restore(take saved: Saved) -> Estimate {
   check_shortlist(saved.shortlist, saved.book)
   if saved.signed.last() is some(version) {
     check_answers(version.answers, saved.book)
-    if pricing.total(pieces, version.answers) != version.total {
+    if saved.terms.total(pricing.total(pieces, version.answers)) != version.total {
       fail InvalidEstimate { reason: "its rates don't give the price that was signed" }
     }
   }
@@ -112,6 +115,7 @@ fn restore(take saved: Saved) -> Estimate {
     pieces,
     answers: saved.answers,
     shortlist: saved.shortlist,
+    terms: saved.terms,
     versions: saved.signed,
   }
 }

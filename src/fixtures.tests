@@ -4,6 +4,7 @@ import time { Date }
 import ./answers { Answers }
 import ./estimate { Estimate }
 import ./rate_book { RateBook }
+import ./terms { Terms }
 
 pub const book_json = `
   {
@@ -64,10 +65,13 @@ pub fn estimate_of(choices: [Str]) -> Estimate {
   draft
 }
 
+pub const usual_terms = Terms { discount: 10, tax: 20 }
+
 // An estimate for Acme at the sample rates.
-pub fn sample_estimate(choices: [Str]) -> Estimate {
+pub fn sample_estimate(choices: [Str], terms: Terms = Terms {}) -> Estimate {
   var draft = Estimate.new(rate_book.sample()) catch _ { panic("the book is valid") }
   draft.client = "Acme"
+  draft.set_terms(terms) catch _ { panic("it isn't signed") }
   for choice in choices { draft.toggle(choice) }
   draft
 }

@@ -1,0 +1,44 @@
+// What turns the price of the work into what the client pays.
+import ./money { Money }
+import ./rate_book { Hundredths }
+
+pub type Percent = Hundredths where 0 <= it <= 100
+
+pub data Terms { discount: Percent = 0, tax: Percent = 0 }
+
+// What a total is made of or, for a cost, a saving or a change, the difference between two.
+pub data Parts { work: Money, discount: Money, tax: Money }
+
+pub fn Parts.total(self) -> Money { @work - @discount + @tax }
+
+pub fn Terms.parts(self, work: Money) -> Parts {
+  discount = percent_of(work, @discount)
+  Parts { work, discount, tax: percent_of(work - discount, @tax) }
+}
+
+pub fn Terms.total(self, work: Money) -> Money {
+  claim if work >= 0 { result.units == @exact_total(work.units) }
+
+  // No discount makes the agency pay, and no tax more than doubles the price.
+  claim if work >= 0 { 0 <= result.units <= 2 * work.units }
+  claim if @discount == 0 and @tax == 0 { result == work }
+
+  @parts(work).total()
+}
+
+fn percent_of(amount: Money, percent: Percent) -> Money {
+  amount.mul_div(percent.units, 10_000, :half_up) else panic("it's no more than the amount")
+}
+
+// The total in cents, for claims. The discount and the tax are each rounded half up.
+pub spec fn Terms.exact_total(self, work: Int) -> Int {
+  discounted = work - (work * @discount.units + 5000) / 10_000
+  discounted + (discounted * @tax.units + 5000) / 10_000
+}
+
+// However the cents are rounded, less work never comes to a higher total.
+pub proof fn less_work_never_costs_more(terms: Terms, less: Int, more: Int) {
+  require 0 <= less <= more
+
+  claim terms.exact_total(less) <= terms.exact_total(more)
+}
