@@ -2,19 +2,23 @@
 // be charged anyway.
 import extra/term_ui as ui
 import extra/tui { Style }
+import ./answers { Answers }
 import ./estimate { Estimate }
 import ./money { Money }
 import ./styles
+import ./terms { Adjustment }
 
 type Share = own | shared | completed
 
 // One job, added up over its platforms and languages.
 type Item { share: Share, name: Text, amount: Money = 0, also_for: List<Text> = [] }
 
-fn items_for(estimate: Estimate, choice: Str) -> List<Item> {
-  with_it = estimate.answers.changed(choice, max(estimate.answers.count(choice), 1))
-  without_it = estimate.answers.changed(choice, 0)
+fn without_and_with(answers: Answers, choice: Str) -> (Answers, Answers) {
+  (answers.changed(choice, 0), answers.changed(choice, max(answers.count(choice), 1)))
+}
 
+fn items_for(estimate: Estimate, choice: Str) -> List<Item> {
+  (without_it, with_it) = without_and_with(estimate.answers, choice)
   var items = Map<(Share, Text), Item>()
   for piece in estimate.pieces {
     is_involved = piece.needs.any(need => need.choice == choice)
@@ -44,6 +48,7 @@ fn items_for(estimate: Estimate, choice: Str) -> List<Item> {
 pub fn show(estimate: Estimate, choice: Str) {
   count = estimate.answers.count(choice)
   items = items_for(estimate, choice)
+  (without_it, with_it) = without_and_with(estimate.answers, choice)
   ui.column(gap: 1, () => {
     if count > 1 {
       amount_row("One fewer saves", estimate.format(estimate.saving(choice)), styles.heading)
@@ -51,7 +56,11 @@ pub fn show(estimate: Estimate, choice: Str) {
 
     for share in Share.all {
       part = items.filter(item => item.share == share)
-      if share is :own or not part.is_empty() { section(estimate, title(share, count), part) }
+      if share is :own {
+        own_section(estimate, title(share, count), part, estimate.adjustments(without_it, with_it))
+      } else if not part.is_empty() {
+        section(estimate, title(share, count), part)
+      }
     }
   })
 }
@@ -63,6 +72,24 @@ table title(share: Share, count: Int) -> Str {
   :shared    | _ => "Shared, charged once"
   :completed | 0 => "Already completed"
   :completed | _ => "Completed, no credit"
+}
+
+// With a discount or tax, the pieces go under a line for all of the work.
+fn own_section(estimate: Estimate, heading: Str, items: [Item], adjustments: [Adjustment]) {
+  if adjustments.is_empty() { return section(estimate, heading, items) }
+  work = items.sum(item => item.amount)
+  total = work + adjustments.sum(line => line.amount)
+  ui.column(() => {
+    amount_row(heading, estimate.format(total), styles.heading)
+    amount_row("Work", estimate.format(work), styles.strong)
+    for item in items {
+      amount_row("  {item.name}", estimate.format(item.amount), styles.plain)
+    }
+
+    for line in adjustments {
+      amount_row(line.title, estimate.format_change(line.amount), styles.strong)
+    }
+  })
 }
 
 fn section(estimate: Estimate, heading: Str, items: [Item]) {

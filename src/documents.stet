@@ -5,6 +5,7 @@ import ./answers { Answers }
 import ./estimate { Estimate, Version }
 import ./pricing { Difference, Piece }
 import ./rate_book { Kind }
+import ./terms { Adjustment }
 
 pub data Document { file_name: Text, text: Text }
 
@@ -64,6 +65,8 @@ fn proposal(estimate: Estimate, today: Date) -> Text {
     text += section(group.title, work_rows(estimate, group), [:left, :right, :right])
   }
 
+  work = estimate.format(estimate.work())
+  text += adjustment_section("Summary", estimate, work, listed_adjustments(estimate))
   text + "\nTotal: {estimate.format(estimate.total())}\n" + signature
 }
 
@@ -87,6 +90,14 @@ fn letterhead_date(contents: [u8]) -> Date? {
 fn section(title: Str, rows: [List<Text>], alignments: [unicode.Align]) -> Text {
   if rows.is_empty() { return "" }
   "\n{title}\n{"-".repeat(title.size)}\n{unicode.format_table(rows, alignments)}"
+}
+
+// It's left out if there's no discount and no tax.
+fn adjustment_section(title: Str, estimate: Estimate, work: Str, lines: [Adjustment]) -> Text {
+  if lines.is_empty() { return "" }
+  var rows: List<List<Text>> = [["Work", work]]
+  for line in lines { rows.push([line.title, estimate.format_change(line.amount)]) }
+  section(title, rows, [:left, :right])
 }
 
 fn scope_rows(estimate: Estimate) -> List<List<Text>> {
@@ -138,12 +149,18 @@ fn listed_work(estimate: Estimate, group: Group) -> List<Piece> {
   })
 }
 
-// The work that a proposal lists adds up to the price of all the work.
+fn listed_adjustments(estimate: Estimate) -> List<Adjustment> {
+  estimate.terms.adjustments(0, estimate.work())
+}
+
+// The work, the discount and the tax that a proposal lists add up to its price.
 pub proof fn listed_work_adds_up(estimate: Estimate) {
   claim pricing.exact_total(listed_work(estimate, :base), estimate.answers)
       + pricing.exact_total(listed_work(estimate, :shared), estimate.answers)
       + pricing.exact_total(listed_work(estimate, :single), estimate.answers)
     == pricing.exact_total(estimate.pieces, estimate.answers)
+  claim estimate.work().units + listed_adjustments(estimate).sum(line => line.amount.units)
+    == estimate.total().units
 }
 
 fn work_rows(estimate: Estimate, group: Group) -> List<List<Text>> {
@@ -169,13 +186,21 @@ fn quantity(estimate: Estimate, piece: Piece, units: Int) -> Text {
   if piece.per_screen is none { "" } else { "{units} x {estimate.format(piece.unit_price)}" }
 }
 
-data ChangedWork { added: List<Difference>, credited: List<Difference> }
+data ChangedWork {
+  added: List<Difference>,
+  credited: List<Difference>,
+  adjustments: List<Adjustment>,
+}
 
 fn changed_work(estimate: Estimate, signed: Version) -> ChangedWork {
-  // The work that a change order lists adds up to the new work less the signed work.
-  claim result.added.sum(line => line.amount.units) + result.credited.sum(line => line.amount.units)
-    == pricing.exact_total(estimate.pieces, estimate.answers)
-      - pricing.exact_total(estimate.pieces, signed.answers)
+  // The lines of a change order add up to the new total less the signed one.
+  claim if estimate.signed() is some(latest) and identical(latest, signed) {
+    result.added.sum(line => line.amount.units)
+        + result.credited.sum(line => line.amount.units)
+        + result.adjustments.sum(line => line.amount.units)
+      == estimate.terms.exact_total(pricing.exact_total(estimate.pieces, estimate.answers))
+        - signed.total.units
+  }
 
   claim every line in result.added { line.amount >= 0 }
   claim every line in result.credited { line.amount <= 0 }
@@ -188,11 +213,13 @@ fn changed_work(estimate: Estimate, signed: Version) -> ChangedWork {
   ChangedWork {
     added: lines.filter(line => line.units > 0),
     credited: lines.filter(line => line.units < 0),
+    adjustments: estimate.adjustments(signed.answers, estimate.answers),
   }
 }
 
 fn change_order(estimate: Estimate, signed: Version, today: Date) -> Text {
   work = changed_work(estimate, signed)
+  net_work = estimate.format_change((work.added + work.credited).sum(line => line.amount))
   total = estimate.total()
   summary: List<List<Text>> = [
     ["Signed on {signed.date}", estimate.format(signed.total)],
@@ -213,6 +240,7 @@ fn change_order(estimate: Estimate, signed: Version, today: Date) -> Text {
       :right,
       :right,
     ])
+    + adjustment_section("Summary of this change", estimate, net_work, work.adjustments)
     + section("Price", summary, [:left, :right])
     + signature
 }

@@ -7,7 +7,7 @@ import ./answers { Answers, Count, max_count }
 import ./money { Money, Price }
 import ./pricing { Piece, PieceId }
 import ./rate_book { Name, RateBook }
-import ./terms { Terms }
+import ./terms { Adjustment, Terms }
 
 part estimate_file, estimate_signing, estimate_terms
 
@@ -161,6 +161,9 @@ pub fn Estimate.add_language(edit self, typed: Name) {
   self = @rebuilt(saved)
 }
 
+// The work at its list prices.
+pub fn Estimate.work(self) -> Money { pricing.total(@pieces, @answers) }
+
 // What the client pays: the work, less the discount, plus tax.
 pub fn Estimate.total(self) -> Money { @total_for(@answers) }
 
@@ -168,6 +171,11 @@ fn Estimate.total_for(self, given: Answers) -> Money {
   claim result.units == @terms.exact_total(pricing.exact_total(@pieces, given))
 
   @terms.total(pricing.total(@pieces, given))
+}
+
+// The discount and the tax on going from one set of answers to another.
+pub fn Estimate.adjustments(self, from: Answers, to: Answers) -> List<Adjustment> {
+  @terms.adjustments(pricing.total(@pieces, from), pricing.total(@pieces, to))
 }
 
 // **Work is charged exactly while a remaining choice leads to it,** or once it's completed.

@@ -4,6 +4,7 @@ import random { Rng }
 import ./answers { Answers }
 import ./pricing { PieceId }
 import ./rate_book { Choice, Hundredths, Kind, RateBook, Repeat, Work }
+import ./terms { Percent, Terms }
 
 const work_count = 8
 
@@ -105,6 +106,31 @@ pub fn jobs(book: RateBook, answers: Answers) -> List<Job> {
 }
 
 pub fn cents(jobs: [Job]) -> Int { jobs.sum(job => job.units * job.unit_cents) }
+
+// A percentage is often 0, and sometimes 100.
+pub fn random_terms(edit rng: Rng) -> Terms {
+  Terms { discount: random_percent(edit rng), tax: random_percent(edit rng) }
+}
+
+fn random_percent(edit rng: Rng) -> Percent {
+  match rng.below(10) {
+    0..=2 => 0
+    3 => 100
+    else => Hundredths.units(rng.below(10_000))
+  }
+}
+
+// The discount and the tax on this much work, in cents.
+pub fn discount(terms: Terms, work: Int) -> Int { percentage(work, terms.discount) }
+
+pub fn tax(terms: Terms, work: Int) -> Int { percentage(work - discount(terms, work), terms.tax) }
+
+pub fn total(terms: Terms, work: Int) -> Int { work - discount(terms, work) + tax(terms, work) }
+
+fn percentage(amount: Int, percent: Percent) -> Int {
+  exact = amount * percent.units
+  exact / 10_000 + if exact % 10_000 >= 5000 { 1 } else { 0 }
+}
 
 fn places(is_repeated: Bool, choices: [Choice], answers: Answers) -> List<Text?> {
   if not is_repeated { return [none] }

@@ -7,6 +7,7 @@ import ./fixtures { today }
 import ./model { Job }
 import ./pricing { PieceId }
 import ./rate_book { RateBook }
+import ./terms { Percent, Terms }
 
 // The lines of a section, with each run of spaces as one.
 fn section(document: Str, title: Str) -> List<Text> {
@@ -37,12 +38,34 @@ fn answer_at_random(edit estimate: Estimate, edit rng: Rng) {
 fn random_draft(edit rng: Rng) -> Estimate {
   var draft = Estimate.new(model.random_book(edit rng))
   draft.client = "Acme"
+  draft.set_terms(model.random_terms(edit rng))
   answer_at_random(edit draft, edit rng)
   if draft.lacks_platform() { draft.toggle("Web") }
   draft
 }
 
-fn price(book: RateBook, answers: Answers) -> Int { model.cents(model.jobs(book, answers)) }
+fn price(estimate: Estimate, answers: Answers) -> Int {
+  model.total(estimate.terms, model.cents(model.jobs(estimate.book, answers)))
+}
+
+fn percentage(percent: Percent) -> Text { "{F64(percent.units) / 100.0}%" }
+
+// The lines that explain going from one amount of work to another.
+fn summary(terms: Terms, work: Str, from: Int, to: Int) -> List<Text> {
+  var lines = List<Text>()
+  if terms.discount > 0 {
+    amount = signed_dollars(model.discount(terms, from) - model.discount(terms, to))
+    lines.push("Discount ({percentage(terms.discount)}) {amount}")
+  }
+
+  if terms.tax > 0 {
+    amount = signed_dollars(model.tax(terms, to) - model.tax(terms, from))
+    lines.push("Tax ({percentage(terms.tax)}) {amount}")
+  }
+
+  if not lines.is_empty() { lines.insert(0, "Work {work}") }
+  lines
+}
 
 fn work_line(job: Job) -> Text {
   line = "{counted(job, job.units)} {dollars(job.units * job.unit_cents)}"
@@ -56,7 +79,7 @@ test "every figure in a proposal is the model's" (seed: Int) {
   (book, answers) = (draft.book, draft.answers)
   text = documents.next(draft, today()).text
 
-  total = price(book, answers)
+  total = price(draft, answers)
   expect text.contains("\nPrice: {dollars(total)}\n")
     and text.contains("\nTotal: {dollars(total)}\n")
 
@@ -69,13 +92,13 @@ test "every figure in a proposal is the model's" (seed: Int) {
   expect section(text, "Features") == ["Chat", "Shop", "Map"]
     .filter(name => answers.has(name))
     .map(
-      name => "{name} dropping it saves {dollars(total - price(book, answers.changed(name, 0)))}"
+      name => "{name} dropping it saves {dollars(total - price(draft, answers.changed(name, 0)))}"
     )
   expect section(text, "Options, not in the price")
     == ["Chat", "Shop"]
       .filter(name => not answers.has(name))
       .map(
-        name => "{name} adding it costs {dollars(price(book, answers.changed(name, 1)) - total)}"
+        name => "{name} adding it costs {dollars(price(draft, answers.changed(name, 1)) - total)}"
       )
 
   jobs = model.jobs(book, answers)
@@ -86,16 +109,19 @@ test "every figure in a proposal is the model's" (seed: Int) {
     == chosen.filter(job => job.users.size > 1).map(work_line)
   expect section(text, "Work for one choice")
     == chosen.filter(job => job.users.size == 1).map(work_line)
+
+  work = model.cents(jobs)
+  expect section(text, "Summary") == summary(draft.terms, dollars(work), 0, work)
 }
 
-// What the model expects in a change order. The totals are in cents.
+// What the model expects in a change order. The work is in cents.
 data Expected {
   added: List<Text> = [],
   credited: List<Text> = [],
   still_needed: List<Text> = [],
   completed: List<Text> = [],
-  signed_total: Int = 0,
-  new_total: Int = 0,
+  signed_work: Int = 0,
+  new_work: Int = 0,
 }
 
 fn expected_change(
@@ -116,8 +142,8 @@ fn expected_change(
     after = new_jobs.first_where(other => other.id == job.id)
     (was_needed, is_needed, paid) =
       (before?.units else 0, after?.units else 0, done.get(job.id) else 0)
-    expected.signed_total += max(was_needed, paid) * job.unit_cents
-    expected.new_total += max(is_needed, paid) * job.unit_cents
+    expected.signed_work += max(was_needed, paid) * job.unit_cents
+    expected.new_work += max(is_needed, paid) * job.unit_cents
 
     units = max(is_needed, paid) - max(was_needed, paid)
     line = "{counted(job, units.abs())} {signed_dollars(units * job.unit_cents)}"
@@ -162,7 +188,7 @@ fn complete_at_random(edit estimate: Estimate, edit done: Map<PieceId, Int>, edi
 test "every figure in a run of change orders is the model's" (seed: Int) {
   var rng = random.new(seed), done = Map<PieceId, Int>()
   var job = random_draft(edit rng)
-  var last_printed_total = price(job.book, job.answers)
+  var last_printed_total = price(job, job.answers)
   for _ in 0..3 {
     if job.obstacle() is none { job.sign(today()) }
     signed = copy job.answers
@@ -176,19 +202,21 @@ test "every figure in a run of change orders is the model's" (seed: Int) {
     expect section(text, "Work credited") == expected.credited
     expect section(text, "Not credited, because it's still needed") == expected.still_needed
     expect section(text, "Not credited, because it's completed") == expected.completed
+
+    (from, to) = (expected.signed_work, expected.new_work)
+    expect section(text, "Summary of this change")
+      == summary(job.terms, signed_dollars(to - from), from, to)
+
+    (signed_total, new_total) = (model.total(job.terms, from), model.total(job.terms, to))
     expect section(text, "Price") == [
-      "Signed on 2027-01-08 {dollars(expected.signed_total)}",
-      "This change {signed_dollars(expected.new_total - expected.signed_total)}",
-      "New total {dollars(expected.new_total)}",
+      "Signed on 2027-01-08 {dollars(signed_total)}",
+      "This change {signed_dollars(new_total - signed_total)}",
+      "New total {dollars(new_total)}",
     ]
 
-    expect expected.signed_total == last_printed_total
+    expect signed_total == last_printed_total
 
     // A change with no platform is shown, but can't be signed.
-    if job.lacks_platform() {
-      job.discard_changes()
-    } else {
-      last_printed_total = expected.new_total
-    }
+    if job.lacks_platform() { job.discard_changes() } else { last_printed_total = new_total }
   }
 }

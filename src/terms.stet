@@ -6,7 +6,7 @@ pub type Percent = Hundredths where 0 <= it <= 100
 
 pub data Terms { discount: Percent = 0, tax: Percent = 0 }
 
-// What a total is made of or, for a cost, a saving or a change, the difference between two.
+// What a total is made of.
 pub data Parts { work: Money, discount: Money, tax: Money }
 
 pub fn Parts.total(self) -> Money { @work - @discount + @tax }
@@ -29,6 +29,35 @@ pub fn Terms.total(self, work: Money) -> Money {
 fn percent_of(amount: Money, percent: Percent) -> Money {
   amount.mul_div(percent.units, 10_000, :half_up) else panic("it's no more than the amount")
 }
+
+// A line that follows a list of work. A discount's amount is negative while the work's is positive.
+pub data Adjustment { title: Text, amount: Money }
+
+// The discount and the tax on going from one amount of work to another. They're rounded once for a
+// whole estimate, so they can't be worked out from the difference alone.
+pub fn Terms.adjustments(self, from: Money, to: Money) -> List<Adjustment> {
+  claim if from >= 0 and to >= 0 {
+    to.units - from.units + result.sum(line => line.amount.units)
+      == @exact_total(to.units) - @exact_total(from.units)
+  }
+
+  (before, after) = (@parts(from), @parts(to))
+  var lines = List<Adjustment>()
+  if @discount != 0 {
+    title = "Discount ({format(@discount)})"
+    lines.push(Adjustment { title, amount: before.discount - after.discount })
+  }
+
+  if @tax != 0 {
+    lines.push(Adjustment { title: "Tax ({format(@tax)})", amount: after.tax - before.tax })
+  }
+
+  lines
+}
+
+pub fn format(percent: Percent) -> Text { "{percent.text().without_trailing_zeros()}%" }
+
+expect [format(0), format(10), format(12.5), format(100)] == ["0%", "10%", "12.5%", "100%"]
 
 // The total in cents, for claims. The discount and the tax are each rounded half up.
 pub spec fn Terms.exact_total(self, work: Int) -> Int {
