@@ -18,6 +18,7 @@ pub data App {
   question_row: Size = 0,
   combination_row: Size = 0,
   progress_row: Size = 0,
+  terms_row: Size = 0,
   entry: Entry? = none,
   pending: Step? = none,
 }
@@ -30,11 +31,19 @@ pub table Tab | title: Str  | key: Char {
   options     | "Options"   | '2'
   paperwork   | "Paperwork" | '3'
   progress    | "Progress"  | '4'
+  terms       | "Terms"     | '5'
 }
 
 // A value that the producer is typing.
 pub data Entry { field: Field, typed: Text = "", problem: Text = "" }
 
-pub type Field = client | budget | language | screens(Text) | completed(piece: Size)
+pub type Field =
+  | client
+  | budget
+  | language
+  | screens(Text)
+  | completed(piece: Size)
+  | discount
+  | tax
 
 pub fn App.is_unsaved(self) -> Bool { not (@saved is some(saved) and saved == @estimate) }

@@ -7,6 +7,7 @@ import ./estimate { Estimate }
 import ./money
 import ./rate_book { Name }
 import ./styles
+import ./terms { Percent, Terms }
 
 type InvalidEntry { advice: Text }
 
@@ -36,6 +37,8 @@ fn title(field: Field) -> Text {
     :language => "Add a language"
     :screens(kind) => "{kind}: how many?"
     :completed(_) => "How many screens are completed in all?"
+    :discount => "Discount, in percent"
+    :tax => "Tax, in percent"
   }
 }
 
@@ -57,7 +60,19 @@ fn store(edit app: App, field: Field, typed: Str) {
       units = parse_count(typed, estimate.pieces[at].completed + 1, estimate.signed_units(at))
       app.pending = :complete(at, units)
     }
+    :discount =>
+      set_terms(edit estimate, Terms { ..estimate.terms, discount: parse_percent(typed) })
+    :tax => set_terms(edit estimate, Terms { ..estimate.terms, tax: parse_percent(typed) })
   }
+}
+
+fn set_terms(edit estimate: Estimate, take edited: Terms) {
+  estimate.set_terms(edited) catch e { fail InvalidEntry { advice: e.message } }
+}
+
+fn parse_percent(typed: Str) -> Percent {
+  terms.parse_percent(typed)
+    else fail InvalidEntry { advice: "Type a percentage from 0 to 100, with up to two decimals." }
 }
 
 fn parse_count(typed: Str, low: Count, high: Count) -> Count {

@@ -59,6 +59,17 @@ pub fn format(percent: Percent) -> Text { "{percent.text().without_trailing_zero
 
 expect [format(0), format(10), format(12.5), format(100)] == ["0%", "10%", "12.5%", "100%"]
 
+// Reads a percentage such as 12.5 or 12.5%.
+pub fn parse_percent(typed: Str) -> Percent? {
+  number = typed.trim_suffix("%").trim_end()
+  if not number.bytes.all(byte => byte.is_digit() or byte == '.') { return none }
+  if number.cut('.').1 is some(decimals) and decimals.size > 2 { return none }
+  Percent.of(try Hundredths.read(number))
+}
+
+expect ["0", "100.00", "8.25 %", ".5"].filter_map(parse_percent) == [0, 100, 8.25, 0.5]
+expect ["1.000", "1.2.3", ".", "%", "-0"].all(typed => parse_percent(typed) is none)
+
 // The total in cents, for claims. The discount and the tax are each rounded half up.
 pub spec fn Terms.exact_total(self, work: Int) -> Int {
   discounted = work - (work * @discount.units + 5000) / 10_000

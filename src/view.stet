@@ -12,6 +12,7 @@ import ./rate_update
 import ./storage
 import ./styles
 import ./paperwork
+import ./terms_screen
 
 const save_delay = 200ms
 
@@ -23,6 +24,7 @@ pub fn show(edit app: App, folder: Path, today: Date) {
     :options => comparison.show(edit app)
     :paperwork => paperwork.show(edit app, folder, today)
     :progress => progress.show(edit app)
+    :terms => terms_screen.show(edit app)
   }
 
   messages(edit app)
