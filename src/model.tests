@@ -2,6 +2,7 @@
 // code with the real pricing.
 import random { Rng }
 import ./answers { Answers }
+import ./payments { Stage, Stages }
 import ./pricing { PieceId }
 import ./rate_book { Choice, Hundredths, Kind, RateBook, Repeat, Work }
 import ./terms { Percent, Terms }
@@ -130,6 +131,49 @@ pub fn total(terms: Terms, work: Int) -> Int { work - discount(terms, work) + ta
 fn percentage(amount: Int, percent: Percent) -> Int {
   exact = amount * percent.units
   exact / 10_000 + if exact % 10_000 >= 5000 { 1 } else { 0 }
+}
+
+// Their shares come to 100.
+pub fn random_stages(edit rng: Rng, count: Int) -> Stages {
+  var stages: Stages = [], left = 100
+  for number in 1..=count {
+    share = if number == count { left } else { 1 + rng.below(left - (count - number)) }
+    stages.push(Stage { name: "Stage {number}", share })
+    left -= share
+  }
+
+  stages
+}
+
+pub data Bill { name: Text, cents: Int, is_billed: Bool = false }
+
+// The payments for a new total, given those that were signed. The stages' names have to differ.
+pub fn bills(stages: [Stage], signed: [Bill], new_total: Int) -> List<Bill> {
+  if stages.is_empty() { return [] }
+  billed = signed.filter(bill => bill.is_billed)
+  open = stages.filter(stage => not billed.any(bill => bill.name == stage.name))
+  remainder = new_total - billed.sum(bill => bill.cents)
+
+  var cents = Map<Text, Int>()
+  if remainder >= 0 and open.last() is some(final) {
+    for stage in open[..open.size - 1] {
+      cents[stage.name] = Int(i128(remainder) * stage.share / open.sum(other => other.share))
+    }
+
+    cents[final.name] = remainder - cents.values().sum()
+  }
+
+  var listed = stages.map(stage => {
+    billed.first_where(bill => bill.name == stage.name)
+      else Bill { name: stage.name, cents: cents.get(stage.name) else 0 }
+  })
+
+  listed += billed.filter(bill => bill.name == "Balance")
+  if remainder < 0 or (remainder > 0 and open.is_empty()) {
+    listed.push(Bill { name: "Balance", cents: remainder })
+  }
+
+  listed
 }
 
 fn places(is_repeated: Bool, choices: [Choice], answers: Answers) -> List<Text?> {
