@@ -3,6 +3,7 @@ import time { Date }
 import unicode
 import ./answers { Answers }
 import ./estimate { Estimate, Version }
+import ./payments
 import ./pricing { Difference, Piece }
 import ./rate_book { Kind }
 import ./terms { Adjustment }
@@ -67,7 +68,8 @@ fn proposal(estimate: Estimate, today: Date) -> Text {
 
   work = estimate.format(estimate.work())
   text += adjustment_section("Summary", estimate, work, listed_adjustments(estimate))
-  text + "\nTotal: {estimate.format(estimate.total())}\n" + signature
+  text += "\nTotal: {estimate.format(estimate.total())}\n"
+  text + section("Payments", stage_rows(estimate), [:left, :right, :right]) + signature
 }
 
 const signature = "\nAccepted by: ______________________________   Date: ______________\n"
@@ -186,6 +188,16 @@ fn quantity(estimate: Estimate, piece: Piece, units: Int) -> Text {
   if piece.per_screen is none { "" } else { "{units} x {estimate.format(piece.unit_price)}" }
 }
 
+fn stage_rows(estimate: Estimate) -> List<List<Text>> {
+  var rows = List<List<Text>>()
+  for at, payment in estimate.next_payments() {
+    stage = estimate.terms.stages[at]
+    rows.push([stage.name, "{stage.share}%", estimate.format(payment.amount)])
+  }
+
+  rows
+}
+
 data ChangedWork {
   added: List<Difference>,
   credited: List<Difference>,
@@ -242,7 +254,23 @@ fn change_order(estimate: Estimate, signed: Version, today: Date) -> Text {
     ])
     + adjustment_section("Summary of this change", estimate, net_work, work.adjustments)
     + section("Price", summary, [:left, :right])
+    + section("Payments", payment_rows(estimate), [:left, :right])
     + signature
+}
+
+// These have no shares, since a stage's share is only of what hasn't been billed.
+fn payment_rows(estimate: Estimate) -> List<List<Text>> {
+  var rows = List<List<Text>>()
+  for at, payment in estimate.next_payments() {
+    var row: List<Text> = [
+      payments.name(estimate.terms.stages, at),
+      estimate.format(payment.amount),
+    ]
+    if payment.is_billed { row.push("(billed)") }
+    rows.push(row)
+  }
+
+  rows
 }
 
 fn change_rows(estimate: Estimate, signed: Version) -> List<List<Text>> {

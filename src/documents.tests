@@ -108,3 +108,28 @@ test "a change order credits only the screens that aren't completed" {
   expect text.contains("credited\n-------------\nBuild forms (Web)  1 x $20.00  -$20.00\n")
   expect text.contains("completed\n{"-".repeat(36)}\nBuild forms (Web)  3 x $20.00  $60.00\n")
 }
+
+test "a proposal ends with its discount, tax and payments" {
+  estimate = fixtures.sample_estimate(["iOS"], fixtures.usual_terms)
+  text = next(estimate, today()).text
+  expect text.contains("Price: $11,340.00") and text.ends_with("""
+    Store submission (iOS)    $800.00  iOS
+
+    Summary
+    -------
+    Work            $10,500.00
+    Discount (10%)  -$1,050.00
+    Tax (20%)       +$1,890.00
+
+    Total: $11,340.00
+
+    Payments
+    --------
+    Deposit  30%  $3,402.00
+    Beta     30%  $3,402.00
+    Launch   40%  $4,536.00
+
+    Accepted by: ______________________________   Date: ______________
+
+    """)
+}

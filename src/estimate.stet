@@ -5,6 +5,7 @@ import time { Date }
 import unicode
 import ./answers { Answers, Count, max_count }
 import ./money { Money, Price }
+import ./payments { Payment }
 import ./pricing { Piece, PieceId }
 import ./rate_book { Name, RateBook }
 import ./terms { Adjustment, Terms }
@@ -21,6 +22,8 @@ pub type Estimate {
   pub readonly shortlist: Shortlist = [],
   pub readonly terms: Terms = Terms {},
   pub readonly versions: List<Version> = [],
+  // Those of the latest signed document. Billing one marks it here.
+  pub readonly signed_payments: List<Payment> = [],
 }
   claim @book.is_listed_in(@pieces)
 
@@ -33,6 +36,13 @@ pub type Estimate {
   claim every method {
     @versions.size >= (old @versions).size
       and every at in 0..(old @versions).size { identical(@versions[at], (old @versions)[at]) }
+  }
+
+  // **The signed payments add up to the signed total.**
+  claim if @versions.last() is some(version) {
+    @terms.shares_add_up() and payments.are_valid(@terms.stages, @signed_payments, version.total)
+  } else {
+    @signed_payments.is_empty()
   }
 
   // **Only signed work is completed,** and no more of it than some version was signed for.
@@ -62,6 +72,7 @@ pub table Refusal | message: Str {
   no_client       | "Press c to name the client first."
   no_platform     | "Tick a platform first. Without one, the price leaves out building the app."
   no_changes      | "Nothing has changed since the client signed."
+  uneven_shares   | "The stages' shares don't come to 100%. Press 5 to change them."
   terms_signed    | "The proposal is signed, so its discount, tax and stages can't be edited."
 }
 

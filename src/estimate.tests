@@ -125,3 +125,31 @@ test "signing fixes the terms, and a file in which they've been edited is refuse
   edited = estimate.to_json().replace(`"tax": 20.00`, each(`"tax": 21`, `"tax": 120`))
   expect Estimate.from_json(edited) fails InvalidEstimate { .. }
 }
+
+test "nothing is signed unless the stages' shares come to 100" {
+  var chosen = copy usual_terms
+  chosen.stages[2].share = each(39, 41)
+  var estimate = sample_estimate(["iOS"], chosen)
+  expect estimate.next_payments().is_empty()
+  expect estimate.sign(fixtures.today()) fails :uneven_shares
+}
+
+test "a file is refused if its payments don't fit its stages and its signed total" {
+  var estimate = sample_estimate(["iOS"], usual_terms)
+  estimate.sign(fixtures.today())
+  saved = estimate.to_saved()
+  huge = Payment { amount: Money.units(Int.max_value()), is_billed: true }
+  var uneven = copy usual_terms
+  uneven.stages[0].share = 31
+  edited = each(
+    Saved { ..saved, payments: [] },
+    Saved { ..saved, payments: [Payment { amount: 11_340 }] },
+    Saved { ..saved, payments: saved.payments + [Payment { amount: 0.01 }] },
+    Saved { ..saved, payments: saved.payments + [Payment { amount: 1 }, Payment { amount: -1 }] },
+    Saved { ..saved, payments: [huge, huge, huge] },
+    Saved { ..saved, terms: uneven },
+    Saved { ..saved, terms: Terms { ..usual_terms, stages: [] } },
+    Saved { ..saved, signed: [] },
+  )
+  expect Estimate.from_json(json.encode(edited)) fails InvalidEstimate { .. }
+}

@@ -8,6 +8,7 @@ data Saved {
   shortlist: Shortlist = [],
   terms: Terms = Terms {},
   signed: List<Version> = [],
+  payments: List<Payment> = [],
   completed: List<Completed> = [],
   book: RateBook,
 }
@@ -69,6 +70,7 @@ spec fn Estimate.holds(self, saved: Saved) -> Bool {
     and identical(@answers, saved.answers)
     and identical(@terms, saved.terms)
     and identical(@versions, saved.signed)
+    and @signed_payments == saved.payments
     and identical(@book, saved.book)
     and saved.records(@pieces)
     and every work in saved.completed {
@@ -86,6 +88,7 @@ fn Estimate.to_saved(self) -> Saved {
     shortlist: copy @shortlist,
     terms: copy @terms,
     signed: copy @versions,
+    payments: copy @signed_payments,
     completed: @pieces
       .filter(piece => piece.completed > 0)
       .map(piece => Completed { piece: piece.id, units: piece.completed }),
@@ -106,6 +109,15 @@ fn restore(take saved: Saved) -> Estimate {
     if saved.terms.total(pricing.total(pieces, version.answers)) != version.total {
       fail InvalidEstimate { reason: "its rates don't give the price that was signed" }
     }
+
+    if not saved.terms.shares_add_up()
+        or not payments.are_valid(saved.terms.stages, saved.payments, version.total) {
+      fail InvalidEstimate {
+        reason: "its payments don't fit its stages and the price that was signed",
+      }
+    }
+  } else if not saved.payments.is_empty() {
+    fail InvalidEstimate { reason: "it has payments, but hasn't been signed" }
   }
 
   Estimate {
@@ -117,6 +129,7 @@ fn restore(take saved: Saved) -> Estimate {
     shortlist: saved.shortlist,
     terms: saved.terms,
     versions: saved.signed,
+    signed_payments: saved.payments,
   }
 }
 

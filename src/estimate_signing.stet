@@ -14,7 +14,8 @@ pub fn Estimate.has_changes(self) -> Bool {
 pub fn Estimate.obstacle(self) -> Refusal? {
   if @client.is_blank() { return :no_client }
   if @signed() is not none and not @has_changes() { return :no_changes }
-  if @lacks_platform() { :no_platform } else { none }
+  if @lacks_platform() { return :no_platform }
+  if @terms.shares_add_up() { none } else { :uneven_shares }
 }
 
 pub fn Estimate.lacks_platform(self) -> Bool {
@@ -36,7 +37,11 @@ pub fn Estimate.sign(edit self, date: Date) {
     any platform in @book.platforms { @answers.count(platform.name) > 0 }
   }
 
+  // The payments that are signed are those that the document listed.
+  claim if succeeds { @signed_payments == (old self).next_payments() }
+
   if @obstacle() is some(refusal) { fail refusal }
+  @signed_payments = @next_payments()
   @versions.push(Version { date, answers: @answers, total: @total() })
 }
 

@@ -1,4 +1,4 @@
-// An estimate's terms, which can be edited until it's signed.
+// An estimate's terms, which can be edited until it's signed, and its payments.
 part of estimate
 
 pub fn Estimate.set_terms(edit self, take edited: Terms) {
@@ -7,4 +7,16 @@ pub fn Estimate.set_terms(edit self, take edited: Terms) {
 
   if @signed() is not none { fail Refusal.terms_signed }
   @terms = edited
+}
+
+// The payments in the document that the client would sign next. There are none unless the stages'
+// shares come to 100.
+pub fn Estimate.next_payments(self) -> List<Payment> {
+  // **The payments add up to the total.**
+  claim if payments.total_share(@terms.stages) == 100 {
+    result.sum(payment => payment.amount.units) == @total().units
+  }
+
+  if payments.total_share(@terms.stages) != 100 { return [] }
+  payments.schedule(@terms.stages, @signed_payments, @total())
 }

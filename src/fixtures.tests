@@ -3,6 +3,7 @@ import json
 import time { Date }
 import ./answers { Answers }
 import ./estimate { Estimate }
+import ./payments { Stage }
 import ./rate_book { RateBook }
 import ./terms { Terms }
 
@@ -65,7 +66,15 @@ pub fn estimate_of(choices: [Str]) -> Estimate {
   draft
 }
 
-pub const usual_terms = Terms { discount: 10, tax: 20 }
+pub const usual_terms = Terms {
+  discount: 10,
+  tax: 20,
+  stages: [
+    Stage { name: "Deposit", share: 30 },
+    Stage { name: "Beta", share: 30 },
+    Stage { name: "Launch", share: 40 },
+  ],
+}
 
 // An estimate for Acme at the sample rates.
 pub fn sample_estimate(choices: [Str], terms: Terms = Terms {}) -> Estimate {

@@ -108,9 +108,14 @@ pub fn jobs(book: RateBook, answers: Answers) -> List<Job> {
 
 pub fn cents(jobs: [Job]) -> Int { jobs.sum(job => job.units * job.unit_cents) }
 
-// A percentage is often 0, and sometimes 100.
+// A percentage is often 0, and sometimes 100. There may be no stages.
 pub fn random_terms(edit rng: Rng) -> Terms {
-  Terms { discount: random_percent(edit rng), tax: random_percent(edit rng) }
+  count = rng.below(5)
+  Terms {
+    discount: random_percent(edit rng),
+    tax: random_percent(edit rng),
+    stages: random_stages(edit rng, count),
+  }
 }
 
 fn random_percent(edit rng: Rng) -> Percent {

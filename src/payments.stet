@@ -21,6 +21,15 @@ pub fn billed_value(payments: [Payment]) -> Money {
   payments.filter(payment => payment.is_billed).sum(payment => payment.amount)
 }
 
+// Whether these could be the signed payments for this total.
+pub fn are_valid(stages: [Stage], payments: [Payment], total: Money) -> Bool {
+  if stages.is_empty() { return payments.is_empty() }
+  payments.size >= stages.size
+    and payments.sum(payment => i128(payment.amount.units)) == total.units
+    and (payments.size == stages.size
+      or payments[stages.size..payments.size - 1].all(balance => balance.is_billed))
+}
+
 // Works out the payments for a total. `signed` has those of the latest signed document, if any.
 pub fn schedule(stages: [Stage], signed: [Payment], total: Money) -> List<Payment> {
   var payments = only_billed(stages, signed)

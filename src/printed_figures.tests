@@ -112,6 +112,13 @@ test "every figure in a proposal is the model's" (seed: Int) {
 
   work = model.cents(jobs)
   expect section(text, "Summary") == summary(draft.terms, dollars(work), 0, work)
+
+  var stages = List<Text>()
+  for at, bill in model.bills(draft.terms.stages, [], total) {
+    stages.push("{bill.name} {draft.terms.stages[at].share}% {dollars(bill.cents)}")
+  }
+
+  expect section(text, "Payments") == stages
 }
 
 // What the model expects in a change order. The work is in cents.

@@ -1,10 +1,16 @@
-// What turns the price of the work into what the client pays.
+// What turns the price of the work into what the client pays, and when.
 import ./money { Money }
+import ./payments { Stages }
 import ./rate_book { Hundredths }
 
 pub type Percent = Hundredths where 0 <= it <= 100
 
-pub data Terms { discount: Percent = 0, tax: Percent = 0 }
+pub data Terms { discount: Percent = 0, tax: Percent = 0, stages: Stages = [] }
+
+// With no stages there are no payments, so there's nothing to add up.
+pub fn Terms.shares_add_up(self) -> Bool {
+  @stages.is_empty() or payments.total_share(@stages) == 100
+}
 
 // What a total is made of.
 pub data Parts { work: Money, discount: Money, tax: Money }
