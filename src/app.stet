@@ -1,7 +1,7 @@
 // The state of the interface.
 import ./answers { Count }
 import ./estimate { Estimate }
-import ./rate_book { Kind, RateBook }
+import ./rate_book { Kind, Name, RateBook }
 
 pub data App {
   estimate: Estimate,
@@ -45,5 +45,8 @@ pub type Field =
   | completed(piece: Size)
   | discount
   | tax
+  | stage_name
+  | new_share(name: Name)
+  | share(stage: Size)
 
 pub fn App.is_unsaved(self) -> Bool { not (@saved is some(saved) and saved == @estimate) }

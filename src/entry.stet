@@ -2,9 +2,10 @@
 import unicode
 import extra/term_ui as ui
 import ./answers { Count, max_count }
-import ./app { App, Field }
+import ./app { App, Entry, Field }
 import ./estimate { Estimate }
 import ./money
+import ./payments { Share, Stage }
 import ./rate_book { Name }
 import ./styles
 import ./terms { Percent, Terms }
@@ -16,9 +17,11 @@ pub fn show(edit app: App) {
   var is_open = true
   ui.dialog("entry", title(entry.field), () => {
     if ui.text_input("value", edit entry.typed) {
-      is_open = false
-      store(edit app, entry.field, unicode.trim(entry.typed)) catch e {
-        (is_open, entry.problem) = (true, e.advice)
+      {
+        next = store(edit app, entry.field, unicode.trim(entry.typed))
+        if next is some(field) { entry = Entry { field } } else { is_open = false }
+      } catch e {
+        entry.problem = e.advice
       }
     }
 
@@ -39,10 +42,13 @@ fn title(field: Field) -> Text {
     :completed(_) => "How many screens are completed in all?"
     :discount => "Discount, in percent"
     :tax => "Tax, in percent"
+    :stage_name => "Name of the payment stage"
+    :new_share(_) | :share(_) => "This stage's share, in percent"
   }
 }
 
-fn store(edit app: App, field: Field, typed: Str) {
+// Returns the field to ask for next, if there is one.
+fn store(edit app: App, field: Field, typed: Str) -> Field? {
   edit estimate = app.estimate
   match field {
     :client => estimate.client = typed
@@ -63,7 +69,23 @@ fn store(edit app: App, field: Field, typed: Str) {
     :discount =>
       set_terms(edit estimate, Terms { ..estimate.terms, discount: parse_percent(typed) })
     :tax => set_terms(edit estimate, Terms { ..estimate.terms, tax: parse_percent(typed) })
+    :stage_name => {
+      name = Name.of(typed) else fail InvalidEntry { advice: "Type a name, such as Deposit." }
+      return :new_share(name)
+    }
+    :new_share(name) => {
+      var edited = copy estimate.terms
+      edited.stages.push(Stage { name, share: parse_share(typed) })
+      set_terms(edit estimate, edited)
+    }
+    :share(at) => {
+      var edited = copy estimate.terms
+      edited.stages[at].share = parse_share(typed)
+      set_terms(edit estimate, edited)
+    }
   }
+
+  none
 }
 
 fn set_terms(edit estimate: Estimate, take edited: Terms) {
@@ -74,6 +96,8 @@ fn parse_percent(typed: Str) -> Percent {
   terms.parse_percent(typed)
     else fail InvalidEntry { advice: "Type a percentage from 0 to 100, with up to two decimals." }
 }
+
+fn parse_share(typed: Str) -> Share { parse_count(typed.trim_suffix("%").trim_end(), 1, 100) }
 
 fn parse_count(typed: Str, low: Count, high: Count) -> Count {
   if typed.to_int() is some(count) and low <= count <= high { return count }

@@ -61,6 +61,9 @@ test "a proposal that was sent is signed as it was sent" {
   screen.press("3sy")
   expect screen.shows("Signed proposal.txt as it was sent") and screen.shows("Signed $12,930.00")
   expect io.read_text("acme/proposal.txt") == proposal
+  screen.press("5")
+  expect screen.shows("Discount 0% $0.00") and screen.shows("Tax 0% $0.00")
+  expect screen.shows("No payment stages")
 }
 
 test "an estimate that was signed has the same prices" {

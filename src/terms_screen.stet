@@ -3,41 +3,70 @@ import extra/term_ui as ui
 import extra/tui
 import ./app { App, Entry, Field }
 import ./estimate { Estimate, Refusal }
+import ./payments { Payment, max_stages }
 import ./pricing
 import ./styles
 import ./terms { Parts }
 
-type Row = work | discount | tax | total
+type Row = work | discount | tax | total | heading | payment(Size)
 
 // The figures of one document.
-type Quote { title: Text, parts: Parts }
+type Quote { title: Text, parts: Parts, payments: List<Payment> }
 
 // A draft has one column of figures, and a change has the new ones beside those that were signed.
 fn quotes_of(estimate: Estimate) -> List<Quote> {
-  next = Quote { title: "New", parts: estimate.terms.parts(estimate.work()) }
+  next = Quote {
+    title: "New",
+    parts: estimate.terms.parts(estimate.work()),
+    payments: estimate.next_payments(),
+  }
+
   version = estimate.signed() else return [Quote { ..next, title: "Amount" }]
   signed = Quote {
     title: "Signed",
     parts: estimate.terms.parts(pricing.total(estimate.pieces, version.answers)),
+    payments: estimate.signed_payments,
   }
 
   if estimate.has_changes() { [signed, next] } else { [signed] }
 }
 
+fn rows_of(estimate: Estimate, quotes: [Quote]) -> List<Row> {
+  var count = estimate.terms.stages.size
+  for quote in quotes { count = max(count, quote.payments.size) }
+
+  var rows: List<Row> = [:work, :discount, :tax, :total, :heading]
+  for at in 0..count { rows.push(:payment(at)) }
+  rows
+}
+
 pub fn show(edit app: App) {
   quotes = quotes_of(app.estimate)
-  rows: List<Row> = [:work, :discount, :tax, :total]
+  rows = rows_of(app.estimate, quotes)
   ui.panel("What the client pays, and when", () => {
     figures(edit app, rows, quotes)
-    if app.estimate.signed() is not none {
-      ui.text(Refusal.terms_signed.message, style: styles.muted)
-    }
+    status(app.estimate)
   })
 
   match rows[app.terms_row] {
     :discount => edit_key(edit app, :discount)
     :tax => edit_key(edit app, :tax)
-    :work | :total => {}
+    :payment(at) => edit_key(edit app, :share(at))
+    :work | :total | :heading => {}
+  }
+
+  if is_edit_pressed(edit app, :char('a'), "add a stage") { begin_stage(edit app) }
+  if rows[app.terms_row] is :payment(at) and is_edit_pressed(edit app, :char('x'), "remove") {
+    remove_stage(edit app, at)
+  }
+}
+
+fn status(estimate: Estimate) {
+  if estimate.signed() is not none {
+    ui.text(Refusal.terms_signed.message, style: styles.muted)
+  } else if not estimate.terms.shares_add_up() {
+    shares = payments.total_share(estimate.terms.stages)
+    ui.text("The shares come to {shares}%. They have to come to 100%.", style: styles.bad)
   }
 }
 
@@ -65,23 +94,30 @@ fn nearest_selectable(rows: [Row], at: Size, is_going_up: Bool) -> Size {
   nearest else panic("the discount can be selected")
 }
 
-fn is_selectable(row: Row) -> Bool { row is :discount | :tax }
+fn is_selectable(row: Row) -> Bool { row is :discount | :tax | :payment(_) }
 
 fn cell(estimate: Estimate, row: Row, quotes: [Quote], column: Size) {
-  style = if row is :total { styles.strong } else { styles.plain }
+  style = match row {
+    :total => styles.strong
+    :heading => styles.heading
+    else => styles.plain
+  }
+
   match column {
-    0 => ui.label(name(row), style: style)
+    0 => ui.label(name(estimate, row), style: style)
     1 => ui.label(percentage(estimate, row), align: :right)
     else => ui.label(amount(estimate, row, quotes[column - 2]), style: style, align: :right)
   }
 }
 
-fn name(row: Row) -> Text {
+fn name(estimate: Estimate, row: Row) -> Text {
   match row {
     :work => "Work"
     :discount => "Discount"
     :tax => "Tax"
     :total => "Total"
+    :heading => if estimate.terms.stages.is_empty() { "No payment stages" } else { "Payments" }
+    :payment(at) => payments.name(estimate.terms.stages, at)
   }
 }
 
@@ -89,7 +125,8 @@ fn percentage(estimate: Estimate, row: Row) -> Text {
   match row {
     :discount => terms.format(estimate.terms.discount)
     :tax => terms.format(estimate.terms.tax)
-    :work | :total => ""
+    :payment(at) => estimate.terms.stages.get(at).map(stage => "{stage.share}%") else ""
+    :work | :total | :heading => ""
   }
 }
 
@@ -99,7 +136,23 @@ fn amount(estimate: Estimate, row: Row, quote: Quote) -> Text {
     :discount => estimate.format(-quote.parts.discount)
     :tax => estimate.format_change(quote.parts.tax)
     :total => estimate.format(quote.parts.total())
+    :heading => ""
+    :payment(at) => quote.payments.get(at).map(payment => estimate.format(payment.amount)) else "-"
   }
+}
+
+fn begin_stage(edit app: App) {
+  if app.estimate.terms.stages.size < max_stages {
+    app.entry = Entry { field: :stage_name }
+  } else {
+    app.notice = "There can be {max_stages} stages at most. Remove one first."
+  }
+}
+
+fn remove_stage(edit app: App, at: Size) {
+  var edited = copy app.estimate.terms
+  _ = edited.stages.remove(at)
+  app.estimate.set_terms(edited) catch e { app.notice = e.message }
 }
 
 fn edit_key(edit app: App, field: Field) {
