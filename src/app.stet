@@ -24,7 +24,12 @@ pub data App {
 }
 
 // A step that waits for the producer to confirm it.
-pub type Step = sign | discard_changes | update_rates | complete(piece: Size, units: Count)
+pub type Step =
+  | sign
+  | discard_changes
+  | update_rates
+  | complete(piece: Size, units: Count)
+  | bill(payment: Size)
 
 pub table Tab | title: Str  | key: Char {
   form        | "Form"      | '1'

@@ -266,7 +266,12 @@ fn payment_rows(estimate: Estimate) -> List<List<Text>> {
       payments.name(estimate.terms.stages, at),
       estimate.format(payment.amount),
     ]
-    if payment.is_billed { row.push("(billed)") }
+    if payment.is_billed {
+      row.push("(billed)")
+    } else if payment.amount < 0 {
+      row.push("(owed to the client)")
+    }
+
     rows.push(row)
   }
 

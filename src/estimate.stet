@@ -45,6 +45,12 @@ pub type Estimate {
     @signed_payments.is_empty()
   }
 
+  // **A billed payment never changes or disappears,** and only signing moves any other.
+  claim every method {
+    payments.keeps_billed(old @signed_payments, @signed_payments)
+  }
+  claim every method except [sign, bill] { @signed_payments == old @signed_payments }
+
   // **Only signed work is completed,** and no more of it than some version was signed for.
   claim every piece in @pieces { was_signed_for(piece, piece.completed, @versions) }
 

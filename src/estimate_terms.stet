@@ -20,3 +20,17 @@ pub fn Estimate.next_payments(self) -> List<Payment> {
   if payments.total_share(@terms.stages) != 100 { return [] }
   payments.schedule(@terms.stages, @signed_payments, @total())
 }
+
+// Records that a payment of the latest signed document has been billed, at its amount there.
+pub fn Estimate.bill(edit self, at: Size) {
+  require at < @signed_payments.size
+
+  claim identical(self, Estimate { ..old self, signed_payments: @signed_payments })
+  claim @signed_payments.size == (old @signed_payments).size
+  claim every other, payment in old @signed_payments {
+    @signed_payments[other].amount == payment.amount
+      and @signed_payments[other].is_billed == (payment.is_billed or other == at)
+  }
+
+  @signed_payments[at].is_billed = true
+}

@@ -30,6 +30,13 @@ pub fn are_valid(stages: [Stage], payments: [Payment], total: Money) -> Bool {
       or payments[stages.size..payments.size - 1].all(balance => balance.is_billed))
 }
 
+// Each billed payment is still in its place, and so has the same name.
+pub spec fn keeps_billed(earlier: [Payment], later: [Payment]) -> Bool {
+  every at, payment in earlier {
+    if payment.is_billed { at < later.size and later[at] == payment }
+  }
+}
+
 // Works out the payments for a total. `signed` has those of the latest signed document, if any.
 pub fn schedule(stages: [Stage], signed: [Payment], total: Money) -> List<Payment> {
   var payments = only_billed(stages, signed)

@@ -4,7 +4,7 @@ import ./answers { Answers }
 import ./documents
 import ./estimate { Estimate }
 import ./fixtures { today }
-import ./model { Job }
+import ./model { Bill, Job }
 import ./pricing { PieceId }
 import ./rate_book { RateBook }
 import ./terms { Percent, Terms }
@@ -192,15 +192,41 @@ fn complete_at_random(edit estimate: Estimate, edit done: Map<PieceId, Int>, edi
   }
 }
 
+fn bill_at_random(edit estimate: Estimate, edit bills: List<Bill>, edit rng: Rng) {
+  for at in 0..bills.size {
+    if rng.below(2) == 0 {
+      estimate.bill(at)
+      bills[at].is_billed = true
+    }
+  }
+}
+
+fn payment_line(bill: Bill) -> Text {
+  line = "{bill.name} {signed_dollars(bill.cents).trim_prefix("+")}"
+  if bill.is_billed {
+    "{line} (billed)"
+  } else if bill.cents < 0 {
+    "{line} (owed to the client)"
+  } else {
+    line
+  }
+}
+
 test "every figure in a run of change orders is the model's" (seed: Int) {
   var rng = random.new(seed), done = Map<PieceId, Int>()
   var job = random_draft(edit rng)
   var last_printed_total = price(job, job.answers)
+  var bills = List<Bill>()
   for _ in 0..3 {
-    if job.obstacle() is none { job.sign(today()) }
+    if job.obstacle() is none {
+      job.sign(today())
+      bills = model.bills(job.terms.stages, bills, last_printed_total)
+    }
+
     signed = copy job.answers
     complete_at_random(edit job, edit done, edit rng)
     answer_at_random(edit job, edit rng)
+    bill_at_random(edit job, edit bills, edit rng)
 
     text = documents.next(job, today()).text
     expected = expected_change(job.book, signed, job.answers, done)
@@ -222,6 +248,9 @@ test "every figure in a run of change orders is the model's" (seed: Int) {
     ]
 
     expect signed_total == last_printed_total
+    expect section(text, "Payments")
+      == model.bills(job.terms.stages, bills, new_total).map(payment_line)
+    expect Estimate.from_json(job.to_json()) == job
 
     // A change with no platform is shown, but can't be signed.
     if job.lacks_platform() { job.discard_changes() } else { last_printed_total = new_total }

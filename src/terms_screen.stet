@@ -2,6 +2,7 @@
 import extra/term_ui as ui
 import extra/tui
 import ./app { App, Entry, Field }
+import ./confirm
 import ./estimate { Estimate, Refusal }
 import ./payments { Payment, max_stages }
 import ./pricing
@@ -51,7 +52,10 @@ pub fn show(edit app: App) {
   match rows[app.terms_row] {
     :discount => edit_key(edit app, :discount)
     :tax => edit_key(edit app, :tax)
-    :payment(at) => edit_key(edit app, :share(at))
+    :payment(at) => {
+      edit_key(edit app, :share(at))
+      bill_key(edit app, at)
+    }
     :work | :total | :heading => {}
   }
 
@@ -59,9 +63,16 @@ pub fn show(edit app: App) {
   if rows[app.terms_row] is :payment(at) and is_edit_pressed(edit app, :char('x'), "remove") {
     remove_stage(edit app, at)
   }
+
+  if app.pending is some(:bill(at)) { ask_to_bill(edit app, at) }
 }
 
 fn status(estimate: Estimate) {
+  if not estimate.signed_payments.is_empty() {
+    billed = estimate.format(payments.billed_value(estimate.signed_payments))
+    ui.text("Billed so far: {billed}", style: styles.strong)
+  }
+
   if estimate.signed() is not none {
     ui.text(Refusal.terms_signed.message, style: styles.muted)
   } else if not estimate.terms.shares_add_up() {
@@ -73,6 +84,7 @@ fn status(estimate: Estimate) {
 fn figures(edit app: App, rows: [Row], quotes: [Quote]) {
   var columns: List<ui.TableColumn> = [
     ui.TableColumn { title: "Price" },
+    ui.TableColumn { title: "", width: :fixed(6) },
     ui.TableColumn { title: "", width: :fixed(6) },
   ]
   for quote in quotes {
@@ -105,8 +117,9 @@ fn cell(estimate: Estimate, row: Row, quotes: [Quote], column: Size) {
 
   match column {
     0 => ui.label(name(estimate, row), style: style)
-    1 => ui.label(percentage(estimate, row), align: :right)
-    else => ui.label(amount(estimate, row, quotes[column - 2]), style: style, align: :right)
+    1 => ui.label(if is_billed(estimate, row) { "billed" } else { "" }, style: styles.good)
+    2 => ui.label(percentage(estimate, row), align: :right)
+    else => ui.label(amount(estimate, row, quotes[column - 3]), style: style, align: :right)
   }
 }
 
@@ -119,6 +132,10 @@ fn name(estimate: Estimate, row: Row) -> Text {
     :heading => if estimate.terms.stages.is_empty() { "No payment stages" } else { "Payments" }
     :payment(at) => payments.name(estimate.terms.stages, at)
   }
+}
+
+fn is_billed(estimate: Estimate, row: Row) -> Bool {
+  row is :payment(at) and estimate.signed_payments.get(at) is some(payment) and payment.is_billed
 }
 
 fn percentage(estimate: Estimate, row: Row) -> Text {
@@ -139,6 +156,25 @@ fn amount(estimate: Estimate, row: Row, quote: Quote) -> Text {
     :heading => ""
     :payment(at) => quote.payments.get(at).map(payment => estimate.format(payment.amount)) else "-"
   }
+}
+
+fn bill_key(edit app: App, at: Size) {
+  help = if app.estimate.signed() is none { "" } else { "mark billed" }
+  if not ui.is_pressed(:char(' '), help: help) { return }
+  if at >= app.estimate.signed_payments.size {
+    app.notice = "That payment can't be billed until the client has signed for it."
+  } else if app.estimate.signed_payments[at].is_billed {
+    app.notice = "That payment is billed, which can't be undone."
+  } else {
+    app.pending = :bill(at)
+  }
+}
+
+fn ask_to_bill(edit app: App, at: Size) {
+  payment = payments.name(app.estimate.terms.stages, at)
+  signed = app.estimate.format(app.estimate.signed_payments[at].amount)
+  explanation = "{payment}\nIt's billed at {signed}, as signed. That can't be undone."
+  if confirm.ask(edit app, "Has this payment been billed?", explanation) { app.estimate.bill(at) }
 }
 
 fn begin_stage(edit app: App) {

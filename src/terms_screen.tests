@@ -3,6 +3,7 @@ import system { FakeDisk }
 import ./fixtures { sample_estimate, usual_terms }
 import ./screen { Screen, down, up }
 import ./terms { Terms }
+import ./storage
 
 with Fs, Disk, FileInfo, FileControl = FakeDisk.new()
 
@@ -105,7 +106,110 @@ test "nothing is written or signed until the shares come to 100" {
   screen.press(each("w", "s"))
   expect screen.shows("shares don't come to 100%")
   screen.press("5aLaunch\r30\r3sy")
-  proposal = io.read_text("acme/proposal.txt").words().list().join(" ")
+  proposal = document("proposal.txt")
   expect proposal.contains("Work $11,690.00 Discount (12.5%) -$1,461.25 Tax (8.25%) +$843.87")
   expect proposal.contains("Deposit 40% $4,429.04 Beta 30% $3,321.78 Launch 30% $3,321.80")
+}
+
+fn document(name: Str) -> Text { io.read_text("acme/{name}").words().list().join(" ") }
+
+fn bill(edit screen: Screen, payment: Str) {
+  screen.press("5")
+  screen.select(payment)
+  screen.press(" y")
+}
+
+test "Space asks before it bills, and only once the proposal is signed" {
+  var screen = terms_screen(["iOS"], usual_terms)
+  screen.select("Launch")
+  screen.press(" ")
+  expect screen.shows("can't be billed until the client has signed") and screen.app.pending is none
+
+  screen.press("3sy5 ")
+  expect screen.shows("It's billed at $4,536.00")
+  screen.press("n")
+  expect screen.shows("Billed so far: $0.00")
+  screen.press(" y ")
+  expect screen.shows("Launch billed 40% $4,536.00") and screen.shows("Billed so far: $4,536.00")
+  expect screen.shows("That payment is billed, which can't be undone.")
+}
+
+test "billing moves no other amount, and after reopening the terms still can't be edited" {
+  var screen = screen_with_two_stages()
+  screen.press("aLaunch\r30\r3sy")
+  bill(edit screen, "Deposit")
+  storage.save_changes("acme", edit screen.app)
+  saved = storage.load("acme") else panic("it was saved")
+
+  screen = Screen.new(saved, (80, 24))
+  screen.press("5")
+  expect screen.shows("Deposit billed 40% $4,429.04")
+  expect screen.shows("Beta 30% $3,321.78") and screen.shows("Launch 30% $3,321.80")
+
+  (row, key) = each(("Discount", "\r"), ("Beta", "\r"), ("Beta", "x"), ("Beta", "a"))
+  screen.select(row)
+  screen.press(key)
+  expect screen.app.notice.contains("The proposal is signed")
+  expect screen.app.entry is none and screen.app.estimate == saved
+}
+
+test "during a change, a payment is billed at its signed amount" {
+  var screen = terms_screen(["iOS", "Chat"], usual_terms)
+  screen.press("3sy5")
+  expect screen.shows("Signed $38,415.60") and screen.shows("Launch 40% $15,366.24")
+  screen.toggle(["Analytics"])
+  expect screen.shows("Deposit 30% $11,524.68 $11,848.68")
+  screen.press("3w")
+  bill(edit screen, "Deposit")
+  expect screen.shows("Deposit billed 30% $11,524.68 $11,524.68")
+  expect screen.shows("Beta 30% $11,524.68 $11,987.53")
+
+  screen.press("3sy")
+  expect screen.shows("change-1.txt differs") and screen.shows("Signed $38,415.60")
+  screen.press("wsy")
+  expect screen.shows("Signed $39,495.60")
+  change = document("change-1.txt")
+  expect change.contains("Work +$1,000.00 Discount (10%) -$100.00 Tax (20%) +$180.00")
+  expect change.contains("This change +$1,080.00 New total $39,495.60")
+  expect change.contains("Deposit $11,524.68 (billed) Beta $11,987.53 Launch $15,983.39 Accepted")
+}
+
+test "a total below what's billed leaves a Balance that's owed to the client" {
+  var screen = terms_screen(["iOS", "Chat"], usual_terms)
+  screen.press("3sy")
+  bill(edit screen, "Deposit")
+  screen.toggle(["Chat"])
+  expect screen.shows("Total $38,415.60 $11,340.00") and screen.shows("Balance - -$184.68")
+  expect screen.shows("Beta 30% $11,524.68 $0.00") and screen.shows("Launch 40% $15,366.24 $0.00")
+  screen.select("Balance")
+  screen.press("3wdy5")
+  expect document("change-1.txt").contains("Balance -$184.68 (owed to the client)")
+  expect screen.shows("Beta 30% $11,524.68") and not screen.shows("$0.00")
+
+  screen.press("4")
+  screen.select("Live connection")
+  screen.press(" y5")
+  screen.toggle(["Chat"])
+  expect screen.shows("Total $38,415.60 $16,588.80") and not screen.shows("Balance")
+  expect screen.shows("Beta 30% $11,524.68 $2,170.33")
+  expect screen.shows("Launch 40% $15,366.24 $2,893.79")
+}
+
+test "with every stage billed, a change is a Balance, which is worked out afresh until it's billed" {
+  var screen = terms_screen(["iOS"])
+  screen.press("aUp front\r100\r3sy")
+  bill(edit screen, "Up front")
+  screen.toggle(["Analytics"])
+  bill(edit screen, "Balance")
+  expect screen.shows("Balance - $1,000.00") and screen.shows("Billed so far: $10,500.00")
+
+  screen.press("3sy")
+  is_marked = each(true, false)
+  if is_marked { bill(edit screen, "Balance") }
+  screen.toggle(["French"])
+  screen.press("3w")
+  balances = if is_marked { "$1,000.00 (billed) Balance $2,430.00" } else { "$3,430.00" }
+  expect document("change-2.txt").contains(
+    "New total $13,930.00 Payments -------- Up front $10,500.00 (billed) Balance {balances} Accepted"
+  )
 }
