@@ -1,6 +1,7 @@
 // What's written for the client, in plain text.
 import time { Date }
 import unicode
+import extra/ucd/breaks
 import ./answers { Answers }
 import ./estimate { Estimate, Version }
 import ./payments
@@ -69,7 +70,8 @@ fn proposal(estimate: Estimate, today: Date) -> Text {
   work = estimate.format(estimate.work())
   text += adjustment_section("Summary", estimate, work, listed_adjustments(estimate))
   text += "\nTotal: {estimate.format(estimate.total())}\n"
-  text + section("Payments", stage_rows(estimate), [:left, :right, :right]) + signature
+  text += section("Payments", stage_rows(estimate), [:left, :right, :right])
+  text + section("Terms", paragraph_rows(estimate.book.terms), []) + signature
 }
 
 const signature = "\nAccepted by: ______________________________   Date: ______________\n"
@@ -193,6 +195,26 @@ fn stage_rows(estimate: Estimate) -> List<List<Text>> {
   for at, payment in estimate.next_payments() {
     stage = estimate.terms.stages[at]
     rows.push([stage.name, "{stage.share}%", estimate.format(payment.amount)])
+  }
+
+  rows
+}
+
+const page_width = 80.0
+
+fn paragraph_rows(paragraphs: [Text]) -> List<List<Text>> {
+  var rows = List<List<Text>>()
+  for paragraph in paragraphs {
+    text = unicode.trim(paragraph).replace("\t", " ")
+    if text.is_empty() { continue }
+    if not rows.is_empty() { rows.push([""]) }
+    for row in breaks.wrap_with_measure(
+      text,
+      page_width,
+      part => F64(unicode.display_width(part)),
+    ) {
+      rows.push([row.to_text()])
+    }
   }
 
   rows

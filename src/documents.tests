@@ -1,3 +1,4 @@
+import unicode
 import ./fixtures { estimate_of, signed_estimate, today }
 
 test "a proposal lists each piece of work once, and what each feature would save" {
@@ -132,4 +133,29 @@ test "a proposal ends with its discount, tax and payments" {
     Accepted by: ______________________________   Date: ______________
 
     """)
+}
+
+// What a proposal has between the heading Terms and the signature.
+fn printed_terms(paragraphs: [Text]) -> Text? {
+  estimate = Estimate.new(rate_book.RateBook { ..fixtures.book(), terms: paragraphs })
+  text = next(estimate, today()).text
+  (_, rest) = text.cut_text("\nTerms\n-----\n")
+  "{(try rest).trim_suffix(signature)}"
+}
+
+test "the terms are wrapped to 80 columns, with a blank line between paragraphs" {
+  full_row = "word ".repeat(15) + "fits."
+  expect printed_terms(["{full_row} Next\trow.", " ", "Either:\r\n- this\n- or that\n"])
+    == "{full_row}\nNext row.\n\nEither:\n- this\n- or that\n"
+  expect printed_terms([]) is none and printed_terms([""]) is none
+}
+
+test "terms with no spaces are wrapped too, and lose nothing" {
+  paragraph = each("x", "契約", "é", "https://example.com/a").repeat(90)
+  rows = (printed_terms([paragraph]) else panic("it has terms")).lines().map(row => "{row}")
+  expect rows.all(row => unicode.display_width(row) <= 80) and rows.join("") == paragraph
+}
+
+test "terms can't put an escape sequence in a proposal" {
+  expect printed_terms(["a\x1b[2Jb"]) == "a\u{fffd}[2Jb\n"
 }

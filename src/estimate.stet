@@ -109,6 +109,11 @@ pub fn Estimate.take_book(edit self, newer: RateBook) {
     identical(@answers, old @answers) and @shortlist == old @shortlist
   }
 
+  // A draft takes the book's conditions, and a signed estimate keeps its own.
+  claim if succeeds {
+    @book.terms == if @versions.is_empty() { newer.terms } else { (old @book).terms }
+  }
+
   // **Work doesn't come back under another id.** If a signed estimate gains work with a name that
   // it had, the newer book has both.
   claim if succeeds and not @versions.is_empty() {

@@ -3,6 +3,8 @@ import io
 import system { FakeDisk }
 import ./fixtures { estimate_of, sample_estimate }
 import ./screen { Screen }
+import ./rate_book
+import ./rate_update
 
 with Fs, Disk, FileInfo, FileControl = FakeDisk.new()
 
@@ -188,4 +190,34 @@ test "a change that drops the last platform can be discarded" {
   screen.toggle(["iOS"])
   screen.press("dy")
   expect screen.shows("Total $35,570.00") and not screen.app.estimate.has_changes()
+}
+
+fn book_with_terms(sentence: Str) -> rate_book.RateBook {
+  rate_book.RateBook { ..rate_book.sample(), terms: [sentence] }
+}
+
+test "a draft takes a new book's terms, and a signed estimate keeps its own" {
+  var screen = sample_screen(["iOS"])
+  screen.app.estimate.set_terms(fixtures.usual_terms)
+  screen.press("w")
+  reopen(edit screen)
+  rate_update.offer(edit screen.app, book_with_terms("Invoices are due in 30 days."))
+  screen.press("r")
+  expect screen.shows("The terms in the proposal change.")
+  screen.press("ysy")
+  expect screen.shows("Total $11,340.00") and screen.shows("proposal.txt differs")
+  expect screen.app.estimate.terms == fixtures.usual_terms
+
+  screen.press("wsy")
+  expect screen.shows("Signed $11,340.00")
+  expect file("proposal.txt").contains("Terms\n-----\nInvoices are due in 30 days.\n\nAccepted by")
+
+  reopen(edit screen)
+  var later = book_with_terms("Invoices are due in 14 days.")
+  rate_update.offer(edit screen.app, later)
+  expect screen.app.newer_book is none
+
+  later.features.push(rate_book.Choice { name: "Polls" })
+  screen.app.estimate.take_book(later)
+  expect screen.app.estimate.book.terms == ["Invoices are due in 30 days."]
 }

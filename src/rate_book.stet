@@ -20,6 +20,8 @@ pub data RateBook {
   screens: List<Choice> = [],
   features: List<Choice> = [],
   work: List<Work>,
+  // The paragraphs of conditions that a proposal prints.
+  terms: List<Text> = [],
 }
 
 pub RateBook is Json

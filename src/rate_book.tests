@@ -204,3 +204,10 @@ test "a book with any one word misspelled is refused, or prices everything as be
   misspelled = parse(parts.join(`"`)) catch _ { return }
   expect full_price(misspelled) == full_price(book())
 }
+
+test "a book's terms have to be a list of paragraphs" {
+  with_terms = fixtures.book_json.replace(`"currency"`, `"terms": ["Pay promptly."], "currency"`)
+  expect parse(with_terms).terms == ["Pay promptly."]
+  mistake = each("30", `"Pay promptly."`, "[30]")
+  expect problem(`"currency"`, "\"terms\": {mistake}, \"currency\"").contains("terms")
+}

@@ -50,6 +50,7 @@ fn consequences(current: Estimate, updated: Estimate) -> Text {
     text += "The budget goes from {current.format(budget)} to {updated.format(budget)}.\n"
   }
 
+  if current.book.terms != updated.book.terms { text += "The terms in the proposal change.\n" }
   text += "The total goes from {current.format(current.total())} to {updated.format(updated.total())}."
   lost = current.answers.choices()
     .filter(choice => not updated.answers.has(updated.book.find_language(choice) else choice))
