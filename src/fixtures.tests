@@ -87,9 +87,14 @@ pub fn sample_estimate(choices: [Str], terms: Terms = Terms {}) -> Estimate {
 
 pub fn today() -> Date { Date.of(2027, 1, 8) else panic("that's a date") }
 
-pub fn signed_estimate(choices: [Str], forms: answers.Count = 0) -> Estimate {
+pub fn signed_estimate(
+  choices: [Str],
+  forms: answers.Count = 0,
+  terms: Terms = Terms {},
+) -> Estimate {
   var signed = estimate_of(choices)
   signed.client = "Acme"
+  signed.set_terms(terms) catch _ { panic("it isn't signed") }
   signed.answer("Forms", forms)
   signed.sign(today()) catch e { panic("{e.message}") }
   signed

@@ -213,3 +213,17 @@ test "with every stage billed, a change is a Balance, which is worked out afresh
     "New total $13,930.00 Payments -------- Up front $10,500.00 (billed) Balance {balances} Accepted"
   )
 }
+
+test "the screen scrolls through more Balances than fit, and back to the work" {
+  var screen = terms_screen(["iOS"])
+  screen.press("aUp front\r100\r3sy5\x1b[F y")
+  for count in 1..=15 {
+    screen.app.estimate.answer("Simple screens", count)
+    screen.press("3sy5\x1b[F y")
+  }
+
+  expect screen.shows("Billed so far: $19,425.00") and not screen.shows("Work $19,425.00")
+  expect screen.selection().contains("Balance")
+  screen.press(each("\x1b[H", up.repeat(20)))
+  expect screen.shows("Work $19,425.00")
+}

@@ -3,9 +3,12 @@ import io
 import system { FakeDisk }
 import ./documents
 import ./fixtures { Pick, estimate_of, signed_estimate }
+import ./model
+import ./payments
 import ./pricing
 import ./rate_book { Choice, RateBook, Work }
 import ./screen { Screen, down, up }
+import ./terms { Percent, Terms }
 
 with Fs, Disk, FileInfo, FileControl = FakeDisk.new()
 
@@ -31,6 +34,10 @@ table Move | keys: Str {
   write    | "3w"
   ask      | "3s"
   rates    | "ry"
+  percent  | "5\r12.5\r"
+  stage    | "5aStage\r50\r"
+  remove   | "5x"
+  bill     | "5 y"
 }
 
 type Moves = List<Move> where it.size <= 30
@@ -56,10 +63,28 @@ fn signed_documents(estimate: Estimate) -> List<Text> {
   List.filled_by(estimate.versions.size, at => io.read_text("acme/{documents.file_name(at)}"))
 }
 
-fn expect_rules_to_hold(is_signed: Bool, moves: [Move]) {
+fn expect_payments_to_hold(before: Estimate, now: Estimate) {
+  if payments.total_share(now.terms.stages) == 100 {
+    expect now.next_payments().sum(payment => payment.amount) == now.total()
+    if now.signed() is some(version) {
+      expect now.signed_payments.sum(payment => payment.amount) == version.total
+    }
+  }
+
+  for at, payment in before.signed_payments {
+    if payment.is_billed {
+      expect now.signed_payments[at] == payment and now.next_payments()[at] == payment
+    }
+
+    if now.versions == before.versions { expect now.signed_payments[at].amount == payment.amount }
+  }
+}
+
+fn expect_rules_to_hold(is_signed: Bool, has_terms: Bool, moves: [Move]) {
   io.make_folders("acme")
   var screen = Screen.new(estimate_of(["Web", "Chat"]))
   screen.app.estimate.client = "Acme"
+  if has_terms { screen.app.estimate.set_terms(fixtures.usual_terms) }
   if is_signed {
     screen.app.estimate.toggle("Shop")
     screen.app.estimate.answer("Forms", 4)
@@ -72,9 +97,10 @@ fn expect_rules_to_hold(is_signed: Bool, moves: [Move]) {
     if move is :rates { rate_update.offer(edit screen.app, book_for(at)) }
     screen.press(move.keys)
     now = screen.app.estimate
-    expect now.total()
-      >= pricing.completed_value(now.pieces)
-      >= pricing.completed_value(before.pieces)
+    completed = pricing.completed_value(now.pieces)
+    expect now.work() >= completed >= pricing.completed_value(before.pieces)
+    expect now.total().units >= model.total(now.terms, completed.units)
+    expect_payments_to_hold(before, now)
     expect now.versions[..before.versions.size] == before.versions
     expect signed_documents(before) == documents_before
     if now.signed() is some(version) and not now.has_changes() {
@@ -82,6 +108,7 @@ fn expect_rules_to_hold(is_signed: Bool, moves: [Move]) {
     }
 
     if before.signed() is none { continue }
+    expect now.terms == before.terms
     expect storage.load("acme")?.versions == now.versions
     expect before.pieces.all(piece => now.pieces.any(kept => {
       kept.id == piece.id
@@ -95,13 +122,18 @@ fn expect_rules_to_hold(is_signed: Bool, moves: [Move]) {
 
 test "no keys credit completed work, move the signed price or spoil a file" (
   is_signed: Bool,
+  has_terms: Bool,
   moves: Moves,
 ) {
-  expect_rules_to_hold(is_signed, moves)
+  expect_rules_to_hold(is_signed, has_terms, moves)
 }
 
 test "the rules hold through a job that takes every kind of step" {
   job: List<Move> = [
+    :percent,
+    :stage,
+    :end,
+    :remove,
     :write,
     :rates,
     :sign,
@@ -113,16 +145,23 @@ test "the rules hold through a job that takes every kind of step" {
     :language,
     :rates,
     :tick,
+    :bill,
   ]
-  expect_rules_to_hold(each(false, true), job + job + [:discard])
+  expect_rules_to_hold(each(false, true), each(false, true), job + job + [:discard])
 }
 
 test "the figure on the screen is what Space does to the total" (
   ticks: List<Pick>,
   completed: List<u8>,
   pick: Pick,
+  discount: Percent,
+  tax: Percent,
 ) {
-  var estimate = signed_estimate(["iOS", "Web", "French", "Chat", "Shop", "Map"], forms: 1)
+  var estimate = signed_estimate(
+    ["iOS", "Web", "French", "Chat", "Shop", "Map"],
+    forms: 1,
+    terms: Terms { discount, tax },
+  )
   for at in 0..estimate.pieces.size {
     if estimate.signed_units(at) > 0 and completed.any(n => n % estimate.pieces.size == at) {
       estimate.complete(at, 1)
@@ -138,8 +177,10 @@ test "the figure on the screen is what Space does to the total" (
   expect row.trim().ends_with(" {estimate.format_change(screen.app.estimate.total() - before)}")
 }
 
-test "each screen can be drawn at any size" (columns: u8, rows: u8, tab: Tab) {
-  var screen = Screen.new(signed_estimate(["Web", "Chat"]), (Int(columns), Int(rows)))
+test "each screen can be drawn at any size" (columns: u8, rows: u8, tab: Tab, has_terms: Bool) {
+  chosen = if has_terms { fixtures.usual_terms } else { Terms {} }
+  var screen =
+    Screen.new(signed_estimate(["Web", "Chat"], terms: chosen), (Int(columns), Int(rows)))
   screen.app.estimate.toggle_optional("Chat")
   screen.press(" {tab.key}b")
 }

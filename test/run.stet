@@ -75,6 +75,32 @@ fn multilingual_book() -> Text {
     """
 }
 
+// Its work comes to a trillion for each screen, which is the most that a book may have.
+const dearest_book = `
+  {"agency": "Dear", "currency": "$", "hourly_rates": {"A": 1000000000000},
+    "screens": [{"name": "Forms", "needs": ["form"]}], "terms": ["Invoices are due in 30 days."],
+    "work": [{"id": "form", "name": "Form", "role": "A", "hours": 1, "per_screen": "Forms"}]}
+  `
+
+// The largest total, with the most tax and stages, is billed in part and then dropped.
+fn bill_the_largest_total(program: Setting) {
+  io.save("dearest.json", dearest_book)
+  run_session("{program} dearest --rates dearest.json", [
+    ("\r9999\r5\x1b[B\r100\r", "Total $19,998,000,000,000,000.00"),
+    ("aFirst\r93\r" + "aNext\r1\r".repeat(7), "$18,598,140,000,000,000.00"),
+    ("cAcme\r3sy5\x1b[B y", "Billed so far: $18,598,140,000,000,000.00"),
+  ])
+
+  run_session("{program} dearest", [
+    ("\r0\r5\x1b[F", "-$18,598,140,000,000,000.00"),
+    ("3sy5 y", "Billed so far: $0.00"),
+  ])
+
+  if not io.read_text("dearest/proposal.txt").contains("due in 30 days") {
+    panic("the proposal doesn't have the book's terms")
+  }
+}
+
 fn main() {
   program = Env.get("PROGRAM") else panic("PROGRAM isn't set")
 
@@ -102,6 +128,8 @@ fn main() {
 
   if io.read_text("acme/change-1.old-1.txt") != with_terms { panic("the terms are lost") }
 
+  bill_the_largest_total(program)
+
   io.save("large.json", large_book())
   run_session("{program} large --rates large.json", [
     (" \x1b[F ", "Total $1,000.00"),
@@ -122,6 +150,7 @@ fn main() {
     ("1" + "o\x1b[A".repeat(4) + "2", "256 combinations"),
     ("\x1b[B".repeat(5) + "\x1b[F\r", "Total $0.00"),
     ("\x1b[H\rcA\r3sy4", "Completed so far"),
+    ("5", "No payment stages"),
   ])
 
   elapsed = Clock.monotonic() - start
