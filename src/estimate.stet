@@ -40,7 +40,7 @@ pub type Estimate {
 
   // **The signed payments add up to the signed total.**
   claim if @versions.last() is some(version) {
-    @terms.shares_add_up() and payments.are_valid(@terms.stages, @signed_payments, version.total)
+    @terms.shares_add_up() and payments.adds_up_to(@terms.stages, @signed_payments, version.total)
   } else {
     @signed_payments.is_empty()
   }
@@ -231,6 +231,12 @@ pub fn Estimate.saving(self, choice: Str) -> Money {
 
   less = @answers.changed(choice, @answers.count(choice) - 1)
   proof pricing.less_never_costs_more(@pieces, less, @answers)
+  proof pricing.completed_work_is_paid(@pieces, less)
+  proof terms.less_work_never_costs_more(
+    @terms,
+    pricing.completed_value(@pieces).units,
+    pricing.exact_total(@pieces, less),
+  )
   @total() - @total_for(less)
 }
 

@@ -41,8 +41,9 @@ pub fn Estimate.sign(edit self, date: Date) {
   claim if succeeds { @signed_payments == (old self).next_payments() }
 
   if @obstacle() is some(refusal) { fail refusal }
-  @signed_payments = @next_payments()
+  listed = @next_payments()
   @versions.push(Version { date, answers: @answers, total: @total() })
+  @signed_payments = listed
 }
 
 pub fn Estimate.discard_changes(edit self) {

@@ -13,9 +13,12 @@ pub fn Estimate.set_terms(edit self, take edited: Terms) {
 // shares come to 100.
 pub fn Estimate.next_payments(self) -> List<Payment> {
   // **The payments add up to the total.**
-  claim if payments.total_share(@terms.stages) == 100 {
-    result.sum(payment => payment.amount.units) == @total().units
-  }
+  claim if payments.total_share(@terms.stages) == 100 { payments.cents(result) == @total().units }
+  claim if @terms.shares_add_up() { payments.adds_up_to(@terms.stages, result, @total()) }
+
+  // A change leaves billed payments alone, and calls no other payment billed.
+  claim payments.keeps_billed(@signed_payments, result)
+    and payments.keeps_billed(result, @signed_payments)
 
   if payments.total_share(@terms.stages) != 100 { return [] }
   payments.schedule(@terms.stages, @signed_payments, @total())
