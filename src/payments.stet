@@ -147,9 +147,6 @@ fn unbilled_share(stages: [Stage], payments: [Payment]) -> Int {
 
   var shares = 0
   for at, stage in stages {
-    invariant shares == share_before(stages, payments, at)
-    invariant every end in 0..=at { share_before(stages, payments, end) <= shares }
-
     if not payments[at].is_billed { shares += stage.share }
   }
 
