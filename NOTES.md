@@ -25,7 +25,7 @@
 - A percentage is from 0 to 100, typed as digits with up to two decimals. It or a share may end in %.
 - There are up to eight payment stages, each with a name that isn't blank and a whole share from 1 to 100. Names may repeat. Until the shares come to 100, no stage has an amount, and nothing is written or signed. With no stages there are no payments, and never a Balance.
 - Each stage gets its share of the total, rounded down to the cent, and the last gets what's left. In a change, the new total less everything billed is divided in that way among the unbilled stages. If that's negative, or every stage is billed, they get nothing, and unless it's zero it's a payment called Balance.
-- A payment is billed at its amount in the latest signed document, even during a change, and the program asks first. That moves no other signed amount. A Balance can be billed once it's signed, and until it's billed each change works it out afresh.
+- A payment is billed at its amount in the latest signed document, even during a change, and the program asks first. That moves no other signed amount. A Balance can be billed once it's signed, and until it's billed each change works it out afresh. A change order says that a negative one is owed to the client, unless it's billed.
 - Signing the proposal fixes the percentages and the stages. Taking a rate book leaves them alone.
 - A book's terms are printed in the proposal, and not in change orders. They're wrapped to 80 columns, blank paragraphs are left out, and a word that's too wide is split. A draft takes a new book's terms, and the question says if they change. A signed estimate keeps its own.
 - Work for one platform or language never pays for another's. A platform or a language that needs such work needs only its own piece.

@@ -1,6 +1,6 @@
 # App Scope Estimator
 
-A terminal questionnaire for an agency's first meeting with a client. It prices an app's features with shared groundwork counted once, and shows what adding or dropping each one would really do to the total. It compares optional features with the budget, writes a proposal, and later prices changes against the signed version.
+A terminal questionnaire for an agency's first meeting with a client. It prices an app's features with shared groundwork counted once, and shows what adding or dropping each one would really do to the total. It compares optional features with the budget, writes a proposal with its discount, tax, payments and conditions, and later prices changes against the signed version.
 
     stet build                                  # writes tmp/main
     tmp/main acme                               # tries it with the sample rates
@@ -9,7 +9,7 @@ A terminal questionnaire for an agency's first meeting with a client. It prices 
 The folder holds one client's `estimate.json`, which is saved as you go, with `proposal.txt`, `change-1.txt` and so on. Name it again to carry on. When `w` replaces a document with different text, it keeps the old one as `proposal.old-1.txt`, `proposal.old-2.txt` and so on.
 
 ## Keys
-Up and Down move, 1 to 4 or Left and Right change the screen, `c` names the client, `b` sets the budget and `q` quits.
+Up and Down move, 1 to 5 or Left and Right change the screen, `c` names the client, `b` sets the budget and `q` quits.
 
 | Screen | What it shows | Keys |
 |-|-|-|
@@ -17,6 +17,9 @@ Up and Down move, 1 to 4 or Left and Right change the screen, `c` names the clie
 | 2 Options | Every combination of the optional features, against the budget | Enter uses one |
 | 3 Paperwork | The proposal, or once that's signed, the next change order | `w` writes it. `s` records that the client has signed, unless the file says something else. `d` discards unsigned changes |
 | 4 Progress | The signed work | Space marks it completed |
+| 5 Terms | The work, discount, tax and total, and the payments. During a change, the new amounts are beside the signed ones | Enter edits a percentage or a stage's share, `a` adds a stage and `x` removes one, until the proposal is signed. After that, Space marks a payment billed |
+
+The total is the work, less the discount, plus tax on what's left. Every cost, saving and budget comparison uses it, and pieces of work keep their list prices. The stages' shares have to come to 100 before anything is written or signed. A change leaves billed payments alone, and divides the rest among the unbilled stages. If it can't, the rest is a payment called Balance, which is owed to the client if it's negative.
 
 ## The rate book
 Copy sample-rates.json and edit it. Here is a small one:
@@ -33,36 +36,45 @@ Copy sample-rates.json and edit it. Here is a small one:
     {"id": "accounts", "name": "User accounts", "role": "Developer", "hours": 30},
     {"id": "chat", "name": "Chat", "role": "Developer", "hours": 20, "per": ["platform"], "needs": ["accounts"]},
     {"id": "form", "name": "Build forms", "role": "Developer", "hours": 2.5, "per_screen": "Forms"}
-  ]
+  ],
+  "terms": ["Invoices are due in 30 days."]
 }
 ```
 
 - `platforms`, `languages`, `screens` and `features` are the choices on the form. Each `needs` work, by its id, and work may need other work. Keep the ids when you revise a book. A signed estimate refuses one that drops an id and gives that work's name, in any capitals, to a new id. But work with a new id and a new name is new work, and is charged as such. So is work with a new id and an old name, if the book still has the old id, so the same job could then be charged twice.
 - Work is done once, unless it's `per` platform, language or both, or `per_screen` of one kind. A book with work per platform has to list a platform.
 - `every_app_needs` lists the work that's always done, and `other_language_needs` the work for a language that's typed in.
+- `terms` has the paragraphs that the proposal prints above the signature. Put conditions there, since a document that's edited by hand can't be signed. A signed estimate keeps the terms that it had.
 
 ## What's proved
 These hold for any rate book that's accepted, and any answers:
 - **Shared work is charged once.** The book gives each piece of work exactly once, at its hours times its rate. A piece that isn't per screen is never charged for more than one unit. A signed estimate never gains work with the name of work whose id the new book has dropped.
 - **Work goes when nothing needs it, and only then.** A piece is charged exactly when it's completed, or when its platform and language are ticked and a remaining choice, or the work that every app needs, leads to it. src/rate_book_rules.stet says what "leads to" means.
+- **The total is the work, less the discount, plus tax,** with each of those two rounded half up, once. It's never negative, and with neither it's just the work.
 - **Prices are true.** Ticking or unticking a choice, or counting one screen more or fewer, moves the total by exactly the cost or saving that was worked out for it, and changes no other answer. Asking for less never costs more.
-- **Completed work is never credited back.** No answers bring the total below its value. Answering, signing, discarding changes, adding a language and taking a new rate book never undo or reprice it, and never alter a signed version. A new rate book also keeps each answer whose choice is still there, and ticks nothing but its own spelling of a language that was ticked.
+- **Completed work is never credited back.** No answers bring the total below what it comes to by itself, with the discount and tax. Answering, signing, discarding changes, adding a language and taking a new rate book never undo or reprice it, and never alter a signed version. A new rate book also keeps each answer whose choice is still there, and ticks nothing but its own spelling of a language that was ticked.
 - **Every combination is listed,** and is called within the budget exactly when its total is. Using one ticks just its optional features, gives that total, and leaves the other answers alone.
-- **The documents add up.** The latest signed answers always come to the signed total. The work that's picked out for a proposal adds up to its price, and the charges and credits for a change order add up to the new total less the signed one.
+- **The documents add up.** The latest signed answers always come to the signed total. The work, discount and tax that are picked out for a proposal add up to its price, and the charges, credits, discount and tax for a change order add up to the new total less the signed one.
+- **The payments add up.** If the stages' shares come to 100, the next document's payments add up to the total, and none of its unbilled stages is negative. If there are stages and they don't, nothing is signed. Signing keeps just those payments, and they always add up to the signed total. How much each stage gets is only tested.
+- **A billed payment never changes or disappears,** in the signed payments or in the next document's. Billing one moves no amount and marks no other.
+- **Signing fixes the terms.** After it, nothing changes the percentages or the stages, and a new rate book doesn't change the conditions. A draft takes a new book's conditions, and keeps its percentages and stages.
 - **What's signed is what was sent.** If signing finds the document's file, it succeeds only when that's the document for the answers being signed, with some date in its letterhead. It writes the document only if it found none.
 - **Nobody signs for no app.** If the book lists platforms, no proposal or change order is signed without one. That `w` asks for one too is only tested.
 - **No document is lost.** A document's file is read before it's written, and if it has other text, it's only replaced after a copy has been made. That copy replaces no other file.
 - **Signing counts only once it's saved,** first the document and then the estimate. A document is only written after the estimate has been saved, and under a name that none of its signed versions has.
-- **Reopening loses nothing.** If the record that's saved is accepted again, it gives back the same answers, signed versions and completed work.
+- **Reopening loses nothing.** If the record that's saved is accepted again, it gives back the same answers, terms, signed versions, payments and completed work.
 
 The proofs stop at the keys, the printed text, the JSON and the paths that files are saved to. They don't say that a good rate book or file is accepted, that an estimate takes all it should from a new book, or that a total can't overflow.
 
 ## What's only tested
 - That each key does what it should, that the screens show the right figures, and the order of the combinations. The rules are also tested under random keys, with new rate books along the way.
-- The figures printed in proposals and change orders. For generated rate books, answers and completed work, each is read back and compared with a plain model.
+- The figures printed in proposals and change orders. For generated rate books, answers, terms, completed work and billed payments, each is read back and compared with a plain model.
+- Each stage's amount, when there's a Balance, and that the lines beside a choice add up to its cost or saving.
+- That a book's terms are printed in full within 80 columns, and that a bad percentage, share or stage is refused.
+- That a folder from before estimates had terms opens at the same prices, and that its proposal can be signed as it was sent.
 - That a document which matches can be signed, whatever its date, and that a refusal changes no file.
 - That a copy has the old text and the lowest free number, and that the text is on the disk through any crash, power cut or failed write.
-- That good rate books and files are accepted, that an estimate's JSON reads back the same, and that the largest book's total fits.
+- That good rate books and files are accepted, that an estimate's JSON reads back the same, and that the largest book's total fits, with the most tax.
 - That a book with a misspelled id, or with per-platform work and no platform, is refused.
 - That a budget is refused if a comma is out of place.
 - That a typed language is ticked, and is charged once however it's capitalized.
@@ -72,4 +84,4 @@ The proofs stop at the keys, the printed text, the JSON and the paths that files
 - That a change is saved in time, and what's on the disk after a crash, a power cut or a failed write during a save or a signing. A second copy of the program is tested too.
 
 ## What's checked as it runs
-Rate books, saved estimates and typed numbers are checked as they're read. An estimate is refused if its rates don't give the latest signed total, or if more work is completed than was signed for. Earlier versions' totals aren't checked again, and a hand edit that keeps to both rules is taken as it is. That only signed work is marked completed is checked on every call.
+Rate books, saved estimates and typed numbers are checked as they're read. An estimate is refused if its rates and percentages don't give the latest signed total, if its payments don't add up to that or don't fit its stages, or if more work is completed than was signed for. Earlier versions' totals aren't checked again, and a hand edit that keeps to those rules is taken as it is, even one that unmarks a billed payment. That only signed work is marked completed, and only a signed payment billed, is checked on every call.
