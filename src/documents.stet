@@ -1,7 +1,7 @@
 // What's written for the client, in plain text.
 import time { Date }
 import unicode
-import extra/ucd/breaks
+import extra/tui
 import ./answers { Answers }
 import ./estimate { Estimate, Version }
 import ./payments
@@ -200,7 +200,7 @@ fn stage_rows(estimate: Estimate) -> List<List<Text>> {
   rows
 }
 
-const page_width = 80.0
+const page_width = 80
 
 fn paragraph_rows(paragraphs: [Text]) -> List<List<Text>> {
   var rows = List<List<Text>>()
@@ -208,12 +208,8 @@ fn paragraph_rows(paragraphs: [Text]) -> List<List<Text>> {
     text = unicode.trim(paragraph).replace("\t", " ")
     if text.is_empty() { continue }
     if not rows.is_empty() { rows.push([""]) }
-    for row in breaks.wrap_with_measure(
-      text,
-      page_width,
-      part => F64(unicode.display_width(part)),
-    ) {
-      rows.push([row.to_text()])
+    for runs in tui.wrap([tui.Run { text }], page_width) {
+      rows.push([runs.map(run => run.text).join("").trim_end()])
     }
   }
 
