@@ -10,7 +10,7 @@ import ./pricing { Piece, PieceId }
 import ./rate_book { Name, RateBook }
 import ./terms { Adjustment, Terms }
 
-part estimate_file, estimate_signing, estimate_terms
+part estimate_file, estimate_signing, estimate_terms, estimate_undo
 
 pub type Estimate {
   pub client: Text = "",

@@ -1,4 +1,4 @@
-import ./fixtures { estimate_of, sample_estimate, usual_terms }
+import ./fixtures { estimate_of, sample_estimate, signed_estimate, usual_terms }
 
 test "a feature costs less to add once its groundwork is paid for" {
   expect estimate_of(["Web"]).added_cost("Chat") == 5400
@@ -152,4 +152,43 @@ test "a file is refused if its payments don't fit its stages and its signed tota
     Saved { ..saved, signed: [] },
   )
   expect Estimate.from_json(json.encode(edited)) fails InvalidEstimate { .. }
+}
+
+test "going back gives a draft all that it had, even what a new rate book dropped" {
+  var draft = estimate_of(["Web", "Map"])
+  draft.toggle_optional("Map")
+  before = copy draft
+  draft.client = "Acme"
+  draft.budget = 5000
+  draft.set_terms(fixtures.usual_terms)
+  draft.add_language("Welsh")
+  if each(false, true) { draft.take_book(fixtures.edited_book(`"Map"`, `"Atlas"`)) }
+  draft.go_back(before.snapshot())
+  expect draft == before
+}
+
+test "going back keeps the work that was completed and the payments that were billed since" {
+  var job = signed_estimate(["Web", "Map"], terms: fixtures.usual_terms)
+  var expected = copy job
+  earlier = job.snapshot()
+  job.toggle("Map")
+
+  // This gives the map's piece another position.
+  if each(false, true) { job.add_language("Welsh") }
+  job.complete(job.pieces.size - 1, 1)
+  job.bill(0)
+  job.go_back(earlier)
+
+  expected.complete(expected.pieces.size - 1, 1)
+  expected.bill(0)
+  expect job == expected
+}
+
+test "there's no going back to before a signing" {
+  var job = signed_estimate(["Web"])
+  earlier = job.snapshot()
+  job.toggle("Map")
+  expect job.can_go_back_to(earlier)
+  job.sign(fixtures.today())
+  expect not job.can_go_back_to(earlier)
 }
