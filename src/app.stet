@@ -2,6 +2,7 @@
 import ./answers { Count }
 import ./estimate { Estimate }
 import ./rate_book { Kind, Name, RateBook }
+import ./undo
 
 pub data App {
   estimate: Estimate,
@@ -12,6 +13,8 @@ pub data App {
   notice: Text = "",
   // The agency's current rate book, while the estimate could take something from it.
   newer_book: RateBook? = none,
+  // What `u` can take back, latest last. They're frozen because the app is copied at every key.
+  steps: List<Frozen<undo.Step>> = [],
   tab: Tab = :form,
   // The form's selection follows this choice as rows come and go. If it's gone, the row is used.
   selected_choice: (Kind, Text)? = none,

@@ -5,6 +5,7 @@ import ./app { App }
 import ./combinations { Combination }
 import ./estimate { Estimate }
 import ./styles
+import ./undo
 
 pub fn show(edit app: App) {
   if app.estimate.shortlist.is_empty() {
@@ -26,7 +27,8 @@ pub fn show(edit app: App) {
   })
 
   if ui.is_pressed(:enter, help: "use this combination") or ui.is_pressed(:char(' ')) {
-    app.estimate.pick(rows[app.combination_row].features)
+    features = rows[app.combination_row].features
+    undo.step(edit app, "using a combination", (edit estimate) => estimate.pick(features))
   }
 }
 

@@ -3,12 +3,13 @@ import unicode
 import extra/term_ui as ui
 import ./answers { Count, max_count }
 import ./app { App, Entry, Field }
-import ./estimate { Estimate }
-import ./money
+import ./money { Price }
 import ./payments { Share, Stage }
+import ./questionnaire
 import ./rate_book { Name }
 import ./styles
 import ./terms { Percent, Terms }
+import ./undo
 
 type InvalidEntry { advice: Text }
 
@@ -49,47 +50,63 @@ fn title(field: Field) -> Text {
 
 // Returns the field to ask for next, if there is one.
 fn store(edit app: App, field: Field, typed: Str) -> Field? {
-  edit estimate = app.estimate
   match field {
-    :client => estimate.client = typed
-    :budget if typed.is_empty() => estimate.budget = none
+    :client =>
+      undo.step(edit app, "changing the client's name", (edit estimate) => estimate.client = typed)
     :budget => {
-      budget = money.parse(typed.trim_prefix(estimate.book.currency))
-        else fail InvalidEntry { advice: "Type an amount such as 85,000 or 85000.50." }
-      estimate.budget = budget
+      budget = parse_budget(typed, app.estimate.book.currency)
+      undo.step(edit app, "changing the budget", (edit estimate) => estimate.budget = budget)
     }
     :language => if Name.of(typed) is some(name) {
-      estimate.add_language(name) catch e { fail InvalidEntry { advice: e.reason } }
+      undo.step(edit app, "adding {name}", (edit estimate) => estimate.add_language(name)) catch e {
+        fail InvalidEntry { advice: e.reason }
+      }
     }
-    :screens(kind) => estimate.answer(kind, parse_count(typed, 0, max_count))
+    :screens(kind) => questionnaire.set_count(edit app, kind, parse_count(typed, 0, max_count))
     :completed(at) => {
+      estimate = app.estimate
       units = parse_count(typed, estimate.pieces[at].completed + 1, estimate.signed_units(at))
       app.pending = :complete(at, units)
     }
-    :discount =>
-      set_terms(edit estimate, Terms { ..estimate.terms, discount: parse_percent(typed) })
-    :tax => set_terms(edit estimate, Terms { ..estimate.terms, tax: parse_percent(typed) })
+    :discount => {
+      edited = Terms { ..app.estimate.terms, discount: parse_percent(typed) }
+      set_terms(edit app, "changing the discount", edited)
+    }
+    :tax => {
+      edited = Terms { ..app.estimate.terms, tax: parse_percent(typed) }
+      set_terms(edit app, "changing the tax", edited)
+    }
     :stage_name => {
       name = Name.of(typed) else fail InvalidEntry { advice: "Type a name, such as Deposit." }
       return :new_share(name)
     }
     :new_share(name) => {
-      var edited = copy estimate.terms
+      var edited = copy app.estimate.terms
       edited.stages.push(Stage { name, share: parse_share(typed) })
-      set_terms(edit estimate, edited)
+      set_terms(edit app, "adding the stage {name}", edited)
     }
     :share(at) => {
-      var edited = copy estimate.terms
+      var edited = copy app.estimate.terms
       edited.stages[at].share = parse_share(typed)
-      set_terms(edit estimate, edited)
+      set_terms(edit app, "changing the share of {edited.stages[at].name}", edited)
     }
   }
 
   none
 }
 
-fn set_terms(edit estimate: Estimate, take edited: Terms) {
-  estimate.set_terms(edited) catch e { fail InvalidEntry { advice: e.message } }
+fn set_terms(edit app: App, title: Str, edited: Terms) {
+  undo.step(edit app, title, (edit estimate) => estimate.set_terms(edited)) catch e {
+    fail InvalidEntry { advice: e.message }
+  }
+}
+
+// A blank entry means no budget.
+fn parse_budget(typed: Str, currency: Str) -> Price? {
+  if typed.is_empty() { return none }
+  budget = money.parse(typed.trim_prefix(currency))
+    else fail InvalidEntry { advice: "Type an amount such as 85,000 or 85000.50." }
+  budget
 }
 
 fn parse_percent(typed: Str) -> Percent {

@@ -7,6 +7,7 @@ import ./confirm
 import ./documents
 import ./estimate { Estimate }
 import ./storage { DocumentDiffers, Outcome }
+import ./undo
 
 pub fn show(edit app: App, folder: Path, today: Date) {
   if app.estimate.signed() is not none and not app.estimate.has_changes() {
@@ -53,7 +54,7 @@ fn ask_to_sign(edit app: App, folder: Path, today: Date) {
 
 fn ask_to_discard(edit app: App) {
   if confirm.ask(edit app, "Discard the changes?", "The form goes back to the signed answers.") {
-    app.estimate.discard_changes()
+    undo.step(edit app, "discarding the changes", (edit estimate) => estimate.discard_changes())
   }
 }
 

@@ -1,11 +1,12 @@
 // The form: every choice in the rate book, with what it would add or save beside it.
 import extra/term_ui as ui
-import ./answers { max_count }
+import ./answers { Count, max_count }
 import ./app { App, Entry }
 import ./breakdown
 import ./estimate { Estimate }
 import ./rate_book { Kind, RateBook }
 import ./styles
+import ./undo
 
 type Row = heading(Kind) | choice(Kind, Text)
 
@@ -90,9 +91,17 @@ fn choice_row(estimate: Estimate, kind: Kind, name: Str) {
 
 fn choice_keys(edit app: App, kind: Kind, name: Str) {
   if kind is :screens { return count_keys(edit app, name) }
-  if ui.is_pressed(:char(' '), help: "tick") or ui.is_pressed(:enter) { app.estimate.toggle(name) }
+  if ui.is_pressed(:char(' '), help: "tick") or ui.is_pressed(:enter) {
+    verb = if app.estimate.answers.has(name) { "unticking" } else { "ticking" }
+    undo.step(edit app, "{verb} {name}", (edit estimate) => estimate.toggle(name))
+  }
+
   if kind is :feature and ui.is_pressed(:char('o'), help: "optional (*)") {
-    app.estimate.toggle_optional(name) catch e { app.notice = e.message }
+    verb = if app.estimate.shortlist.has(name) { "unmarking" } else { "marking" }
+    title = "{verb} {name} as optional"
+    undo.step(edit app, title, (edit estimate) => estimate.toggle_optional(name)) catch e {
+      app.notice = e.message
+    }
   }
 }
 
@@ -103,8 +112,12 @@ fn count_keys(edit app: App, name: Str) {
   }
 
   if ui.is_pressed(:char('+'), help: "more") and count < max_count {
-    app.estimate.answer(name, count + 1)
+    set_count(edit app, name, count + 1)
   }
 
-  if ui.is_pressed(:char('-'), help: "fewer") and count > 0 { app.estimate.answer(name, count - 1) }
+  if ui.is_pressed(:char('-'), help: "fewer") and count > 0 { set_count(edit app, name, count - 1) }
+}
+
+pub fn set_count(edit app: App, name: Str, count: Count) {
+  undo.step(edit app, "setting {name} to {count}", (edit estimate) => estimate.answer(name, count))
 }

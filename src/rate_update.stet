@@ -4,6 +4,7 @@ import ./app { App }
 import ./confirm
 import ./estimate { Estimate }
 import ./rate_book { RateBook }
+import ./undo
 
 pub fn offer(edit app: App, take book: RateBook) {
   if app.estimate.book.is_copy_of(book) { return }
@@ -36,7 +37,8 @@ fn ask(edit app: App, book: RateBook) {
   }
 
   if confirm.ask(edit app, "Use the new rate book?", consequences(app.estimate, updated)) {
-    (app.estimate, app.newer_book) = (updated, none)
+    undo.step(edit app, "using the new rate book", (edit estimate) => estimate = updated)
+    app.newer_book = none
   }
 }
 

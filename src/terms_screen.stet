@@ -8,6 +8,7 @@ import ./payments { Payment, max_stages }
 import ./pricing
 import ./styles
 import ./terms { Parts }
+import ./undo
 
 type Row = work | discount | tax | total | heading | payment(Size)
 
@@ -187,8 +188,10 @@ fn begin_stage(edit app: App) {
 
 fn remove_stage(edit app: App, at: Size) {
   var edited = copy app.estimate.terms
-  _ = edited.stages.remove(at)
-  app.estimate.set_terms(edited) catch e { app.notice = e.message }
+  title = "removing the stage {edited.stages.remove(at).name}"
+  undo.step(edit app, title, (edit estimate) => estimate.set_terms(edited)) catch e {
+    app.notice = e.message
+  }
 }
 
 fn edit_key(edit app: App, field: Field) {

@@ -13,6 +13,7 @@ import ./storage
 import ./styles
 import ./paperwork
 import ./terms_screen
+import ./undo
 
 const save_delay = 200ms
 
@@ -58,6 +59,7 @@ fn keys(edit app: App) {
     app.entry = Entry { field: :client, typed: app.estimate.client }
   }
 
+  if ui.is_pressed(:char('u'), help: "undo") { undo.take_back(edit app) }
   if ui.is_pressed(:char('q'), help: "quit") { ui.quit() }
 }
 

@@ -1,0 +1,32 @@
+// Remembers the producer's latest changes to the estimate, and takes them back one at a time.
+import ./app { App }
+import ./estimate { Estimate, Snapshot }
+import ./rate_book { RateBook }
+
+const max_steps = 100
+
+// The title follows "Took back" in a notice. The rest is how things stood before the step.
+pub type Step { title: Text, earlier: Snapshot, newer_book: RateBook? }
+
+// Runs the action as one step, unless it changes nothing. An action that fails has to leave the
+// estimate as it was.
+pub fn step<E>(edit app: App, title: Str, action: fn(edit Estimate) fails E) {
+  earlier = app.estimate.snapshot()
+  action(edit app.estimate)
+  if app.estimate.snapshot() == earlier { return }
+  app.steps.push(Frozen.of(Step { title, earlier, newer_book: app.newer_book }))
+  if app.steps.size > max_steps { _ = app.steps.remove(0) }
+}
+
+// A step from before the latest signing can never be taken back, so dropping it loses nothing.
+pub fn take_back(edit app: App) {
+  if app.steps.pop() is some(latest) and app.estimate.can_go_back_to(latest.earlier) {
+    app.estimate.go_back(latest.earlier)
+    app.newer_book = latest.newer_book
+    app.notice = "Took back {latest.title}."
+  } else if app.estimate.signed() is none {
+    app.notice = "There's nothing to take back."
+  } else {
+    app.notice = "There's nothing to take back. What's signed, completed or billed stays."
+  }
+}

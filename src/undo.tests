@@ -1,0 +1,157 @@
+import io
+import system { FakeDisk }
+import ./rate_book
+import ./rate_update
+import ./screen { Screen, down }
+import ./storage
+import ./fixtures
+
+with Fs, Disk, FileInfo, FileControl = FakeDisk.new()
+
+// A new estimate at the sample rates, in which the client is named and then these are ticked.
+fn meeting(choices: [Str]) -> Screen {
+  io.make_folders("acme")
+  var screen = Screen.new(Estimate.new(rate_book.sample()), (80, 24))
+  screen.press("cAcme\r")
+  screen.toggle(choices)
+  screen
+}
+
+fn reopen(edit screen: Screen) {
+  storage.save_changes("acme", edit screen.app)
+  screen = Screen.new(storage.load("acme") else panic("it was saved"), (80, 24))
+}
+
+fn doubled_rates() -> RateBook {
+  var book = rate_book.sample()
+  for role, rate in rate_book.sample().hourly_rates { book.hourly_rates[role] = rate * 2 }
+  book
+}
+
+test "u takes back one change at a time, until there's nothing left" {
+  var screen = meeting(["iOS", "Chat"])
+  expect screen.shows("Total $35,570.00")
+  screen.press("u")
+  expect screen.shows("Took back ticking Chat.") and screen.shows("[ ] Chat")
+  expect screen.shows("Total $10,500.00")
+  screen.press("u")
+  expect screen.shows("for Acme Total $5,920.00")
+  screen.press("u")
+  expect screen.shows("for a new client") and screen.shows("Took back changing the client's name.")
+  screen.press("u")
+  expect screen.shows("There's nothing to take back.")
+  expect screen.app.estimate == Estimate.new(rate_book.sample())
+}
+
+test "using a combination is one step, and so is each optional mark" {
+  var screen = meeting(["iOS"])
+  for feature in ["Chat", "Analytics"] {
+    screen.select(feature)
+    screen.press("o")
+  }
+
+  screen.press("2")
+  screen.select("A B")
+  screen.press("\r")
+  expect screen.shows("Total $36,570.00")
+  screen.press("\ru")
+  expect screen.shows("Total $10,500.00") and screen.shows("Took back using a combination.")
+  expect screen.app.estimate.answers == fixtures.ticked(["iOS"])
+  expect screen.app.estimate.shortlist == ["Chat", "Analytics"]
+  screen.press("u")
+  expect screen.shows("Took back marking Analytics as optional.")
+  expect screen.app.estimate.shortlist == ["Chat"]
+}
+
+test "an entry that changes nothing, or is refused or cancelled, isn't a step" {
+  var screen = meeting(["iOS"])
+  screen.select("Simple screens")
+  screen.press("\r12\r")
+  expect screen.shows("Total $17,640.00")
+  screen.press("+")
+  expect screen.shows("Total $18,235.00")
+  screen.press("\r13\rbabc\r")
+  expect screen.shows("Type an amount")
+  screen.press("\x1b")
+  screen.press("u")
+  expect screen.shows("12 Simple screens") and screen.shows("Total $17,640.00")
+  expect screen.shows("Took back setting Simple screens to 13.")
+  screen.press("u")
+  expect screen.shows("0 Simple screens") and screen.shows("Total $10,500.00")
+}
+
+test "a stage goes back in its place, and a percentage to what it was" {
+  var screen = meeting(["iOS"])
+  screen.press("5\r10\r{down}\r20\raDeposit\r30\raBeta\r30\raLaunch\r40\r")
+  screen.select("Discount")
+  screen.press("\r15\r")
+  expect screen.shows("Total $10,710.00")
+  screen.select("Beta")
+  screen.press("xu")
+  expect screen.shows("Took back removing the stage Beta.") and screen.shows("Total $10,710.00")
+  expect screen.app.estimate.terms.stages == fixtures.usual_terms.stages
+  screen.press("u")
+  expect screen.shows("Total $11,340.00") and screen.shows("Deposit 30% $3,402.00")
+  expect screen.shows("Beta 30% $3,402.00") and screen.shows("Launch 40% $4,536.00")
+
+  // The selection is on the row that goes.
+  screen.select("Launch")
+  screen.press("u")
+  expect screen.shows("Took back adding the stage Launch.") and screen.selection().contains("Beta")
+}
+
+test "a typed language leaves the form, and u is just a letter in it" {
+  var screen = meeting(["iOS"])
+  screen.press("lUrdu\r")
+  expect screen.shows("[x] Urdu") and screen.shows("Total $12,930.00")
+  screen.select("Urdu")
+  screen.press("u")
+  expect screen.shows("Took back adding Urdu.") and screen.shows("Total $10,500.00")
+  screen.press(down)
+  expect not screen.shows("Urdu") and screen.shows("Arabic")
+}
+
+test "a typed language that was listed before is only unticked" {
+  var screen = meeting(["iOS"])
+  screen.press("lUrdu\r")
+  screen.toggle(["Urdu"])
+  language = each("French", "Urdu")
+  screen.press("l{language.lower_ascii()}\ru")
+  expect screen.shows("[ ] {language}") and screen.shows("Total $10,500.00")
+}
+
+test "discarded changes come back" {
+  var screen = meeting(["iOS"])
+  screen.press("3sy")
+  screen.toggle(["French", "Analytics"])
+  expect screen.shows("Total $13,930.00")
+  screen.press("dy")
+  expect screen.shows("Total $10,500.00")
+  screen.press("u")
+  expect screen.shows("change +$3,430.00") and screen.shows("Took back discarding the changes.")
+  expect screen.app.estimate.answers == fixtures.ticked(["iOS", "French", "Analytics"])
+}
+
+test "u touches no document, its result is saved, and the steps aren't" {
+  var screen = meeting(["iOS", "French"])
+  screen.press("3w")
+  proposal = io.read_text("acme/proposal.txt")
+  screen.press("u")
+  expect screen.shows("Total $10,500.00") and io.read_text("acme/proposal.txt") == proposal
+  reopen(edit screen)
+  screen.press("u")
+  expect screen.shows("Total $10,500.00") and screen.shows("nothing to take back")
+  expect io.list_names("acme") == ["estimate.json", "proposal.txt"]
+}
+
+test "a rate book that's taken back is offered again" {
+  var screen = meeting(["iOS"])
+  reopen(edit screen)
+  rate_update.offer(edit screen.app, doubled_rates())
+  screen.press("ry")
+  expect screen.shows("Total $21,000.00") and not screen.shows("r rates")
+  screen.press("u")
+  expect screen.shows("Total $10,500.00") and screen.shows("Took back using the new rate book.")
+  screen.press("r")
+  expect screen.shows("from $10,500.00 to $21,000.00")
+}
