@@ -96,7 +96,7 @@ fn choice_keys(edit app: App, kind: Kind, name: Str) {
     undo.step(edit app, "{verb} {name}", (edit estimate) => estimate.toggle(name))
   }
 
-  if kind is :feature and ui.is_pressed(:char('o'), help: "optional (*)") {
+  if kind is :feature and ui.is_pressed(:char('o'), help: "optional*") {
     verb = if app.estimate.shortlist.has(name) { "unmarking" } else { "marking" }
     title = "{verb} {name} as optional"
     undo.step(edit app, title, (edit estimate) => estimate.toggle_optional(name)) catch e {
@@ -107,7 +107,7 @@ fn choice_keys(edit app: App, kind: Kind, name: Str) {
 
 fn count_keys(edit app: App, name: Str) {
   count = app.estimate.answers.count(name)
-  if ui.is_pressed(:enter, help: "type a count") or ui.is_pressed(:char(' ')) {
+  if ui.is_pressed(:enter, help: "count") or ui.is_pressed(:char(' ')) {
     app.entry = Entry { field: :screens(name) }
   }
 

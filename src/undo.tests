@@ -155,3 +155,22 @@ test "a rate book that's taken back is offered again" {
   screen.press("r")
   expect screen.shows("from $10,500.00 to $21,000.00")
 }
+
+test "u is among the keys on every screen, and they fit at 80 by 24" {
+  var screen = meeting(["iOS"])
+  screen.press("5aUp front\r100\r1")
+  screen.select("Chat")
+  screen.press("o")
+  if each(false, true) { screen.press("3sy1 ") }
+
+  is_offered = each(false, true)
+  if is_offered { screen.app.newer_book = doubled_rates() }
+  (tab, row) = each(("1", "Chat"), ("1", "Simple"), ("2", ""), ("3", ""), ("4", ""), ("5", "front"))
+  screen.press(tab)
+  screen.select(row)
+  expect screen.shows("b budget c client u undo q quit{if is_offered { " r rates" } else { "" }}")
+
+  // Only a screen count has so many keys that r goes on to a second line.
+  last_line = screen.render().text().lines()[23]
+  expect last_line.contains("u undo") or (is_offered and row == "Simple")
+}
