@@ -98,6 +98,10 @@ test "a stage goes back in its place, and a percentage to what it was" {
   screen.select("Launch")
   screen.press("u")
   expect screen.shows("Took back adding the stage Launch.") and screen.selection().contains("Beta")
+  screen.press("\r70\ru")
+  expect screen.shows("Took back changing the share of Beta.") and screen.shows("Beta 30%")
+  screen.press("uuu")
+  expect screen.shows("Took back changing the tax.") and screen.shows("Total $9,450.00")
 }
 
 test "a typed language leaves the form, and u is just a letter in it" {
@@ -173,4 +177,82 @@ test "u is among the keys on every screen, and they fit at 80 by 24" {
   // Only a screen count has so many keys that r goes on to a second line.
   last_line = screen.render().text().lines()[23]
   expect last_line.contains("u undo") or (is_offered and row == "Simple")
+}
+
+test "u can't reach past a signing" {
+  var screen = meeting(["iOS"])
+  screen.press("5\r10\r3sy")
+  if each(false, true) {
+    screen.toggle(["Analytics"])
+    screen.press("sy")
+  }
+
+  signed = copy screen.app.estimate
+  screen.toggle(["French"])
+  screen.press("uuuuuu")
+  expect screen.shows("There's nothing to take back. What's signed, completed or billed stays.")
+  expect screen.app.estimate == signed
+}
+
+test "a signing that's refused leaves the steps" {
+  var screen = meeting(["iOS"])
+  screen.press("3w")
+  screen.toggle(["French"])
+  screen.press("sy")
+  expect screen.shows("proposal.txt differs")
+  screen.press("usy")
+  expect screen.shows("Signed $10,500.00")
+}
+
+test "u passes over completed work and a billed payment, which stay" {
+  var screen = meeting(["iOS", "Analytics"])
+  screen.press("5aDeposit\r30\raLaunch\r70\r3sy")
+  screen.press("1lUrdu\r4\x1b[F y5\x1b[F yu")
+  expect screen.shows("Took back adding Urdu.") and screen.shows("Launch billed 70% $8,050.00")
+  screen.press("u")
+  reopen(edit screen)
+  expect screen.shows("Total $11,500.00") and screen.app.estimate.book == rate_book.sample()
+  expect screen.app.estimate.signed_payments[1].is_billed
+  expect screen.app.estimate.saving("Analytics") == 0
+}
+
+test "a signed estimate gives back the choices of a book that's taken back" {
+  var screen = meeting(["iOS"]), book = doubled_rates()
+  book.features.insert(0, rate_book.Choice { name: "Polls" })
+  screen.press("3sy1")
+  signed = copy screen.app.estimate
+  rate_update.offer(edit screen.app, book)
+  screen.press("ry")
+  screen.toggle(["Polls"])
+  screen.press("uu")
+  expect screen.app.estimate == signed and screen.app.newer_book == book
+}
+
+test "a book that was taken with no effect is offered again once it would have one" {
+  var screen = meeting(["iOS"]), book = rate_book.sample()
+  _ = book.add_language("Urdu")
+  rate_update.offer(edit screen.app, book)
+  screen.press("lUrdu\rryu")
+  expect screen.shows("Took back adding Urdu.") and screen.shows("r rates")
+}
+
+test "u does nothing during a question" {
+  var screen = meeting(["iOS"])
+  screen.press("5aUp front\r100\r3sy")
+  screen.toggle(["French"])
+  screen.app.newer_book = doubled_rates()
+  before = copy screen.app.estimate
+  screen.press(each("s", "d", "r", "4 ", "5\x1b[F "))
+  screen.press("u")
+  expect screen.shows("y yes") and screen.app.estimate == before
+  screen.press("nu")
+  expect screen.shows("Took back ticking French.")
+}
+
+test "the latest 100 steps can be taken back" {
+  var screen = meeting([])
+  screen.select("Simple screens")
+  screen.press("+".repeat(105) + "u".repeat(100))
+  expect screen.shows(" 5 Simple screens")
+    and screen.shows("Took back setting Simple screens to 6.")
 }

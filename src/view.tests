@@ -4,6 +4,7 @@ import system { FakeDisk }
 import ./documents
 import ./fixtures { Pick, estimate_of, signed_estimate }
 import ./model
+import ./money { Money }
 import ./payments
 import ./pricing
 import ./rate_book { Choice, RateBook, Work }
@@ -38,6 +39,9 @@ table Move | keys: Str {
   stage    | "5aStage\r50\r"
   remove   | "5x"
   bill     | "5 y"
+  budget   | "b9000\r"
+  client   | "c Ltd\r"
+  undo     | "u"
 }
 
 type Moves = List<Move> where it.size <= 30
@@ -80,7 +84,7 @@ fn expect_payments_to_hold(before: Estimate, now: Estimate) {
   }
 }
 
-fn expect_rules_to_hold(is_signed: Bool, has_terms: Bool, moves: [Move]) {
+fn first_screen(is_signed: Bool, has_terms: Bool) -> Screen {
   io.make_folders("acme")
   var screen = Screen.new(estimate_of(["Web", "Chat"]))
   screen.app.estimate.client = "Acme"
@@ -91,6 +95,11 @@ fn expect_rules_to_hold(is_signed: Bool, has_terms: Bool, moves: [Move]) {
     screen.press("3sy1")
   }
 
+  screen
+}
+
+fn expect_rules_to_hold(is_signed: Bool, has_terms: Bool, moves: [Move]) {
+  var screen = first_screen(is_signed, has_terms)
   for at, move in moves {
     before = copy screen.app.estimate
     documents_before = signed_documents(before)
@@ -110,7 +119,13 @@ fn expect_rules_to_hold(is_signed: Bool, has_terms: Bool, moves: [Move]) {
     if before.signed() is none { continue }
     expect now.terms == before.terms
     expect storage.load("acme")?.versions == now.versions
-    expect before.pieces.all(piece => now.pieces.any(kept => {
+
+    // Taking back a language or a rate book removes its work, but never any that's completed.
+    staying = before.pieces.filter(piece => {
+      move is not :undo or piece.completed > 0 or now.pieces.any(kept => kept.id == piece.id)
+    })
+
+    expect staying.all(piece => now.pieces.any(kept => {
       kept.id == piece.id
         and kept.unit_price == piece.unit_price
         and kept.completed >= piece.completed
@@ -148,6 +163,74 @@ test "the rules hold through a job that takes every kind of step" {
     :bill,
   ]
   expect_rules_to_hold(each(false, true), each(false, true), job + job + [:discard])
+}
+
+fn has_same_entries(a: Estimate, b: Estimate) -> Bool {
+  (a.client, a.budget, a.book, a.answers, a.shortlist, a.terms)
+    == (b.client, b.budget, b.book, b.answers, b.shortlist, b.terms)
+}
+
+fn completed_work(estimate: Estimate) -> List<(pricing.PieceId, Int, Money)> {
+  estimate.pieces
+    .filter(piece => piece.completed > 0)
+    .map(piece => (piece.id, Int(piece.completed), Money(piece.unit_price)))
+}
+
+// Presses one key. `past` is a plain model of the steps: the whole estimate from before each key
+// that changed an entry, since the latest signing.
+fn press_and_compare(edit screen: Screen, edit past: List<Estimate>, key: Str) {
+  before = copy screen.app.estimate
+  is_undo = key == "u" and screen.app.entry is none and screen.app.pending is none
+  screen.press(key)
+  now = copy screen.app.estimate
+  if now.versions != before.versions { past.clear() }
+  if not is_undo {
+    if not has_same_entries(now, before) { past.push(before) }
+    return
+  }
+
+  expect screen.shows(if past.is_empty() { "nothing to take back" } else { "Took back" })
+  expect has_same_entries(now, past.pop() else before)
+  expect now.versions == before.versions and now.signed_payments == before.signed_payments
+  expect completed_work(now) == completed_work(before)
+  storage.save_changes("acme", edit screen.app)
+  expect storage.load("acme") == now
+}
+
+fn expect_steps_to_be_taken_back(is_signed: Bool, has_terms: Bool, moves: [Move]) {
+  var screen = first_screen(is_signed, has_terms), past = List<Estimate>()
+  for at, move in moves + [:escape] {
+    if move is :rates { rate_update.offer(edit screen.app, book_for(at)) }
+    keys: List<Text> = if move.keys.starts_with("\x1b") {
+      [move.keys]
+    } else {
+      move.keys.char_list().map(key => "{key}")
+    }
+
+    for key in keys { press_and_compare(edit screen, edit past, key) }
+  }
+
+  for _ in 0..=past.size { press_and_compare(edit screen, edit past, "u") }
+}
+
+test "after any keys, u takes back each step in turn, and loses nothing else" (
+  is_signed: Bool,
+  has_terms: Bool,
+  moves: Moves,
+) {
+  expect_steps_to_be_taken_back(is_signed, has_terms, moves)
+}
+
+test "u takes back the steps of a long job, with the rules holding" {
+  terms: List<Move> = [:percent, :stage, :end, :percent, :remove, :budget, :client]
+  form: List<Move> = [:tick, :end, :optional, :pick, :language, :rates, :optional, :write]
+  job = terms + form + [:complete, :bill, :discard] + List.filled(8, Move.undo) + form
+  (is_signed, has_terms) = (each(false, true), each(false, true))
+  if each(false, true) {
+    expect_steps_to_be_taken_back(is_signed, has_terms, job)
+  } else {
+    expect_rules_to_hold(is_signed, has_terms, job)
+  }
 }
 
 test "the figure on the screen is what Space does to the total" (
