@@ -71,7 +71,8 @@ fn multilingual_book() -> Text {
 
   """
     \{"agency": "Large", "currency": "$", "hourly_rates": \{"A": 100}, "platforms": [{platforms}],
-      "languages": [{languages}], "features": [{features}], "work": [{work}]}
+      "languages": [{languages}], "other_language_needs": [], "features": [{features}],
+      "work": [{work}]}
     """
 }
 
@@ -99,6 +100,22 @@ fn bill_the_largest_total(program: Setting) {
   if not io.read_text("dearest/proposal.txt").contains("due in 30 days") {
     panic("the proposal doesn't have the book's terms")
   }
+}
+
+// With the largest book, 100 steps are taken back, and the first of them changed the book.
+fn take_back_a_hundred_steps(program: Setting) {
+  // Keys that come together are drawn together, so these go to Progress, which is quick to draw.
+  budgets = "b1\rb2\r".repeat(16)
+  run_session("{program} undone --rates languages.json", [
+    (" \x1b[F lUrdu\r4", "Once the client has signed"),
+    (budgets + "b3\r", "Budget $3.00"),
+    (budgets + "b4\r", "Budget $4.00"),
+    (budgets + "b5\r", "Budget $5.00"),
+    ("u".repeat(100), "Took back adding Urdu."),
+  ])
+
+  if io.read_text("undone/estimate.json").contains("Urdu") { panic("the language is still saved") }
+  run_session("{program} undone", [("\x1b[Fu", "nothing to take back"), ("", "[x] Feature 119")])
 }
 
 fn main() {
@@ -155,4 +172,6 @@ fn main() {
 
   elapsed = Clock.monotonic() - start
   if elapsed > 45s { panic("the session took {elapsed}") }
+
+  take_back_a_hundred_steps(program)
 }
