@@ -54,14 +54,15 @@ pub type Estimate {
   // **Only signed work is completed,** and no more of it than some version was signed for.
   claim every piece in @pieces { was_signed_for(piece, piece.completed, @versions) }
 
-  // **Completed work stays completed,** at the same price. Only a draft can be repriced.
-  claim every method {
+  // **Completed work stays completed,** at the same price. Only a draft can be repriced. Going
+  // back can remove work that isn't completed, so it has claims of its own.
+  claim every method except [go_back] {
     (old @versions).is_empty() or pricing.keeps_work(old @pieces, @pieces)
   }
-  claim every method { (old @versions).is_empty() or @book.includes(old @book) }
+  claim every method except [go_back] { (old @versions).is_empty() or @book.includes(old @book) }
 
   // Nothing else moves a piece or, even in a draft, reprices one.
-  claim every method except [take_book, add_language] {
+  claim every method except [take_book, add_language, go_back] {
     @pieces.size == (old @pieces).size and every at in 0..@pieces.size {
       @pieces[at].completed >= (old @pieces)[at].completed
         and @pieces[at].unit_price == (old @pieces)[at].unit_price

@@ -36,6 +36,19 @@ pub fn Estimate.go_back(edit self, earlier: Snapshot) {
   require @can_go_back_to(earlier)
   require @versions.is_empty() or (earlier.terms == @terms and earlier.book.terms == @book.terms)
 
+  claim @client == earlier.client and @budget == earlier.budget and @book == earlier.book
+  claim identical(@answers, earlier.answers) and @shortlist == earlier.shortlist
+  claim @terms == earlier.terms
+
+  // **Nothing that's final is taken back.**
+  claim identical(@versions, old @versions) and @signed_payments == old @signed_payments
+  claim every piece in old @pieces { piece.completed == 0 or is_among(piece, @pieces) }
+
+  // Once it's signed, work can only go, and what stays is as it was.
+  claim if not @versions.is_empty() {
+    @book.terms == (old @book).terms and every piece in @pieces { is_among(piece, old @pieces) }
+  }
+
   // Listing a large book's pieces is slow, and most steps leave the book alone.
   if earlier.book != @book { self = @with_book_of(earlier) }
   @client = earlier.client
@@ -43,6 +56,14 @@ pub fn Estimate.go_back(edit self, earlier: Snapshot) {
   @answers = earlier.answers
   @shortlist = earlier.shortlist
   @terms = earlier.terms
+}
+
+spec fn is_among(piece: Piece, pieces: [Piece]) -> Bool {
+  any other in pieces {
+    other.id == piece.id
+      and other.unit_price == piece.unit_price
+      and other.completed == piece.completed
+  }
 }
 
 // Returns this estimate with the snapshot's book, and its choices from that book.
@@ -64,6 +85,14 @@ fn Estimate.with_book_of(self, earlier: Snapshot) -> Estimate {
 
 // Whether each of these pieces is among the others, at the same price.
 fn has_prices_of(pieces: [Piece], others: [Piece]) -> Bool {
+  claim if result {
+    every piece in pieces {
+      any other in others {
+        other.id == piece.id and other.unit_price == piece.unit_price
+      }
+    }
+  }
+
   prices = Map.of(others, other => (other.id, other.unit_price))
   pieces.all(piece => prices.get(piece.id) == piece.unit_price)
 }

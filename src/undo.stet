@@ -11,6 +11,14 @@ pub type Step { title: Text, earlier: Snapshot, newer_book: RateBook? }
 // Runs the action as one step, unless it changes nothing. An action that fails has to leave the
 // estimate as it was.
 pub fn step<E>(edit app: App, title: Str, action: fn(edit Estimate) fails E) {
+  claim if succeeds and app.estimate.snapshot() != (old app.estimate).snapshot() {
+    app.steps.last() is some(latest)
+      and identical(latest.earlier, (old app.estimate).snapshot())
+      and app.steps.size >= min((old app.steps).size + 1, 100)
+  } else {
+    identical(app.steps, old app.steps)
+  }
+
   earlier = app.estimate.snapshot()
   action(edit app.estimate)
   if app.estimate.snapshot() == earlier { return }
@@ -20,6 +28,16 @@ pub fn step<E>(edit app: App, title: Str, action: fn(edit Estimate) fails E) {
 
 // A step from before the latest signing can never be taken back, so dropping it loses nothing.
 pub fn take_back(edit app: App) {
+  // It takes back just the latest step, or else leaves the estimate alone.
+  claim if (old app.steps).last() is some(latest)
+      and latest.earlier.signings == (old app.estimate).versions.size {
+    app.estimate.snapshot() == latest.earlier
+      and identical(app.newer_book, latest.newer_book)
+      and identical(app.steps[..], (old app.steps)[..(old app.steps).size - 1])
+  } else {
+    identical(app.estimate, old app.estimate)
+  }
+
   if app.steps.pop() is some(latest) and app.estimate.can_go_back_to(latest.earlier) {
     app.estimate.go_back(latest.earlier)
     app.newer_book = latest.newer_book
