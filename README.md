@@ -64,7 +64,7 @@ These hold for any rate book that's accepted, and any answers:
 - **Nobody signs for no app.** If the book lists platforms, no proposal or change order is signed without one. That `w` asks for one too is only tested.
 - **No document is lost.** A document's file is read before it's written, and if it has other text, it's only replaced after a copy has been made. That copy replaces no other file.
 - **Signing counts only once it's saved,** first the document and then the estimate. A document is only written after the estimate has been saved, and under a name that none of its signed versions has.
-- **`u` puts back just what you had.** An action that's recorded as a step keeps the client, budget, rate book, answers, optional features and terms from before it, unless it changed none of them. `u` restores the latest step's, and the offer of a rate book with them. If there's no step since the latest signing, it leaves the estimate alone. It never alters a signed version, a signed payment or completed work, and in a signed estimate it adds no work, reprices none and leaves the terms alone. Part of that is checked on every call, as the last section says. That every action is recorded is only tested.
+- **`u` puts back just what you had.** An action that's recorded as a step keeps the client, budget, rate book, answers, optional features and terms from before it, unless it changed none of them. `u` restores the latest step's, and the offer of a rate book with them. If there's no step since the latest signing, it leaves the estimate alone. It never alters a signed version, a signed payment or completed work, and in a signed estimate it reprices no work and leaves the terms alone. Part of that is checked on every call, as the last section says. That every action is recorded is only tested.
 - **Reopening loses nothing.** If the record that's saved is accepted again, it gives back the same answers, terms, signed versions, payments and completed work.
 
 The proofs stop at the keys, the printed text, the JSON and the paths that files are saved to. They don't say that a good rate book or file is accepted, that an estimate takes all it should from a new book, or that a total can't overflow.
@@ -88,4 +88,4 @@ The proofs stop at the keys, the printed text, the JSON and the paths that files
 - That a change is saved in time, and what's on the disk after a crash, a power cut or a failed write during a save or a signing. A second copy of the program is tested too.
 
 ## What's checked as it runs
-Rate books, saved estimates and typed numbers are checked as they're read. An estimate is refused if its rates and percentages don't give the latest signed total, if its payments don't add up to that or don't fit its stages, or if more work is completed than was signed for. Earlier versions' totals aren't checked again, and a hand edit that keeps to those rules is taken as it is, even one that unmarks a billed payment. That only signed work is marked completed, and only a signed payment billed, is checked on every call. So is that the step which `u` takes back in a signed estimate has the same terms, and a rate book with the completed work and the same prices.
+Rate books, saved estimates and typed numbers are checked as they're read. An estimate is refused if its rates and percentages don't give the latest signed total, if its payments don't add up to that or don't fit its stages, or if more work is completed than was signed for. Earlier versions' totals aren't checked again, and a hand edit that keeps to those rules is taken as it is, even one that unmarks a billed payment. That only signed work is marked completed, and only a signed payment billed, is checked on every call. When `u` takes back a step in a signed estimate, it checks that the terms are the same, and that the earlier rate book has the completed work and the same prices.
