@@ -49,25 +49,32 @@ Copy sample-rates.json and edit it. Here is a small one:
 - `terms` has the paragraphs that the proposal prints above the signature. Put conditions there, since a document that's edited by hand can't be signed. A signed estimate keeps the terms that it had.
 
 ## What's proved
-These hold for any rate book that's accepted, and any answers:
-- **Shared work is charged once.** The book gives each piece of work exactly once, at its hours times its rate. A piece that isn't per screen is never charged for more than one unit. A signed estimate never gains work with the name of work whose id the new book has dropped.
-- **Work goes when nothing needs it, and only then.** A piece is charged exactly when it's completed, or when its platform and language are ticked and a remaining choice, or the work that every app needs, leads to it. src/rate_book_rules.stet says what "leads to" means.
+These hold for any rate book that's accepted, and any answers. "The book" is the estimate's own copy.
+- **Shared work is charged once.** Each piece of work is priced once, at its hours times its rate, or once for each screen if it's per screen. Work is told apart by its id, so one job under two ids can be charged twice. If a new book drops an id, a signed estimate never gains that work again under the same name.
+- **Work goes when nothing needs it, and only then.** A piece is charged if it's completed. Otherwise it's charged just when its platform and language are ticked, and every app or a remaining choice needs it, directly or as groundwork. Work per screen goes by the count of the kind that its `per_screen` names, whichever choice needs it. src/rate_book_rules.stet has the exact rule.
 - **The total is the work, less the discount, plus tax,** with each of those two rounded half up, once. It's never negative, and with neither it's just the work.
 - **Prices are true.** Ticking or unticking a choice, or counting one screen more or fewer, moves the total by exactly the cost or saving that was worked out for it, and changes no other answer. Asking for less never costs more.
-- **Completed work is never credited back.** No answers bring the total below what it comes to by itself, with the discount and tax. Answering, signing, discarding changes, adding a language and taking a new rate book never undo or reprice it, and never alter a signed version. A new rate book also keeps each answer whose choice is still there, and ticks nothing but its own spelling of a language that was ticked.
+- **Completed work is never credited back.** The total never falls below the price of the completed work, with its discount and tax. Answering, signing, discarding changes, adding a language and taking a new rate book never undo or reprice it, and never alter a signed version. A new rate book also keeps each answer whose choice is still there, and ticks nothing but its own spelling of a language that was ticked.
 - **Every combination is listed,** and is called within the budget exactly when its total is. Using one ticks just its optional features, gives that total, and leaves the other answers alone.
-- **The documents add up.** The latest signed answers always come to the signed total. The work, discount and tax that are picked out for a proposal add up to its price, and the charges, credits, discount and tax for a change order add up to the new total less the signed one.
+- **The documents add up.** The latest signed answers always come to the signed total. A proposal's work, discount and tax add up to its price. A change order's charges, credits, discount and tax add up to the new total less the signed one.
 - **The payments add up.** If the stages' shares come to 100, the next document's payments add up to the total, and none of its unbilled stages is negative. If there are stages and they don't, nothing is signed. Signing keeps just those payments, and they always add up to the signed total. How much each stage gets is only tested.
 - **A billed payment never changes or disappears,** in the signed payments or in the next document's. Billing one moves no amount and marks no other.
 - **Signing fixes the terms.** After it, nothing changes the percentages or the stages, and a new rate book doesn't change the conditions. A draft takes a new book's conditions, and keeps its percentages and stages.
-- **What's signed is what was sent.** If signing finds the document's file, it succeeds only when that's the document for the answers being signed, with some date in its letterhead. It writes the document only if it found none.
+- **What's signed is what was sent.** If signing finds the document's file, it succeeds only when that's the document for the answers being signed, with some date in its letterhead. It writes the document only if it found none, and what it writes then is only tested.
 - **Nobody signs for no app.** If the book lists platforms, no proposal or change order is signed without one. That `w` asks for one too is only tested.
-- **No document is lost.** A document's file is read before it's written, and if it has other text, it's only replaced after a copy has been made. That copy replaces no other file.
+- **No document is lost.** A document's file is read before it's written, and if it has other text, it's only replaced after a copy has been made. That copy replaces no other file. That it has the old text is only tested.
 - **Signing counts only once it's saved,** first the document and then the estimate. A document is only written after the estimate has been saved, and under a name that none of its signed versions has.
-- **`u` puts back just what you had.** An action that's recorded as a step keeps the client, budget, rate book, answers, optional features and terms from before it, unless it changed none of them. `u` restores the latest step's, and the offer of a rate book with them. If there's no step since the latest signing, it leaves the estimate alone. It never alters a signed version, a signed payment or completed work, and in a signed estimate it reprices no work and leaves the terms alone. Part of that is checked on every call, as the last section says. That every action is recorded is only tested.
-- **Reopening loses nothing.** If the record that's saved is accepted again, it gives back the same answers, terms, signed versions, payments and completed work.
+- **`u` puts back the latest step.** Each step keeps a record of the estimate from before it, and `u` restores the latest record. If there's no step since the latest signing, it changes nothing. It's only tested that every action makes a step, that the record has all that you'd entered, and that a rate book that's taken back is offered again.
+- **`u` leaves what's final alone.** It never alters a signed version, a signed payment or completed work. In a signed estimate it reprices no work and leaves the terms alone. Part of that is checked on every call, as the last section says.
+- **Reopening loses nothing.** If a saved estimate opens, it has the same answers, terms, signed versions, payments and completed work. Writing it as JSON and reading that back are only tested.
 
-The proofs stop at the keys, the printed text, the JSON and the paths that files are saved to. They don't say that a good rate book or file is accepted, that an estimate takes all it should from a new book, or that a total can't overflow.
+The proofs don't cover:
+- The keys, the printed text, the JSON or the paths that files are saved to.
+- That a good rate book or file is accepted, or that a total can't overflow.
+- That an estimate takes all it should from a new book. A choice that a signed estimate gains can cost less than the new book says, or nothing, so check its price.
+- Anything else changing or replacing the folder while it's open. The next save can then overwrite a newer estimate, even a signed one.
+
+REVIEWS.md has examples of the last two.
 
 ## What's only tested
 - That each key does what it should, that the screens show the right figures, and the order of the combinations. The rules are also tested under random keys, with new rate books along the way.
