@@ -41,3 +41,32 @@ README.md or NOTES.md allows each of these, but each could hurt.
 - **Should a wrong `y` be final?** Nothing takes back a signing, a completion or a billing. `u` straight after billing takes back the step before it, which for me removed the budget. The notice does say so. This is NOTES.md's open question.
 - **Should hand edits to estimate.json be noticed?** Unmarking a billed payment is accepted, and so is changing an earlier version's total to $1.00, which Paperwork then shows. An edit that's made while the program is open is saved over, with no copy.
 - **Is a second line of keys acceptable?** On a screen count while a book is on offer, "r rates" breaks across two lines. It can still be read, but the ticket asks that the keys fit.
+
+## 2027-01-08, second review, of commit b214670
+
+The code hasn't changed since the review above, so I looked where it didn't, and its findings aren't repeated. I drove the built program, at 80 by 24 and with the sample rates unless it says otherwise. I tried:
+- Pasting, arrows and a click during a question, shrinking the terminal to one cell, Ctrl-Z just after a key, and saving while a key repeats or a box is open.
+- Time zones, odd numbers in boxes and books, an empty book, long names, and scrolling to the end of a long proposal.
+- One client's folder inside another's, a folder that's moved away and back, a limit on file size, and a folder or a pipe in a document's place.
+- Billing after a change order was sent, and books that rename a platform or a feature, or list a language that was typed.
+- Books with four phases of work for each kind of screen. With 60 features, 12 kinds open in a second. 20 kinds take 6 seconds, and over a second for a tick.
+- 360 sittings of random keys in 60 folders, with the book revised at random between them, and 155 signings. None panicked or altered a signed version. After each, the total on reopening and the signed total matched a separate model of the estimate's own book.
+
+I found one small bug, and no new wrong total or lost data.
+
+### Bug
+
+**With a budget and a longer currency sign, the header cuts off the amount of a change.**
+- Input: the sample book with the currency `"CHF "`. Name the client, tick iOS and Chat, set a budget of 60,000 and sign. Tick Android.
+- Right answer: the header shows "change +CHF 11,830.00". It's the form's only figure for the whole change, and these are ordinary amounts.
+- What it did: `Signed CHF 35,570.00, change +CHF 1…  Budget CHF 60,000.00, CHF 12,600.00 left`. The total wasn't cut, and Paperwork has the figure.
+
+### For the owner to decide
+README.md or NOTES.md allows each of these, or says nothing, but each could hurt.
+- **Should a typed language be allowed a comma?** Tick iOS, press `l` and type `Dutch, Italian`. That's one language, for $12,930.00, where the two typed separately come to $13,610.00. The proposal's scope reads "Extra languages  Dutch, Italian", just as it would for two, and it's signed with no warning.
+- **Should a signed estimate keep the typed price of a language that it never signed for?** Tick iOS, type Hebrew, untick it and sign. Reopen with a book that lists Hebrew with the same needs as Arabic. The book isn't offered, and Hebrew adds $2,430.00, without right-to-left layout. If Hebrew had never been typed, the book would be offered and it would add $5,430.00.
+- **Should a renamed platform be a new one in a signed estimate?** Sign iOS and Chat, and complete all the work. Take a book that only renames iOS to iPhone, and the form has both. Moving the tick to iPhone gives a change order for +$11,830.00, all of it work that's completed. The document lists it under both names, but `r` doesn't say which choices it adds.
+- **Should billing warn that a change order is out?** Sign iOS and Chat with stages of 30, 30 and 40. Tick Analytics and write the change order, whose payments are $10,971.00, $10,971.00 and $14,628.00. Bill the first stage. The order that was sent can now never be recorded as signed, since billing is final. The client has to sign another, with $10,671.00, $11,099.57 and $14,799.43.
+- **Should Options say when no platform is ticked?** With none, make Chat and Search optional and set a budget of 25,000. Chat alone is within the budget, at $23,740.00, which leaves out building it. With iOS it's $35,570.00. The form warns of this, and Options doesn't.
+- **Should `w` and `s` mention a book that's still on offer?** Tick iOS with the sample rates, and reopen with the agency's own book, at twice the rates. The notice goes at the first key, leaving only "r rates" among the keys. The proposal is then written and signed at $10,500.00, from Sample Agency, and every later change is at those rates. `r` still says that it adds new choices, though there are none.
+- **Should `r` name the optional marks that a draft loses?** Make Chat optional without ticking it, and take a book that renames it Messaging. The question gives only the two totals, and the mark is gone. A ticked feature would have been named.
