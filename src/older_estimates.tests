@@ -2,7 +2,6 @@
 import io
 import system { FakeDisk }
 import ./screen { Screen }
-import ./storage
 
 with Fs, Disk, FileInfo, FileControl = FakeDisk.new()
 
@@ -53,7 +52,7 @@ fn open_folder(signed: Str) -> Screen {
         "signed": [{signed}], "completed": [], "book": {sample_json}}
       """,
   )
-  Screen.new(storage.load("acme") else panic("it was saved"), (80, 24))
+  Screen.reopened()
 }
 
 test "a proposal that was sent is signed as it was sent" {

@@ -76,7 +76,7 @@ fn sample_screen(choices: [Str]) -> Screen {
 // Quits, and opens the estimate again at this screen.
 fn reopen(edit screen: Screen) {
   storage.save_changes("acme", edit screen.app)
-  screen = Screen.new(storage.load("acme") else panic("it was saved"), (80, 24))
+  screen = Screen.reopened()
   screen.press("3")
 }
 

@@ -5,6 +5,7 @@ import extra/tui { Frame }
 import ./app { App }
 import ./estimate { Estimate }
 import ./fixtures
+import ./storage
 import ./view
 
 pub const up = "\x1b[A"
@@ -17,6 +18,12 @@ pub fn Screen.new(take estimate: Estimate, size: (Int, Int) = (100, 30)) -> Scre
   Screen { app: App { estimate }, session: ui.Session.new(size) }
 }
 
+// Opens the estimate that's in the folder.
+pub fn Screen.reopened() -> Screen {
+  saved = storage.load("acme") else panic("it was saved")
+  Screen { app: App { estimate: saved, saved }, session: ui.Session.new((80, 24)) }
+}
+
 pub fn Screen.render(edit self) -> Frame {
   @session.render((edit provider) => with ui.View = edit provider {
     view.show(edit @app, "acme", @today)
@@ -25,6 +32,12 @@ pub fn Screen.render(edit self) -> Frame {
 
 pub fn Screen.press(edit self, keys: Str) {
   @session.send_keys(keys)
+  _ = @render()
+}
+
+pub fn Screen.wait_for_save(edit self) {
+  _ = @render()
+  @session.advance(200ms)
   _ = @render()
 }
 

@@ -139,9 +139,9 @@ test "billing moves no other amount, and after reopening the terms still can't b
   screen.press("aLaunch\r30\r3sy")
   bill(edit screen, "Deposit")
   storage.save_changes("acme", edit screen.app)
-  saved = storage.load("acme") else panic("it was saved")
+  screen = Screen.reopened()
+  saved = copy screen.app.estimate
 
-  screen = Screen.new(saved, (80, 24))
   screen.press("5")
   expect screen.shows("Deposit billed 40% $4,429.04")
   expect screen.shows("Beta 30% $3,321.78") and screen.shows("Launch 30% $3,321.80")

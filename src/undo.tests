@@ -19,7 +19,7 @@ fn meeting(choices: [Str]) -> Screen {
 
 fn reopen(edit screen: Screen) {
   storage.save_changes("acme", edit screen.app)
-  screen = Screen.new(storage.load("acme") else panic("it was saved"), (80, 24))
+  screen = Screen.reopened()
 }
 
 fn doubled_rates() -> RateBook {
