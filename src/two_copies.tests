@@ -1,8 +1,13 @@
 // Replaces a client's folder while it's open, so that its lock no longer keeps a second copy out.
 import io
+import sim
 import system { FakeDisk }
+import tasks
+import ./app { App }
 import ./fixtures { sample_estimate }
+import ./money { Price }
 import ./screen { Screen }
+import ./storage
 
 with Fs, Disk, FileInfo, FileControl = FakeDisk.new()
 
@@ -48,4 +53,113 @@ test "a folder that's replaced by an exact copy is saved to as before" {
   first.toggle(["French"])
   first.wait_for_save()
   expect not first.shows("Not saved") and Screen.reopened().app.estimate.total() == 12_930
+}
+
+table Action | keys: Str {
+  tick       | "1\x1b[F "
+  budget     | "b9000\r"
+  undo       | "u"
+  write      | "3w"
+  sign       | "3sy"
+  complete   | "4 y"
+}
+
+type Who = Int where 0 <= it <= 1
+
+// With `fault`, the disk fails once, after that many changes.
+type Step =
+  | act(Who, Action)
+  | act_with_fault(Who, Action, fault: Fault)
+  | reopen(Who)
+  | replace_folder
+  | edit_by_hand
+  | restore_first_estimate
+
+type Fault = Int where 0 <= it <= 15
+type Steps = List<Step> where it.size <= 10
+
+// A copy of the program, with what estimate.json held when it last read or changed it.
+type Running { screen: Screen, seen: List<u8> }
+
+fn estimate_file() -> List<u8> { io.read("acme/estimate.json") }
+
+fn start() -> Running { Running { screen: Screen.reopened(), seen: estimate_file() } }
+
+fn act(edit running: Running, action: Action, faults: [Int]) {
+  (before, is_behind) = (files(), estimate_file() != running.seen)
+  Fs.failing_changes = copy faults
+  running.screen.press(action.keys)
+  running.screen.wait_for_save()
+  Fs.failing_changes = []
+  if is_behind { expect files() == before } else { running.seen = estimate_file() }
+}
+
+test "a copy changes no file after another has saved, and otherwise saves even after a fault" (
+  steps: Steps,
+) {
+  io.make_folders("acme")
+  first_estimate =
+    fixtures.estimate_of(["Web"]).to_json().replace(`"client": ""`, `"client":"Acme"`)
+  io.save("acme/estimate.json", first_estimate)
+  var copies = [start(), start()]
+  for step in steps {
+    match step {
+      :act(who, action) => act(edit copies[who], action, [])
+      :act_with_fault(who, action, fault) => act(edit copies[who], action, [fault])
+      :reopen(who) => copies[who] = start()
+      :replace_folder => replace_folder()
+      :edit_by_hand => io.save("acme/estimate.json", estimate_file().replace("Acme", "Acme Ltd"))
+      :restore_first_estimate => io.save("acme/estimate.json", first_estimate)
+    }
+  }
+
+  for edit running in copies {
+    is_behind = estimate_file() != running.seen
+    running.screen.app.estimate.client += " plc"
+    act(edit running, :budget, [])
+    expect running.screen.shows("Not saved") == is_behind
+    expect is_behind or Screen.reopened().app.estimate == running.screen.app.estimate
+  }
+}
+
+// Returns whether the copy has saved this budget.
+fn saves_budget(opened: App, budget: Price) -> Bool {
+  var app = copy opened
+  app.estimate.budget = budget
+  storage.save_changes("acme", edit app) catch _ { return false }
+  true
+}
+
+test "if two copies save at the same moment, one that says it has saved isn't erased" {
+  opened = first_copy().app
+  (is_first_saved, is_second_saved) = simulate(() => {
+    tasks.all(() => saves_budget(opened, 100), () => saves_budget(opened, 200))
+  })
+
+  budget = Screen.reopened().app.estimate.budget
+  expect (not is_first_saved or budget == 100) and (not is_second_saved or budget == 200)
+}
+
+fn try_to_write(opened: App) {
+  var app = copy opened
+  _ = storage.write_document("acme", edit app, fixtures.today()) catch _ { return }
+}
+
+// Adds Analytics, and returns the proposal if that's then written and signed.
+fn try_to_sign(opened: App) -> Text? {
+  var app = copy opened
+  app.estimate.toggle("Analytics")
+  _ = storage.write_document("acme", edit app, fixtures.today()) catch _ { return none }
+  _ = storage.sign("acme", edit app, fixtures.today()) catch _ { return none }
+  io.read_text("acme/proposal.txt") catch _ { none }
+}
+
+test "a copy that's held up as it writes a document doesn't replace one that's signed meanwhile" {
+  opened = first_copy().app
+  if each(false, true) { io.save("acme/proposal.txt", "an earlier proposal") }
+  (_, signed) = simulate(() => tasks.all(() => try_to_write(opened), () => try_to_sign(opened)))
+  if signed is some(text) {
+    expect io.read_text("acme/proposal.txt") == text and text.contains("Price: $11,500.00")
+    expect Screen.reopened().app.estimate.signed()?.total == 11_500
+  }
 }
