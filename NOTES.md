@@ -17,6 +17,7 @@
 11. A billed payment never changes or disappears.
 12. Taking back one step loses nothing else that I entered.
 13. After `u`, reopening the folder shows the same estimate as the screen did.
+14. One copy of the program never erases what another has saved.
 
 ## Other rules
 - The app's first language is in the base price. The languages on the form are extra ones.
@@ -51,5 +52,6 @@
 - A typed language that's taken back leaves the form, unless it was listed before. A rate book that's taken back is offered again. Both hold for a signed estimate too.
 - `u` touches no document and stays on the same screen. It's a letter in a box, and does nothing during a question.
 - A change is saved within a fifth of a second, and at exit. If saving fails, the screen says so and it's tried again. If it fails at exit, the estimate is printed and the exit code is 1.
-- Only one copy of the program can have a folder open. An estimate that can't be read is refused and left as it is.
-- Hand edits to estimate.json are checked only as far as README.md says. One that's made while the program is open is saved over.
+- Only one copy of the program can have a folder open, unless the folder is replaced meanwhile. An estimate that can't be read is refused and left as it is.
+- If estimate.json isn't, byte for byte, what this copy last read or saved, it isn't saved over and no document is written. That counts as a failed save, so saving goes on if the file is put back. If there's no estimate.json, it's saved afresh.
+- Hand edits to estimate.json between sittings are checked only as far as README.md says.

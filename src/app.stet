@@ -6,8 +6,7 @@ import ./undo
 
 pub data App {
   estimate: Estimate,
-  // What the file is known to hold.
-  saved: Estimate? = none,
+  saved: SavedFile = SavedFile {},
   save_error: Text? = none,
   // A message that's shown until the next key.
   notice: Text = "",
@@ -24,6 +23,16 @@ pub data App {
   terms_row: Size = 0,
   entry: Entry? = none,
   pending: Step? = none,
+}
+
+// What this copy of the program knows of estimate.json.
+pub data SavedFile {
+  // What it's known to hold. After a save that failed, that's none.
+  estimate: Estimate? = none,
+  // Its bytes, as this copy last read or saved them.
+  contents: List<u8>? = none,
+  // The bytes of a save that may or may not have replaced those.
+  attempt: List<u8>? = none,
 }
 
 // A step that waits for the producer to confirm it.
@@ -57,4 +66,4 @@ pub type Field =
   | new_share(name: Name)
   | share(stage: Size)
 
-pub fn App.is_unsaved(self) -> Bool { not (@saved is some(saved) and saved == @estimate) }
+pub fn App.is_unsaved(self) -> Bool { not (@saved.estimate is some(saved) and saved == @estimate) }

@@ -46,7 +46,7 @@ type Failure { message: LogLine }
 
 fn open(folder: Path, book: rate_book.RateBook?) -> App {
   if storage.load(folder) is some(saved) {
-    var app = App { estimate: saved, saved }
+    var app = copy saved
     if book is some(given) { rate_update.offer(edit app, given) }
     return app
   }

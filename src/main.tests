@@ -52,7 +52,7 @@ test "the last key is saved, however the program ends" {
   Stdin.after(1s, each(" q", " \x03", " "))
   Signals.after(1010ms, :term)
   _ = main()
-  expect storage.load("acme") == estimate_of(["iOS"])
+  expect storage.load("acme")?.estimate == estimate_of(["iOS"])
 }
 
 test "an estimate that can't be saved is printed at the end" {
@@ -87,7 +87,7 @@ test "an estimate is saved within a fifth of a second, even while keys keep comi
     () => main(),
     () => {
       _ = tasks.sleep(1210ms)
-      storage.load("acme")
+      storage.load("acme")?.estimate
     },
   )
 
@@ -105,7 +105,7 @@ test "a save that fails is tried again" {
       _ = tasks.sleep(2s)
       Fs.free_bytes = 1_000_000
       _ = tasks.sleep(210ms)
-      storage.load("acme")
+      storage.load("acme")?.estimate
     },
   )
 
@@ -118,5 +118,5 @@ test "an estimate that's opened with other rates keeps its own until r takes the
   Fs.files["rates.json"] = book_json.replace(`"Developer": 10`, `"Developer": 20`).into_bytes()
   (keys, total) = each(("q", 1000), ("rnq", 1000), ("ryq", 2000))
   Stdin.after(1s, keys)
-  expect main() == 0 and storage.load("acme")?.total() == money.Money(total)
+  expect main() == 0 and storage.load("acme")?.estimate.total() == money.Money(total)
 }

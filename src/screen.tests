@@ -20,8 +20,7 @@ pub fn Screen.new(take estimate: Estimate, size: (Int, Int) = (100, 30)) -> Scre
 
 // Opens the estimate that's in the folder.
 pub fn Screen.reopened() -> Screen {
-  saved = storage.load("acme") else panic("it was saved")
-  Screen { app: App { estimate: saved, saved }, session: ui.Session.new((80, 24)) }
+  Screen { app: storage.load("acme") else panic("it was saved"), session: ui.Session.new((80, 24)) }
 }
 
 pub fn Screen.render(edit self) -> Frame {

@@ -2,7 +2,7 @@
 import file_details
 import io
 import time { Date }
-import ./app { App }
+import ./app { App, SavedFile }
 import ./documents { Document }
 import ./estimate { Estimate }
 
@@ -19,24 +19,71 @@ pub NotReplaced is Shown {
   fn text(self) -> Text { @reason }
 }
 
+// estimate.json isn't what this copy last read or saved.
+pub data ChangedElsewhere {}
+
+pub ChangedElsewhere is Shown {
+  fn text(self) -> LogLine {
+    "estimate.json was changed by another copy of the program, or by hand"
+  }
+}
+
+// The folder's lock doesn't keep a second copy out once the folder has been replaced, so copies
+// take turns at each file. This is how long one waits for its turn.
+const max_wait = 1s
+
+const estimate_name = "estimate.json"
+
 // Returns none if the folder has no estimate yet.
-pub fn load(folder: Path) -> Estimate? {
-  source = io.read("{folder}/estimate.json") catch io.Error { reason: :missing, .. } { return none }
-  Estimate.from_json(source)
+pub fn load(folder: Path) -> App? {
+  contents = try read_file(folder, estimate_name)
+  estimate = Estimate.from_json(contents)
+  App { estimate, saved: SavedFile { estimate, contents } }
 }
 
 pub fn save_changes(folder: Path, edit app: App) {
   if app.is_unsaved() { save(folder, app.estimate, edit app.saved) }
 }
 
-fn save(folder: Path, estimate: Estimate, edit saved: Estimate?) {
-  claim if succeeds { io.save returned _ and identical(saved, some(estimate)) }
-  claim if fails { saved is none }
+fn save(folder: Path, estimate: Estimate, edit saved: SavedFile) {
+  claim if succeeds {
+    io.update returned _ and identical(saved.estimate, some(estimate))
+  }
 
-  // A save that fails may still have replaced the file.
-  saved = none
-  io.save("{folder}/estimate.json", estimate.to_json())
-  saved = estimate
+  claim if fails { saved.estimate is none }
+
+  saved.estimate = none
+  contents = estimate.to_json().into_bytes()
+  io.update("{folder}/{estimate_name}", wait: max_wait, found => {
+    recognize(found, edit saved)
+    saved.attempt = contents
+    copy contents
+  }) catch io.Error(e) {
+    // A save that fails may still have replaced the file. If this can't tell, the next save will.
+    check_estimate(folder, edit saved) catch _ {}
+    fail e
+  }
+
+  saved = SavedFile { estimate, contents }
+}
+
+fn check_estimate(folder: Path, edit saved: SavedFile) {
+  recognize(read_file(folder, estimate_name), edit saved)
+}
+
+// Fails unless what was found in estimate.json is this copy's own, or there's nothing there to
+// lose.
+fn recognize(found: [u8]?, edit saved: SavedFile) {
+  if found is some(contents) {
+    if saved.contents != contents and saved.attempt != contents {
+      saved.estimate = none
+      fail ChangedElsewhere {}
+    }
+
+    saved.contents = copy contents
+  }
+
+  saved.attempt = none
 }
 
 // Writes the document that the client would sign next.
@@ -45,14 +92,14 @@ pub fn write_document(folder: Path, edit app: App, today: Date) -> Outcome {
   claim if succeeds { save_document returned _ }
 
   // **A signed document is never written over.** It's the one after those that the file has signed.
-  claim before save_document(_, document) {
+  claim before save_document(_, document, _) {
     last save(_, written, _) returned _
       and document.file_name == documents.file_name(written.versions.size)
   }
 
   // **No text is lost.** A file that has other text is only replaced once it has been copied.
-  claim before save_document(_, document) {
-    any read_document(_, name) returned found {
+  claim before save_document(_, document, _) {
+    any read_file(_, name) returned found {
       name == document.file_name
         and (found is not some(earlier)
           or earlier == document.text.bytes
@@ -68,7 +115,7 @@ pub fn write_document(folder: Path, edit app: App, today: Date) -> Outcome {
     fail NotReplaced { reason: "the old {document.file_name} can't be kept: {e}" }
   }
 
-  save_document(folder, document) catch e {
+  save_document(folder, document, edit app.saved) catch e {
     copy_name = kept_as else fail e
     fail NotReplaced { reason: "{e}. The old one is kept as {copy_name}." }
   }
@@ -78,7 +125,7 @@ pub fn write_document(folder: Path, edit app: App, today: Date) -> Outcome {
 
 // Returns the name of the copy, or none if the document would replace no other text.
 fn keep_if_different(folder: Path, document: Document) -> Text? {
-  earlier = try read_document(folder, document.file_name)
+  earlier = try read_file(folder, document.file_name)
   if earlier == document.text.bytes { none } else { keep_copy(folder, document.file_name) }
 }
 
@@ -94,14 +141,18 @@ fn keep_copy(folder: Path, file_name: Str) -> Text {
   name
 }
 
-fn save_document(folder: Path, document: Document) {
-  claim if succeeds { io.save returned _ }
+fn save_document(folder: Path, document: Document, edit saved: SavedFile) {
+  claim if succeeds { io.update returned _ }
 
-  io.save("{folder}/{document.file_name}", document.text)
+  io.update("{folder}/{document.file_name}", wait: max_wait, _ => {
+    // Another copy may have signed this document since the estimate was saved.
+    check_estimate(folder, edit saved)
+    copy document.text.bytes
+  })
 }
 
 // Returns none if there's no such file.
-fn read_document(folder: Path, file_name: Str) -> List<u8>? {
+fn read_file(folder: Path, file_name: Str) -> List<u8>? {
   // A file that can't be read is never taken for a missing one.
   claim if succeeds and result is none { io.read failed io.Error { reason: :missing, .. } }
   claim if succeeds and result is some(found) {
@@ -118,7 +169,7 @@ pub fn sign(folder: Path, edit app: App, today: Date) -> Outcome {
   // **What's signed is what the file says,** and it's on the disk first.
   claim before save(_, estimate, _) {
     estimate.versions.size == (old app.estimate).versions.size
-      or any read_document(_, name) returned found {
+      or any read_file(_, name) returned found {
         name == documents.file_name((old app.estimate).versions.size)
           and if found is some(sent) {
             documents.is_written_for(old app.estimate, sent) and io.sync returned _
@@ -128,7 +179,7 @@ pub fn sign(folder: Path, edit app: App, today: Date) -> Outcome {
       }
   }
 
-  claim before write_document(_, _, _) { last read_document returned none }
+  claim before write_document(_, _, _) { last read_file returned none }
   claim if succeeds {
     app.estimate.signed() is some(version)
       and identical(version.answers, (old app.estimate).answers)
@@ -144,8 +195,10 @@ pub fn sign(folder: Path, edit app: App, today: Date) -> Outcome {
 
   claim if fails { identical(app.estimate, old app.estimate) }
 
+  // This comes first, so that another copy's document isn't taken for one to write again.
+  check_estimate(folder, edit app.saved)
   file_name = documents.file_name(app.estimate.versions.size)
-  outcome = if read_document(folder, file_name) is some(sent) {
+  outcome = if read_file(folder, file_name) is some(sent) {
     if not documents.is_next(app.estimate, sent) { fail DocumentDiffers {} }
 
     // It can be read before it's on the disk, if an editor or a write that failed left it.

@@ -19,8 +19,23 @@ test "whatever fails, the file holds the old estimate or the new, and the new if
 
   Disk.restart(Sim.below(9))
 
-  found = load("acme")
+  found = load("acme")?.estimate
   expect found == app.estimate or (is_unsaved and found == estimate_of(["Web"]))
+}
+
+test "a save that succeeds after one that failed outlasts a power cut" {
+  io.make_folders("acme")
+  var app = App { estimate: estimate_of(["Web"]) }
+  save_changes("acme", edit app)
+
+  app.estimate.toggle("Chat")
+  Fs.failing_changes = [each(0..12)]
+  save_changes("acme", edit app) catch _ {}
+  Fs.failing_changes = []
+  save_changes("acme", edit app)
+
+  Disk.restart(each(0..9))
+  expect load("acme")?.estimate == app.estimate
 }
 
 fn sign_or_write_again(edit app: App) -> Outcome {
@@ -46,7 +61,7 @@ test "whatever fails, a signing that was shown is kept, and each version has its
 
   simulate(() => sim.with_crashes(() => {
     saved = load("acme") catch _ { none } else return
-    var app = App { estimate: saved, saved }
+    var app = copy saved
 
     // If a signing fails, the next one writes the same file with another price.
     for feature in ["Chat", "Shop"] { sign_for(feature, edit app) }
@@ -54,7 +69,7 @@ test "whatever fails, a signing that was shown is kept, and each version has its
 
   Disk.restart(Sim.below(9))
 
-  versions = load("acme")?.versions else panic("the estimate is lost")
+  versions = load("acme")?.estimate.versions else panic("the estimate is lost")
   expect Log.lines.all(line => line.to_int() is some(shown) and shown <= versions.size)
   for at, version in versions {
     price = money.format(version.total, "$")
@@ -71,7 +86,7 @@ test "a document that was signed as it was sent outlasts a power cut" {
   expect sign("acme", edit app, today()) == :left_as_sent
 
   Disk.restart(each(0..9))
-  expect load("acme") == app.estimate and io.read_text("acme/proposal.txt") == sent
+  expect load("acme")?.estimate == app.estimate and io.read_text("acme/proposal.txt") == sent
 }
 
 // Whether some file in the folder has just this text.

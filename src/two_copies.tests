@@ -55,6 +55,32 @@ test "a folder that's replaced by an exact copy is saved to as before" {
   expect not first.shows("Not saved") and Screen.reopened().app.estimate.total() == 12_930
 }
 
+test "an estimate.json that has gone is saved again" {
+  var first = first_copy()
+  io.remove("acme/estimate.json")
+  first.press("b20,000\r")
+  first.wait_for_save()
+  expect Screen.reopened().app.estimate == first.app.estimate
+}
+
+test "a copy that was refused saves once its own folder is back" {
+  var first = first_copy()
+  io.rename("acme", "aside")
+  if each(false, true) {
+    io.make_folders("acme")
+    io.save("acme/estimate.json", "something else")
+  }
+
+  first.press("b20,000\r")
+  first.wait_for_save()
+  expect first.shows("Not saved")
+
+  io.remove_tree("acme")
+  io.rename("aside", "acme")
+  first.wait_for_save()
+  expect not first.shows("Not saved") and Screen.reopened().app.estimate == first.app.estimate
+}
+
 table Action | keys: Str {
   tick       | "1\x1b[F "
   budget     | "b9000\r"

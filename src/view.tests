@@ -118,7 +118,7 @@ fn expect_rules_to_hold(is_signed: Bool, has_terms: Bool, moves: [Move]) {
 
     if before.signed() is none { continue }
     expect now.terms == before.terms
-    expect storage.load("acme")?.versions == now.versions
+    expect storage.load("acme")?.estimate.versions == now.versions
 
     // Taking back a language or a rate book removes its work, but never any that's completed.
     staying = before.pieces.filter(piece => {
@@ -194,7 +194,7 @@ fn press_and_compare(edit screen: Screen, edit past: List<Estimate>, key: Str) {
   expect now.versions == before.versions and now.signed_payments == before.signed_payments
   expect completed_work(now) == completed_work(before)
   storage.save_changes("acme", edit screen.app)
-  expect storage.load("acme") == now
+  expect storage.load("acme")?.estimate == now
 }
 
 fn expect_steps_to_be_taken_back(is_signed: Bool, has_terms: Bool, moves: [Move]) {

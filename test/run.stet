@@ -14,7 +14,25 @@ fn wait_for(terminal: net.Conn, edit screen: tui.Pane, text: Str) {
 }
 
 // Each step is some keys to type, and the text that they should bring up.
+fn take_steps(terminal: net.Conn, edit screen: tui.Pane, steps: [(Str, Str)]) {
+  for (keys, text) in steps {
+    terminal.add(keys.bytes)
+    wait_for(terminal, edit screen, text)
+  }
+}
+
 fn run_session(command: Command, steps: [(Str, Str)]) {
+  _ = run_interrupted(command, steps, () => {}, [], 0)
+}
+
+// Calls `meanwhile` between the two lists of steps, and returns what's printed after the last.
+fn run_interrupted<E>(
+  command: Command,
+  steps: [(Str, Str)],
+  meanwhile: fn() fails E,
+  later_steps: [(Str, Str)],
+  exit_code: Int,
+) -> Text {
   options = exec.Start {
     input: :terminal,
     output: :terminal,
@@ -27,16 +45,19 @@ fn run_session(command: Command, steps: [(Str, Str)]) {
   terminal = Exec.stream(child, :input) else panic("it has no terminal")
   var screen = tui.Pane.new(80, 24, 0)
   wait_for(terminal, edit screen, "Total")
-  for (keys, text) in steps {
-    terminal.add(keys.bytes)
-    wait_for(terminal, edit screen, text)
-  }
-
+  take_steps(terminal, edit screen, steps)
+  meanwhile()
+  take_steps(terminal, edit screen, later_steps)
   terminal.add("q".bytes)
 
   // Read to the end, since it can't end while the terminal's buffer is full.
-  while tasks.limit_waits(10s, () => terminal.next()) is not none {}
-  if not exec.wait_for_end(child) is :exited(0) { panic("it didn't end cleanly") }
+  var printed = List<u8>()
+  while tasks.limit_waits(10s, () => terminal.next()) is some(output) { printed.extend(output) }
+  if not (exec.wait_for_end(child) is :exited(code) and code == exit_code) {
+    panic("it didn't exit with {exit_code}")
+  }
+
+  printed.utf8_lossy()
 }
 
 // Repeats the JSON, with # as its number and ^ as an earlier one.
@@ -118,6 +139,50 @@ fn take_back_a_hundred_steps(program: Setting) {
   run_session("{program} undone", [("\x1b[Fu", "nothing to take back"), ("", "[x] Feature 119")])
 }
 
+// Once iOS has been saved, this moves the folder aside and puts a copy in its place.
+fn replace_folder(folder: Path) {
+  file: Path = "{folder}/estimate.json"
+  for _ in 0..500 {
+    if io.exists(file) and io.read_text(file).contains(`"iOS": 1`) { break }
+    _ = tasks.sleep(20ms)
+  }
+
+  // A save is over once an update has had its turn.
+  io.update(file, found => copy (found else panic("it wasn't saved")))
+  io.rename(folder, "{folder}.old")
+  io.make_folders(folder)
+  io.copy_file("{folder}.old/estimate.json", file)
+}
+
+fn replace_open_folders(program: Setting) {
+  var proposal = ""
+  printed = run_interrupted(
+    "{program} shared",
+    [("cAcme\r ", "[x] iOS")],
+    () => {
+      replace_folder("shared")
+      run_session("{program} shared", [("\x1b[F 3sy", "Signed $11,500.00")])
+      proposal = io.read_text("shared/proposal.txt")
+    },
+    [("b20,000\r", "Not saved: estimate.json was changed"), ("3w", "Not written")],
+    exit_code: 1,
+  )
+
+  if not printed.contains(`"budget": 20000.00`) { panic("the estimate isn't printed") }
+  run_session("{program} shared", [("", "Signed $11,500.00")])
+  if io.read_text("shared/proposal.txt") != proposal { panic("the signed proposal has changed") }
+
+  _ = run_interrupted(
+    "{program} copied",
+    [("cAcme\r ", "[x] iOS")],
+    () => replace_folder("copied"),
+    [("\x1b[B".repeat(4) + " ", "[x] French")],
+    exit_code: 0,
+  )
+
+  run_session("{program} copied", [("", "Total $12,930.00")])
+}
+
 fn main() {
   program = Env.get("PROGRAM") else panic("PROGRAM isn't set")
 
@@ -146,6 +211,7 @@ fn main() {
   if io.read_text("acme/change-1.old-1.txt") != with_terms { panic("the terms are lost") }
 
   bill_the_largest_total(program)
+  replace_open_folders(program)
 
   io.save("large.json", large_book())
   run_session("{program} large --rates large.json", [
