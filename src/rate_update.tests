@@ -385,3 +385,81 @@ test "the question gives both values of each amount in the header that a new boo
     expect not question.contains("budget")
   }
 }
+
+fn with_four_simple_screens() -> Screen {
+  var screen = Screen.new(sample_estimate(["iOS"]), (80, 24))
+  screen.app.estimate.answer("Simple screens", 4)
+  screen.app.estimate.sign(fixtures.today())
+  screen
+}
+
+fn book_with_basic_screens() -> RateBook {
+  rate_book.parse(json.encode(rate_book.sample()).replace("Simple screens", "Basic screens"))
+}
+
+test "a signed estimate refuses a book that renames a kind of screen, and r says why again" {
+  var screen = with_four_simple_screens()
+  offer(edit screen.app, book_with_basic_screens())
+  for keys in ["", "r", "yr"] {
+    screen.press(keys)
+    expect screen.shows(`Design simple screens is now for each of "Basic screens"`)
+  }
+
+  screen.press("y")
+  expect screen.shows("Total $12,880.00") and screen.app.estimate.book == rate_book.sample()
+}
+
+test "a draft takes a book that renames a kind of screen" {
+  var screen = Screen.new(sample_estimate(["iOS"]), (80, 24))
+  offer(edit screen.app, book_with_basic_screens())
+  screen.press("ry")
+  screen.select("Basic screens")
+  screen.press("\r10\r")
+  expect screen.shows("Total $16,450.00")
+}
+
+// The sample book with Map screens, whose work nothing needs yet.
+fn book_with_map_screens() -> RateBook {
+  var book = rate_book.sample()
+  book.screens.push(Choice { name: "Map screens" })
+  design = Work {
+    id: "design-map",
+    name: "Design map screens",
+    role: "Design",
+    hours: 2,
+    per_screen: "Map screens",
+  }
+
+  build = Work { ..design, id: "build-map", name: "Build map screens", role: "App", hours: 3 }
+  book.work += [design, Work { ..build, per: [:platform] }]
+  book
+}
+
+fn expect_ten_map_screens_to_be_charged(book: RateBook) {
+  var screen = with_four_simple_screens()
+  offer(edit screen.app, book)
+  screen.press("ry")
+  screen.select("Map screens")
+  screen.press("\r10\r")
+  expect screen.shows("change +$5,950.00") and screen.shows("Total $18,830.00")
+}
+
+test "a signed estimate charges for a new kind of screen with work of its own" {
+  var book = book_with_map_screens()
+  book.screens[3].needs = ["design-map", "build-map"]
+  expect_ten_map_screens_to_be_charged(book)
+}
+
+test "a new kind of screen is charged even if it's needed through work that the estimate passes up" {
+  var book = book_with_map_screens()
+  book.every_app_needs.push("mapping")
+  book.work.push(Work {
+    id: "mapping",
+    name: "Choose a map provider",
+    role: "Producer",
+    hours: 1,
+    needs: ["design-map", "build-map"],
+  })
+
+  expect_ten_map_screens_to_be_charged(book)
+}
