@@ -58,6 +58,13 @@ pub spec fn RateBook.has_work(self, id: Str) -> Bool {
   any work in @work { work.id == id }
 }
 
+// This book has the same work, though it may need other groundwork.
+pub spec fn RateBook.has_work_like(self, work: Work) -> Bool {
+  any kept in @work { identical(kept, Work { ..work, needs: kept.needs }) }
+}
+
+pub spec fn RateBook.has_screens(self, kind: Str) -> Bool { is_named(@screens, kind) }
+
 pub spec fn RateBook.has_distinct_work(self) -> Bool {
   every a in 0..@work.size {
     every b in 0..a { @work[a].id != @work[b].id }

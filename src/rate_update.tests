@@ -463,3 +463,40 @@ test "a new kind of screen is charged even if it's needed through work that the 
 
   expect_ten_map_screens_to_be_charged(book)
 }
+
+// The two books have the same ids, but may differ in all that their work needs and is repeated for.
+test "whatever else a book changes, a new kind's work for each screen is charged, or it's refused" (
+  seed: Int,
+) {
+  var rng = random.new(seed)
+  for _ in 0..20 {
+    older = before_it_had(model.random_book(edit rng), "Lists")
+    var newer = model.random_book(edit rng)
+    if rng.below(4) > 0 {
+      for edit work in newer.work {
+        is_new = not older.work.any(known => known.id == work.id)
+        if is_new and rng.below(4) > 0 { work.per_screen = "Lists" }
+        if not is_new and work.per_screen == "Lists" { work.per_screen = none }
+      }
+    }
+
+    own_work = newer.work.filter(work => work.per_screen == "Lists").map(work => "{work.id}")
+    var job = Estimate.new(older)
+    job.client = "Acme"
+    job.toggle("Web")
+    job.sign(fixtures.today())
+    if older.work.any(work => own_work.has(work.id)) {
+      expect job.take_book(newer) fails estimate.InvalidEstimate { .. }
+      continue
+    }
+
+    job.take_book(newer)
+    for _ in 0..5 {
+      answers = model.random_answers(edit rng, newer).changed("Lists", 3)
+      for due in model.jobs(newer, answers).filter(listed => own_work.has(listed.id.work)) {
+        piece = job.pieces.first_where(other => other.id == due.id) else panic("it wasn't gained")
+        expect piece.charge(answers).units == 3 * due.unit_cents
+      }
+    }
+  }
+}
