@@ -18,6 +18,7 @@
 12. Taking back one step loses nothing else that I entered.
 13. After `u`, reopening the folder shows the same estimate as the screen did.
 14. One copy of the program never erases what another has saved.
+15. A kind of screen that a signed estimate gains is charged for its own per-screen work in the new book.
 
 ## Other rules
 - The app's first language is in the base price. The languages on the form are extra ones.
@@ -45,9 +46,11 @@
 - A piece of work, or one screen of it, is either completed or not. Until it's marked, dropping it credits it in full.
 - Completed work can't be un-completed, so the program asks before it records any.
 - Only work that has been signed for can be marked completed. A file with more completed than any version was signed for is refused. Completed work that was dropped is free to add back.
-- An estimate keeps the rate book that it began with. If `--rates` names a different one, `r` offers it, unless it only lacks languages that could have been typed in. A draft takes all of it, and loses the choices that have gone, apart from ticked languages, which are priced as typed ones. A signed estimate takes only new choices, work and roles, and only in the same currency. What it already had needs no more than before, apart from the work for each screen of a new kind.
+- An estimate keeps the rate book that it began with. If `--rates` names a different one, `r` offers it, unless it only lacks languages that could have been typed in. A draft takes all of it, and loses the choices that have gone, apart from ticked languages, which are priced as typed ones. A signed estimate takes only new choices, work and roles, and only in the same currency. What it already had needs no more than before, apart from the work for each screen of a new kind. If the new book only leads to that through other work that the estimate doesn't take on, it's needed directly, even while there would be none of that other work to do.
 - When a draft takes a book in another currency, its budget keeps its number, and the question shows the budget before and after.
 - A signed estimate refuses a book that drops the id of any work in the estimate's own book, signed for or not, and gives that work's name, in any capitals, to an id that the estimate lacks. It goes by the name that the estimate has, and the notice names the first such work and both ids. A book that keeps the id may give its name to a new one. Drafts are unaffected.
+- A signed estimate refuses a book in which work that it has, by id, is counted per screen of a kind that it lacks. The notice names the first such work in the new book, by the estimate's name for it, and that kind. Drafts are unaffected.
+- If a book is refused when the folder opens, the notice says why, and `r` shows it again.
 - `u` takes back the latest step, up to 100 of them, and a notice names it. A step is one action that changed the estimate: a tick, a count, a typed language, an optional mark, using a combination, discarding changes, taking a rate book, the budget, the client's name, a percentage, or adding, editing or removing a stage. Steps are forgotten at exit, and there's no redo.
 - A typed language that's taken back leaves the form, unless it was listed before. A rate book that's taken back is offered again. Both hold for a signed estimate too.
 - `u` touches no document and stays on the same screen. It's a letter in a box, and does nothing during a question.

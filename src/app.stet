@@ -12,6 +12,8 @@ pub data App {
   notice: Text = "",
   // The agency's current rate book, while the estimate could take something from it.
   newer_book: RateBook? = none,
+  // Why the estimate can't take the agency's current rate book.
+  book_refusal: Text? = none,
   // What `u` can take back, latest last. They're frozen because the app is copied at every key.
   steps: List<Frozen<undo.Step>> = [],
   tab: Tab = :form,

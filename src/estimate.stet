@@ -171,6 +171,12 @@ pub fn Estimate.take_book(edit self, newer: RateBook) {
       }
     }
 
+    if @book.find_new_kind(newer) is some((work, kind)) {
+      fail InvalidEstimate {
+        reason: "{work.name} is now for each of \"{kind}\", a kind that the estimate lacks",
+      }
+    }
+
     saved.book = @book.extended_by(newer)
   }
 

@@ -8,7 +8,12 @@ import ./undo
 
 pub fn offer(edit app: App, take book: RateBook) {
   if app.estimate.book.is_copy_of(book) { return }
-  if updated_estimate(edit app, book) is some(updated) and updated != app.estimate {
+  updated = updated_estimate(edit app, book) else {
+    app.book_refusal = app.notice
+    return
+  }
+
+  if updated != app.estimate {
     app.newer_book = book
     app.notice = "The rate book has changed since this estimate was made. Press r to review."
   }
@@ -25,7 +30,11 @@ fn updated_estimate(edit app: App, book: RateBook) -> Estimate? {
 }
 
 pub fn show(edit app: App) {
-  if app.newer_book is none { return }
+  if app.newer_book is none {
+    if app.book_refusal is some(reason) and ui.is_pressed(:char('r')) { app.notice = reason }
+    return
+  }
+
   if ui.is_pressed(:char('r'), help: "rates") { app.pending = :update_rates }
   if app.pending == :update_rates and app.newer_book is some(book) { ask(edit app, book) }
 }
