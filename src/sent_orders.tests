@@ -1,8 +1,10 @@
 // Bills payments and completes work while a change order is with the client.
 import io
 import system { FakeDisk }
-import ./fixtures { sample_estimate, usual_terms }
-import ./screen { Screen }
+import ./app { App }
+import ./documents
+import ./fixtures { Pick, sample_estimate, usual_terms }
+import ./screen { Screen, down, home }
 import ./terms { Terms }
 
 with Fs, Disk, FileInfo, FileControl = FakeDisk.new()
@@ -47,4 +49,74 @@ test "completing work says so too, but only for work that the order would credit
   expect screen.shows("change-1.txt") and screen.shows(warning)
   screen.press("n3sy")
   expect screen.shows("Signed change-1.txt as it was sent") and screen.shows("Signed $10,500.00")
+}
+
+// Finds out by trying it, on a copy of the app. It leaves the folder as it was.
+fn can_sign_the_file(app: App) -> Bool {
+  if not io.exists("acme/{documents.file_name(app.estimate.versions.size)}") { return false }
+  saved = io.read("acme/estimate.json")
+  var trial = Screen.new(app.estimate)
+  trial.app.saved = app.saved
+  trial.press("3sy")
+  io.save("acme/estimate.json", saved)
+  trial.app.estimate.versions.size > app.estimate.versions.size
+}
+
+// The last three open a question, which is answered yes.
+type Step =
+  | toggle(Pick)
+  | write
+  | sign
+  | wait_a_day
+  | edit_by_hand
+  | bill(Row)
+  | complete(Row)
+  | complete_one_screen
+
+type Row = Int where 0 <= it <= 7
+type Steps = List<Step> where it.size <= 8
+
+fn expect_fair_warning(edit screen: Screen) {
+  if screen.app.pending is none { return screen.press("\x1b") }
+  name = documents.file_name(screen.app.estimate.versions.size)
+  (names_file, warns) = (screen.shows(name), screen.shows(warning))
+  could_sign = can_sign_the_file(screen.app)
+  screen.press("y")
+  is_spoiled = could_sign and not can_sign_the_file(screen.app)
+  expect names_file == is_spoiled and warns == is_spoiled
+}
+
+// It begins by writing a change order for one choice.
+fn expect_fair_warnings(first_change: Pick, steps: [Step]) {
+  io.make_folders("acme")
+  var screen = Screen.new(fixtures.signed_estimate(["Web", "Chat"], 3, usual_terms), (80, 24))
+  opening: List<Step> = [:toggle(first_change), :write]
+  for step in opening + steps {
+    name = documents.file_name(screen.app.estimate.versions.size)
+    match step {
+      :toggle(pick) => screen.app.estimate.toggle(pick.choice)
+      :write => screen.press("3w")
+      :sign => screen.press("3sy")
+      :wait_a_day => screen.today = screen.today.plus_days(1) else panic("that's a date")
+      :edit_by_hand => io.append_lines("acme/{name}", "Agreed.\n")
+      :bill(row) => screen.press("5{home}{down.repeat(2 + row % 4)} ")
+      :complete(row) => screen.press("4{home}{down.repeat(row)} ")
+      :complete_one_screen => screen.press("4{home}{down} 1\r")
+    }
+
+    expect_fair_warning(edit screen)
+  }
+}
+
+test "a question names the file just when a yes stops it from being signed" (
+  first_change: Pick,
+  steps: Steps,
+) {
+  expect_fair_warnings(first_change, steps + [:complete_one_screen, :complete(2), :bill(0)])
+}
+
+test "that holds for each choice that an order changes, and after each kind of step" {
+  questions: List<Step> = [:complete(0), :complete_one_screen, :complete(2), :bill(0), :bill(1)]
+  between: Step = each(:wait_a_day, :edit_by_hand, :toggle(:web), :sign)
+  expect_fair_warnings(each(Pick.all), [between] + questions)
 }
