@@ -45,6 +45,7 @@
 - The signed rates price every change, however much later it comes. Work that a newer rate book adds is priced at them too, unless its role is new.
 - A piece of work, or one screen of it, is either completed or not. Until it's marked, dropping it credits it in full.
 - Completed work can't be un-completed, so the program asks before it records any.
+- If the next change order's file could be signed now, and couldn't once a payment is billed or work is completed, the question names the file and says that it would have to be written and sent again. A file that already doesn't match the form isn't mentioned.
 - Only work that has been signed for can be marked completed. A file with more completed than any version was signed for is refused. Completed work that was dropped is free to add back.
 - An estimate keeps the rate book that it began with. If `--rates` names a different one, `r` offers it, unless it only lacks languages that could have been typed in. A draft takes all of it, and loses the choices that have gone, apart from ticked languages, which are priced as typed ones. A signed estimate takes only new choices, work and roles, and only in the same currency. What it already had needs no more than before, apart from the work for each screen of a new kind. If the new book only leads to that through other work that the estimate doesn't take on, it's needed directly, even while there would be none of that other work to do.
 - When a draft takes a book in another currency, its budget keeps its number, and the question shows the budget before and after.

@@ -52,6 +52,24 @@ fn ask_to_sign(edit app: App, folder: Path, today: Date) {
   }
 }
 
+// Asks before a step that can't be undone, says if it would spoil a change order that has been
+// sent, and takes it if the producer agrees.
+pub fn ask_to_record(
+  edit app: App,
+  folder: Path,
+  title: Str,
+  explanation: Str,
+  step: fn(edit Estimate),
+) {
+  var text = "{explanation}"
+  if storage.would_spoil(folder, app.estimate, step) {
+    text += "\n\n{documents.file_name(app.estimate.versions.size)} could no longer be signed.\n"
+      + "It would have to be written and sent again."
+  }
+
+  if confirm.ask(edit app, title, text) { step(edit app.estimate) }
+}
+
 fn ask_to_discard(edit app: App) {
   if confirm.ask(edit app, "Discard the changes?", "The form goes back to the signed answers.") {
     undo.step(edit app, "discarding the changes", (edit estimate) => estimate.discard_changes())

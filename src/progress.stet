@@ -2,8 +2,8 @@
 import extra/term_ui as ui
 import ./answers { Count }
 import ./app { App, Entry }
-import ./confirm
 import ./estimate { Estimate }
+import ./paperwork
 import ./pricing
 import ./styles
 
@@ -14,7 +14,7 @@ const columns = [
   ui.TableColumn { title: "Signed price", width: :fit, align: :right },
 ]
 
-pub fn show(edit app: App) {
+pub fn show(edit app: App, folder: Path) {
   // Each row is the position of a piece in the estimate.
   var rows = List<Size>()
   for at in 0..app.estimate.pieces.size {
@@ -42,7 +42,7 @@ pub fn show(edit app: App) {
     begin_marking(edit app, rows[app.progress_row])
   }
 
-  if app.pending is some(:complete(at, units)) { ask_to_complete(edit app, at, units) }
+  if app.pending is some(:complete(at, units)) { ask_to_complete(edit app, folder, at, units) }
 }
 
 fn cell(estimate: Estimate, at: Size, column: Size) {
@@ -78,13 +78,19 @@ fn begin_marking(edit app: App, at: Size) {
   }
 }
 
-fn ask_to_complete(edit app: App, at: Size, units: Count) {
+fn ask_to_complete(edit app: App, folder: Path, at: Size, units: Count) {
   piece = app.estimate.pieces[at]
   screens = if piece.per_screen is none { "" } else { ", {units.with_noun("screen", "screens")}" }
   value = app.estimate.format(piece.unit_price * units)
   explanation = "{piece.title()}{screens}\nIts {value} will never be credited back."
-  if confirm.ask(edit app, "Is this work completed?", explanation) {
-    // allow(slow-guard): it runs once, when the producer agrees.
-    app.estimate.complete(at, units)
-  }
+  paperwork.ask_to_record(
+    edit app,
+    folder,
+    "Is this work completed?",
+    explanation,
+    (edit estimate) => {
+      // allow(slow-guard): it only runs while the question is open.
+      estimate.complete(at, units)
+    },
+  )
 }

@@ -90,6 +90,7 @@ fn expect_fair_warning(edit screen: Screen) {
 fn expect_fair_warnings(first_change: Pick, steps: [Step]) {
   io.make_folders("acme")
   var screen = Screen.new(fixtures.signed_estimate(["Web", "Chat"], 3, usual_terms), (80, 24))
+  screen.wait_for_save()
   opening: List<Step> = [:toggle(first_change), :write]
   for step in opening + steps {
     name = documents.file_name(screen.app.estimate.versions.size)

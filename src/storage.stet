@@ -162,6 +162,20 @@ fn read_file(folder: Path, file_name: Str) -> List<u8>? {
   io.read("{folder}/{file_name}") catch io.Error { reason: :missing, .. } { none }
 }
 
+// Whether the next document's file could be signed now, and couldn't after this step.
+pub fn would_spoil(folder: Path, estimate: Estimate, step: fn(edit Estimate)) -> Bool {
+  if estimate.obstacle() is not none { return false }
+
+  // A file that can't be read can't be signed either.
+  found = read_file(folder, documents.file_name(estimate.versions.size)) catch _ { return false }
+  sent = found else return false
+  if not documents.is_next(estimate, sent) { return false }
+
+  var later = copy estimate
+  step(edit later)
+  not documents.is_next(later, sent)
+}
+
 // Records that the client has signed. The screen only hears of it once both files are on the disk.
 pub fn sign(folder: Path, edit app: App, today: Date) -> Outcome {
   require app.estimate.obstacle() is none

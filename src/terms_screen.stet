@@ -2,8 +2,8 @@
 import extra/term_ui as ui
 import extra/tui
 import ./app { App, Entry, Field }
-import ./confirm
 import ./estimate { Estimate, Refusal }
+import ./paperwork
 import ./payments { Payment, max_stages }
 import ./pricing
 import ./styles
@@ -42,7 +42,7 @@ fn rows_of(estimate: Estimate, quotes: [Quote]) -> List<Row> {
   rows
 }
 
-pub fn show(edit app: App) {
+pub fn show(edit app: App, folder: Path) {
   quotes = quotes_of(app.estimate)
   rows = rows_of(app.estimate, quotes)
   ui.panel("What the client pays, and when", () => {
@@ -65,7 +65,7 @@ pub fn show(edit app: App) {
     remove_stage(edit app, at)
   }
 
-  if app.pending is some(:bill(at)) { ask_to_bill(edit app, at) }
+  if app.pending is some(:bill(at)) { ask_to_bill(edit app, folder, at) }
 }
 
 fn status(estimate: Estimate) {
@@ -171,11 +171,18 @@ fn bill_key(edit app: App, at: Size) {
   }
 }
 
-fn ask_to_bill(edit app: App, at: Size) {
+fn ask_to_bill(edit app: App, folder: Path, at: Size) {
   payment = payments.name(app.estimate.terms.stages, at)
   signed = app.estimate.format(app.estimate.signed_payments[at].amount)
   explanation = "{payment}\nIt's billed at {signed}, as signed. That can't be undone."
-  if confirm.ask(edit app, "Has this payment been billed?", explanation) { app.estimate.bill(at) }
+  title = "Has this payment been billed?"
+  paperwork.ask_to_record(
+    edit app,
+    folder,
+    title,
+    explanation,
+    (edit estimate) => estimate.bill(at),
+  )
 }
 
 fn begin_stage(edit app: App) {

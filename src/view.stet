@@ -24,8 +24,8 @@ pub fn show(edit app: App, folder: Path, today: Date) {
     :form => questionnaire.show(edit app)
     :options => comparison.show(edit app)
     :paperwork => paperwork.show(edit app, folder, today)
-    :progress => progress.show(edit app)
-    :terms => terms_screen.show(edit app)
+    :progress => progress.show(edit app, folder)
+    :terms => terms_screen.show(edit app, folder)
   }
 
   messages(edit app)
