@@ -211,3 +211,24 @@ test "a book's terms have to be a list of paragraphs" {
   mistake = each("30", `"Pay promptly."`, "[30]")
   expect problem(`"currency"`, "\"terms\": {mistake}, \"currency\"").contains("terms")
 }
+
+fn sample_with_french_twice() -> RateBook {
+  var doubled = sample()
+  doubled.languages.push(Choice { name: "french", needs: ["glossary", "proofread"] })
+  doubled
+}
+
+test "a book that lists a language in two spellings is refused" {
+  expect parse(json.encode(sample_with_french_twice())) fails InvalidBook {
+    reason: `the language "French" is listed again as "french"`,
+  }
+}
+
+test "an estimate that was saved with such a book opens at the same price, and can leave it behind" {
+  var saved = estimate.Estimate.new(sample_with_french_twice())
+  for choice in ["iOS", "French", "french"] { saved.toggle(choice) }
+  var opened = estimate.Estimate.from_json(saved.to_json())
+  expect opened.total() == 13_610
+  opened.take_book(sample())
+  expect opened.total() == 12_930
+}
