@@ -61,6 +61,9 @@ pub fn sample() -> RateBook {
 
 // An unknown field is refused, since a misspelled "needs" would leave work out of every price.
 pub fn parse(source: Str) -> RateBook {
+  // **A language is listed once,** however it's spelled.
+  claim if succeeds { has_distinct_languages(result.languages) }
+
   book = json.decode_strict<RateBook>(source) catch e {
     line = if e.offset is some(offset) { "line {scan.position(source, offset).line}: " } else { "" }
     fail InvalidBook { reason: "{line}{e}" }

@@ -232,3 +232,28 @@ test "an estimate that was saved with such a book opens at the same price, and c
   opened.take_book(sample())
   expect opened.total() == 12_930
 }
+
+table Spelling    | text: Str         | language: Int {
+  french          | "French"          | 0
+  lower_french    | "french"          | 0
+  upper_french    | "FRENCH"          | 0
+  greek           | "Ελληνικά"        | 1
+  upper_greek     | "ΕΛΛΗΝΙΚΆ"        | 1
+  canadian_french | "French (Canada)" | 2
+}
+
+type Spellings = List<Spelling> where it.size <= 4
+
+test "a book is refused just when ticking all its languages would pay for one twice" (
+  listed: Spellings,
+) {
+  languages = listed.map(name => Choice { name: name.text, needs: ["translate"] })
+  count = Set.of(listed.map(name => name.language)).size
+  accepted = parse(json.encode(RateBook { ..book(), languages })) catch _ {
+    expect count < listed.size
+    return
+  }
+
+  expect total(accepted.pieces(), ticked(listed.map(name => name.text))).units
+    == 100_000 + 7000 * count
+}

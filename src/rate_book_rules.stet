@@ -54,6 +54,14 @@ spec fn has_distinct_names(choices: [Choice]) -> Bool {
   }
 }
 
+spec fn has_distinct_languages(languages: [Choice]) -> Bool {
+  every a in 0..languages.size {
+    every b in 0..a {
+      unicode.name_key(languages[a].name) != unicode.name_key(languages[b].name)
+    }
+  }
+}
+
 pub spec fn RateBook.has_work(self, id: Str) -> Bool {
   any work in @work { work.id == id }
 }
