@@ -22,7 +22,7 @@
 
 ## Other rules
 - The app's first language is in the base price. The languages on the form are extra ones.
-- Languages whose names differ only in case are one language. A draft takes a new book's spelling and price for it, and a signed estimate keeps its own.
+- Languages whose names differ only in case are one language, so a rate book that lists both is refused, even with a folder that was saved with it. That folder opens without the book, at the same prices. A draft takes a new book's spelling and price for it, and a signed estimate keeps its own.
 - A unit of work costs its hours times its role's rate, rounded half up to the cent.
 - The discount is its percentage of the work, and tax is its percentage of the work less the discount. Each is rounded half up to the cent, once for the whole estimate. Every total, cost, saving and budget comparison includes both.
 - Pieces of work keep their list prices, and so do the sums of shared and completed work. A list that explains a total, cost, saving or change has Discount and Tax lines, unless their percentage is 0, and then also gives the sum of its work.

@@ -70,11 +70,13 @@ pub fn parse(source: Str) -> RateBook {
   }
 
   _ = book.pieces()  // This finds the mistakes that the types can't.
+
+  // A book with the next mistakes still has pieces, so an estimate that was saved with one opens.
   book.check_references()
+  check_languages(book.languages)
   book
 }
 
-// A book with these mistakes still has pieces, so an estimate that was saved with one still opens.
 fn RateBook.check_references(self) {
   if @platforms.is_empty() and @work.first_where(work => work.per.has(:platform)) is some(work) {
     fail InvalidBook {
@@ -84,6 +86,18 @@ fn RateBook.check_references(self) {
 
   for id in @other_language_needs else [] {
     if not @work.any(work => work.id == id) { fail unknown_work(id) }
+  }
+}
+
+fn check_languages(languages: [Choice]) {
+  var spellings = Map<Text, Text>()
+  for language in languages {
+    key = unicode.name_key(language.name)
+    if spellings.get(key) is some(first) {
+      fail InvalidBook { reason: "the language \"{first}\" is listed again as \"{language.name}\"" }
+    }
+
+    spellings[key] = language.name
   }
 }
 
