@@ -69,3 +69,92 @@ test "with long amounts, each row still has all its letters" {
   expect rows[2] == "( ) · B · D · F · H Rp 840,900,000.00 Rp 159,100,000.00 left"
   expect not rows.any(row => row.contains("…"))
 }
+
+table Move       | keys: Str {
+  down           | "\x1b[B"
+  page_down      | "\x1b[6~"
+  end            | "\x1b[F"
+  home           | "\x1b[H"
+  pick           | "\r"
+  small_budget   | "b1\r"
+  largest_budget | "b1000000000000\r"
+  no_budget      | "b\r"
+}
+
+type Moves = List<Move> where it.size <= 4
+type SignWidth = Int where 0 <= it <= 20
+type Zeros = Int where 0 <= it <= 6
+type OptionalCount = Int where 1 <= it <= 8
+
+// All that a row could say: its mark, letters, change, total and distance from the budget.
+fn whole_cells(estimate: Estimate, row: Combination) -> List<Text> {
+  var included = List<Text>()
+  for at, feature in estimate.shortlist {
+    included.push(if row.features.has(feature) { "ABCDEFGH"[at..at + 1] } else { "·" })
+  }
+
+  is_current = estimate.shortlist.all(name => estimate.answers.has(name) == row.features.has(name))
+  [
+    if is_current { "(x)" } else { "( )" },
+    included.join(" "),
+    estimate.format_change(row.total - estimate.total()),
+    estimate.format(row.total),
+    estimate.budget_gap(row.total),
+  ]
+}
+
+fn expect_whole_rows(edit screen: Screen) {
+  shown = shown_rows(edit screen)
+  estimate = screen.app.estimate
+  ranked = combinations.ranked(estimate)
+  expect shown.size >= min(ranked.size, 10)
+
+  var widths = [3, 8, 6, 5, 6], is_all_shown = true  // Each column is as wide as its title.
+  for text in shown {
+    row = ranked.first_where(other => text[3..].starts_with(" {whole_cells(estimate, other)[1]} "))
+      else panic("its letters are cut: {text}")
+    cells = whole_cells(estimate, row)
+    verdict = if estimate.budget is none {
+      ""
+    } else if row.is_within_budget {
+      "within"
+    } else {
+      "over"
+    }
+
+    fair = ["{cells[2]} ", ""].flat_map(change => {
+      [cells[4][..], verdict].map(last => "{cells[0]} {cells[1]} {change}{cells[3]} {last}")
+    })
+
+    expect fair.any(line => line.trim() == text)
+    if text != fair[0].trim() { is_all_shown = false }
+    for at in 0..5 { widths[at] = max(widths[at], cells[at].char_count()) }
+  }
+
+  // The panel's sides, the scroll bar and the gaps take 7 columns.
+  if widths.sum() + 7 <= 80 { expect is_all_shown }
+}
+
+test "at 80 columns, a row has its letters, total and verdict, and only whole figures beside" (
+  sign_width: SignWidth,
+  zeros: Zeros,
+  optional: OptionalCount,
+  moves: Moves,
+) {
+  scale = 10.pow(zeros)
+  var screen = options_in("R".repeat(sign_width), scale, optional, Price.units(6_000_000 * scale))
+  expect_whole_rows(edit screen)
+  for move in moves {
+    screen.press(move.keys)
+    expect_whole_rows(edit screen)
+  }
+}
+
+test "that holds at each width of the amounts, as wider and narrower ones come into view" {
+  var screen = options_in("R".repeat(each(1..=20)), 8, 8, 500_000)
+  expect_whole_rows(edit screen)
+  for move in [Move.end, Move.no_budget, Move.home, Move.largest_budget, Move.pick] {
+    screen.press(move.keys)
+    expect_whole_rows(edit screen)
+  }
+}
