@@ -1,9 +1,11 @@
 // The screen that compares combinations of the optional features with the budget.
+import unicode
 import extra/term_ui as ui
 import extra/tui { Run }
 import ./app { App }
 import ./combinations { Combination }
 import ./estimate { Estimate }
+import ./money { Money }
 import ./styles
 import ./undo
 
@@ -17,13 +19,7 @@ pub fn show(edit app: App) {
   rows = combinations.ranked(app.estimate)
   ui.panel(title(app.estimate, rows), gap: 1, () => {
     legend(app.estimate.shortlist)
-    app.combination_row = ui.table_list(
-      "combinations",
-      columns,
-      rows.size,
-      app.combination_row,
-      (at, column) => cell(app.estimate, rows[at], column),
-    )
+    ui.with_size((width, _) => combination_table(edit app, rows, width))
   })
 
   if ui.is_pressed(:enter, help: "use this combination") or ui.is_pressed(:char(' ')) {
@@ -32,13 +28,64 @@ pub fn show(edit app: App) {
   }
 }
 
-const columns = [
-  ui.TableColumn { title: "Now", width: :fixed(3) },
-  ui.TableColumn { title: "Includes" },
-  ui.TableColumn { title: "Change", width: :fit, align: :right },
-  ui.TableColumn { title: "Total", width: :fit, align: :right },
-  ui.TableColumn { title: "Budget", width: :fit, align: :right },
+// The verdict stands in for the gap to the budget if there's no room for that.
+table Column | title: Str {
+  now        | "Now"
+  includes   | "Includes"
+  change     | "Change"
+  total      | "Total"
+  gap        | "Budget"
+  verdict    | "Budget"
+}
+
+// The columns that the table can have, best first. The last are the ones that it can't do without.
+const layouts: List<List<Column>> = [
+  [:now, :includes, :change, :total, :gap],
+  [:now, :includes, :total, :gap],
+  [:now, :includes, :change, :total, :verdict],
+  [:now, :includes, :total, :verdict],
 ]
+
+fn combination_table(edit app: App, rows: [Combination], width: Size) {
+  total = app.estimate.total()
+  (first, end) = ui.visible_items("combinations")
+  var needed = Column.all.map(column => column.title.size)
+  for at, row in rows {
+    if not (first <= at < end) { continue }
+    for column in Column.all {
+      edit widest = needed[Int(column)]
+      widest = max(widest, unicode.display_width(cell_text(app.estimate, total, row, column)))
+    }
+  }
+
+  layout = layouts.first_where(columns => spare_width(columns, needed, width) >= 0)
+    else layouts[layouts.size - 1]
+
+  // A figure's column stays as wide as it has been, but only within its share of the spare room.
+  leeway = max(spare_width(layout, needed, width), 0) / (layout.size - 2)
+  headings = layout.map(column => match column {
+    :now => ui.TableColumn { title: column.title, width: :fixed(3) }
+    :includes => ui.TableColumn { title: column.title }
+    else => ui.TableColumn {
+      title: column.title,
+      width: :at_most(needed[Int(column)] + leeway),
+      align: :right,
+    }
+  })
+
+  app.combination_row = ui.table_list(
+    "combinations",
+    headings,
+    rows.size,
+    app.combination_row,
+    (at, position) => cell(app.estimate, total, rows[at], layout[position]),
+  )
+}
+
+// Each column is followed by a space, or the last by the scroll bar.
+fn spare_width(columns: [Column], needed: [Int], width: Size) -> Int {
+  width - columns.sum(column => needed[Int(column)] + 1)
+}
 
 fn title(estimate: Estimate, rows: [Combination]) -> Text {
   if estimate.budget is none { return "{rows.size} combinations. Press b to set a budget" }
@@ -58,18 +105,30 @@ fn legend(shortlist: [Text]) {
   ui.styled_text(runs)
 }
 
-fn cell(estimate: Estimate, row: Combination, column: Size) {
+fn cell(estimate: Estimate, total: Money, row: Combination, column: Column) {
+  text = cell_text(estimate, total, row, column)
   match column {
-    0 => ui.label(
-      if estimate.answers_with(row.features) == estimate.answers { "(x)" } else { "( )" }
-    )
-    1 => ui.label(letters(estimate.shortlist, row), style: styles.heading)
-    2 => ui.label(estimate.format_change(row.total - estimate.total()), align: :right)
-    3 => ui.label(estimate.format(row.total), style: styles.strong, align: :right)
-    else => {
+    :now => ui.label(text)
+    :includes => ui.label(text, style: styles.heading)
+    :change => ui.label(text, align: :right)
+    :total => ui.label(text, style: styles.strong, align: :right)
+    :gap | :verdict => {
       style = if row.is_within_budget { styles.good } else { styles.bad }
-      ui.label(estimate.budget_gap(row.total), style: style, align: :right)
+      ui.label(text, style: style, align: :right)
     }
+  }
+}
+
+// `total` is the estimate's, which is slow to work out for each row of a large book.
+fn cell_text(estimate: Estimate, total: Money, row: Combination, column: Column) -> Text {
+  match column {
+    :now => if estimate.answers_with(row.features) == estimate.answers { "(x)" } else { "( )" }
+    :includes => letters(estimate.shortlist, row)
+    :change => estimate.format_change(row.total - total)
+    :total => estimate.format(row.total)
+    :gap => estimate.budget_gap(row.total)
+    :verdict if estimate.budget is none => ""
+    :verdict => if row.is_within_budget { "within" } else { "over" }
   }
 }
 
