@@ -274,3 +274,19 @@ test "each screen copes with a rate book that's empty" (tab: Tab) {
   screen.press("{tab.key}{down}{up} \ro")
   expect screen.shows("Total $0.00")
 }
+
+// iOS and Chat are signed for, and Android has been added since.
+fn change_in(currency: Str, budget: money.Price?) -> Screen {
+  var job = Estimate.new(RateBook { ..rate_book.sample(), currency })
+  (job.client, job.budget) = ("Acme", budget)
+  for choice in ["iOS", "Chat"] { job.toggle(choice) }
+  job.sign(fixtures.today())
+  job.toggle("Android")
+  Screen.new(job, (80, 24))
+}
+
+test "the header has the whole amount of a change beside a budget" {
+  var screen = change_in("CHF ", 60_000)
+  expect screen.shows("Signed CHF 35,570.00, change +CHF 11,830.00")
+  expect screen.shows("Budget CHF 60,000.00, CHF 12,600.00 left")
+}
