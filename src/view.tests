@@ -290,3 +290,18 @@ test "the header has the whole amount of a change beside a budget" {
   expect screen.shows("Signed CHF 35,570.00, change +CHF 11,830.00")
   expect screen.shows("Budget CHF 60,000.00, CHF 12,600.00 left")
 }
+
+test "the header's figures are whole however wide they are, and share a row if they can" {
+  var screen = change_in("R".repeat(each(0..=20)), each(none, some(1), some(1_000_000_000)))
+  job = copy screen.app.estimate
+  status = "Signed {job.format(35_570)}, change +{job.format(11_830)}"
+  budget = if job.budget is some(amount) {
+    "Budget {job.format(amount)}, {job.budget_gap(job.total())}"
+  } else {
+    "No budget"
+  }
+
+  expect screen.shows(status) and screen.shows(budget) and screen.shows(job.format(47_400))
+  frame = screen.render().text()
+  expect frame.lines()[1].contains(budget) == (status.size + budget.size + 4 <= 80)
+}
