@@ -39,6 +39,7 @@
 - The form's selection stays on its choice when a language is added, a rate book is taken or either is taken back, even if the book respells that language. If the choice has gone, the selection keeps its place in the list.
 - Up to eight features are optional at once. Combinations within the budget come first, by most features and then lowest price, and the rest follow by price.
 - At 80 columns, each row of Options has all its letters, its whole total and whether it's within the budget. If the rows in view have no room for the rest, Change is left out, and if the gap to the budget doesn't fit even then, it becomes "within" or "over".
+- If the header has no room for the budget beside the signed price and the change, the budget has a row of its own.
 - A proposal or a change order needs a client's name and, if the book has any, a platform, before it's written or signed. A change without one can still be discarded, and an estimate that was signed without one still opens.
 - If the next document's file exists and, its letterhead date aside, isn't what `w` would write, signing is refused, and nothing is signed or written. The file is compared when the producer answers yes, and its date has to be a real one in the form 2026-12-01. If it matches, it's left byte for byte, and the version is dated the day of signing. If there's no file, signing writes it. So terms that are added by hand can't be signed.
 - The document and the estimate are both on the disk before the screen says "Signed", and signing fails if they can't be. No document is written while the estimate can't be saved, or under the name of one that the estimate says is signed.

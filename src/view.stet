@@ -1,6 +1,8 @@
 // The parts of the screen that are always there: the total at the top, and the keys at the bottom.
 import time { Date }
+import unicode
 import extra/term_ui as ui
+import extra/tui { Run }
 import ./app { App, Entry, Tab }
 import ./comparison
 import ./entry
@@ -66,11 +68,7 @@ fn keys(edit app: App) {
 fn header(edit app: App) {
   total = app.estimate.total()
   title_row(app.estimate, total)
-  ui.row(gap: 2, padding: (1, 0), () => {
-    status_label(app.estimate, total)
-    budget_label(app.estimate, total)
-  })
-
+  status_row(status_of(app.estimate, total), budget_of(app.estimate, total))
   tabs(edit app)
 }
 
@@ -92,16 +90,32 @@ fn title_row(estimate: Estimate, total: Money) {
   })
 }
 
-fn status_label(estimate: Estimate, total: Money) {
-  version = estimate.signed() else return ui.label("Not signed", style: styles.muted, width: :fill)
-  signed = "Signed {estimate.format(version.total)}"
-  if not estimate.has_changes() { return ui.label(signed, width: :fill) }
-  change = estimate.format_change(total - version.total)
-  ui.label("{signed}, change {change}", style: styles.notice, width: :fill)
+// The budget goes on a row of its own if there's no room for both.
+fn status_row(status: Run, budget: Run) {
+  ui.with_size(height: :fit, (width, _) => {
+    if unicode.display_width(" {status.text}  {budget.text} ") <= width {
+      ui.row(gap: 2, padding: (1, 0), () => {
+        ui.label(status.text, style: status.style, width: :fill)
+        ui.label(budget.text, style: budget.style)
+      })
+    } else {
+      ui.column(padding: (1, 0), () => {
+        for run in [status, budget] { ui.text(run.text, style: run.style) }
+      })
+    }
+  })
 }
 
-fn budget_label(estimate: Estimate, total: Money) {
-  budget = estimate.budget else return ui.label("No budget", style: styles.muted)
+fn status_of(estimate: Estimate, total: Money) -> Run {
+  version = estimate.signed() else return Run { text: "Not signed", style: styles.muted }
+  signed = "Signed {estimate.format(version.total)}"
+  if not estimate.has_changes() { return Run { text: signed } }
+  change = estimate.format_change(total - version.total)
+  Run { text: "{signed}, change {change}", style: styles.notice }
+}
+
+fn budget_of(estimate: Estimate, total: Money) -> Run {
+  budget = estimate.budget else return Run { text: "No budget", style: styles.muted }
   style = if estimate.is_within_budget(total) { styles.good } else { styles.bad }
-  ui.label("Budget {estimate.format(budget)}, {estimate.budget_gap(total)}", style: style)
+  Run { text: "Budget {estimate.format(budget)}, {estimate.budget_gap(total)}", style }
 }
