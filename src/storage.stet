@@ -32,11 +32,9 @@ pub ChangedElsewhere is Shown {
 // take turns at each file. This is how long one waits for its turn.
 const max_wait = 1s
 
-const estimate_name = "estimate.json"
-
 // Returns none if the folder has no estimate yet.
 pub fn load(folder: Path) -> App? {
-  contents = try read_file(folder, estimate_name)
+  contents = try read_estimate(folder)
   estimate = Estimate.from_json(contents)
   App { estimate, saved: SavedFile { estimate, contents } }
 }
@@ -54,21 +52,21 @@ fn save(folder: Path, estimate: Estimate, edit saved: SavedFile) {
 
   saved.estimate = none
   contents = estimate.to_json().into_bytes()
-  io.update("{folder}/{estimate_name}", wait: max_wait, found => {
+  io.update("{folder}/estimate.json", wait: max_wait, found => {
     recognize(found, edit saved)
     saved.attempt = contents
     copy contents
   }) catch io.Error(e) {
     // A save that fails may still have replaced the file. If this can't tell, the next save will.
-    check_estimate(folder, edit saved) catch _ {}
+    recognize(read_estimate(folder), edit saved) catch _ {}
     fail e
   }
 
   saved = SavedFile { estimate, contents }
 }
 
-fn check_estimate(folder: Path, edit saved: SavedFile) {
-  recognize(read_file(folder, estimate_name), edit saved)
+fn read_estimate(folder: Path) -> List<u8>? {
+  io.read("{folder}/estimate.json") catch io.Error { reason: :missing, .. } { none }
 }
 
 // Fails unless what was found in estimate.json is this copy's own, or there's nothing there to
@@ -99,7 +97,7 @@ pub fn write_document(folder: Path, edit app: App, today: Date) -> Outcome {
 
   // **No text is lost.** A file that has other text is only replaced once it has been copied.
   claim before save_document(_, document, _) {
-    any read_file(_, name) returned found {
+    any read_document(_, name) returned found {
       name == document.file_name
         and (found is not some(earlier)
           or earlier == document.text.bytes
@@ -125,7 +123,7 @@ pub fn write_document(folder: Path, edit app: App, today: Date) -> Outcome {
 
 // Returns the name of the copy, or none if the document would replace no other text.
 fn keep_if_different(folder: Path, document: Document) -> Text? {
-  earlier = try read_file(folder, document.file_name)
+  earlier = try read_document(folder, document.file_name)
   if earlier == document.text.bytes { none } else { keep_copy(folder, document.file_name) }
 }
 
@@ -146,13 +144,13 @@ fn save_document(folder: Path, document: Document, edit saved: SavedFile) {
 
   io.update("{folder}/{document.file_name}", wait: max_wait, _ => {
     // Another copy may have signed this document since the estimate was saved.
-    check_estimate(folder, edit saved)
+    recognize(read_estimate(folder), edit saved)
     copy document.text.bytes
   })
 }
 
 // Returns none if there's no such file.
-fn read_file(folder: Path, file_name: Str) -> List<u8>? {
+fn read_document(folder: Path, file_name: Str) -> List<u8>? {
   // A file that can't be read is never taken for a missing one.
   claim if succeeds and result is none { io.read failed io.Error { reason: :missing, .. } }
   claim if succeeds and result is some(found) {
@@ -167,7 +165,10 @@ pub fn would_spoil(folder: Path, estimate: Estimate, step: fn(edit Estimate)) ->
   if estimate.obstacle() is not none { return false }
 
   // A file that can't be read can't be signed either.
-  found = read_file(folder, documents.file_name(estimate.versions.size)) catch _ { return false }
+  found = read_document(folder, documents.file_name(estimate.versions.size)) catch _ {
+    return false
+  }
+
   sent = found else return false
   if not documents.is_next(estimate, sent) { return false }
 
@@ -183,7 +184,7 @@ pub fn sign(folder: Path, edit app: App, today: Date) -> Outcome {
   // **What's signed is what the file says,** and it's on the disk first.
   claim before save(_, estimate, _) {
     estimate.versions.size == (old app.estimate).versions.size
-      or any read_file(_, name) returned found {
+      or any read_document(_, name) returned found {
         name == documents.file_name((old app.estimate).versions.size)
           and if found is some(sent) {
             documents.is_written_for(old app.estimate, sent) and io.sync returned _
@@ -193,7 +194,7 @@ pub fn sign(folder: Path, edit app: App, today: Date) -> Outcome {
       }
   }
 
-  claim before write_document(_, _, _) { last read_file returned none }
+  claim before write_document(_, _, _) { last read_document returned none }
   claim if succeeds {
     app.estimate.signed() is some(version)
       and identical(version.answers, (old app.estimate).answers)
@@ -210,9 +211,9 @@ pub fn sign(folder: Path, edit app: App, today: Date) -> Outcome {
   claim if fails { identical(app.estimate, old app.estimate) }
 
   // This comes first, so that another copy's document isn't taken for one to write again.
-  check_estimate(folder, edit app.saved)
+  recognize(read_estimate(folder), edit app.saved)
   file_name = documents.file_name(app.estimate.versions.size)
-  outcome = if read_file(folder, file_name) is some(sent) {
+  outcome = if read_document(folder, file_name) is some(sent) {
     if not documents.is_next(app.estimate, sent) { fail DocumentDiffers {} }
 
     // It can be read before it's on the disk, if an editor or a write that failed left it.

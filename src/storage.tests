@@ -38,6 +38,16 @@ test "a save that succeeds after one that failed outlasts a power cut" {
   expect load("acme")?.estimate == app.estimate
 }
 
+test "an estimate.json that's a link is opened and saved through it" {
+  io.make_folders("acme")
+  io.save("acme/2027.json", estimate_of(["Web"]).to_json())
+  file_details.make_symlink("2027.json", "acme/estimate.json")
+  var app = load("acme") else panic("it was saved")
+  app.estimate.toggle("Chat")
+  save_changes("acme", edit app)
+  expect io.read_text("acme/2027.json") == app.estimate.to_json()
+}
+
 fn sign_or_write_again(edit app: App) -> Outcome {
   sign("acme", edit app, today()) catch DocumentDiffers(_) {
     _ = write_document("acme", edit app, today())
