@@ -1,7 +1,8 @@
 # Notes
 
 ## Open questions
-- **Should `u` take back a signing, completed work or a billed payment?** It doesn't, because of rules 4, 6 and 11. It can't reach a step from before the latest signing either. It passes over completed work and billed payments, which stay, and takes back the step before them.
+- **Should a deleted estimate.json stop the saving, as a changed one does?** It doesn't. There's nothing to erase, and rule 7 says to keep what was entered, so it's saved afresh.
+- **Is it right for a signed estimate to charge a new kind of screen's work a little too readily?** A new book may need that work only as groundwork of other work that the estimate doesn't take on, such as a new check for each language. Because of rule 15 the estimate then needs it directly, even with no language ticked.
 
 ## Rules that must always hold
 1. Shared work is charged once, however many features need it.
@@ -49,15 +50,16 @@
 - Completed work can't be un-completed, so the program asks before it records any.
 - If the next change order's file could be signed now, and couldn't once a payment is billed or work is completed, the question names the file and says that it would have to be written and sent again. A file that already doesn't match the form isn't mentioned.
 - Only work that has been signed for can be marked completed. A file with more completed than any version was signed for is refused. Completed work that was dropped is free to add back.
-- An estimate keeps the rate book that it began with. If `--rates` names a different one, `r` offers it, unless it only lacks languages that could have been typed in. A draft takes all of it, and loses the choices that have gone, apart from ticked languages, which are priced as typed ones. A signed estimate takes only new choices, work and roles, and only in the same currency. What it already had needs no more than before, apart from the work for each screen of a new kind. If the new book only leads to that through other work that the estimate doesn't take on, it's needed directly, even while there would be none of that other work to do.
+- An estimate keeps the rate book that it began with. If `--rates` names a different one, `r` offers it, unless it only lacks languages that could have been typed in. A draft takes all of it, and loses the choices that have gone, apart from ticked languages, which are priced as typed ones. A signed estimate takes only new choices, work and roles, and only in the same currency. What it already had needs no more than before, apart from the work for each screen of a new kind. That's needed by whatever leads to it in the new book.
 - When a draft takes a book in another currency, its budget keeps its number, and the question shows the budget before and after.
 - A signed estimate refuses a book that drops the id of any work in the estimate's own book, signed for or not, and gives that work's name, in any capitals, to an id that the estimate lacks. It goes by the name that the estimate has, and the notice names the first such work and both ids. A book that keeps the id may give its name to a new one. Drafts are unaffected.
 - A signed estimate refuses a book in which work that it has, by id, is counted per screen of a kind that it lacks. The notice names the first such work in the new book, by the estimate's name for it, and that kind. Drafts are unaffected.
 - If a book is refused when the folder opens, the notice says why, and `r` shows it again.
 - `u` takes back the latest step, up to 100 of them, and a notice names it. A step is one action that changed the estimate: a tick, a count, a typed language, an optional mark, using a combination, discarding changes, taking a rate book, the budget, the client's name, a percentage, or adding, editing or removing a stage. Steps are forgotten at exit, and there's no redo.
+- `u` never takes back a signing, completed work or a billed payment. It can't reach a step from before the latest signing, and it passes over the other two.
 - A typed language that's taken back leaves the form, unless it was listed before. A rate book that's taken back is offered again. Both hold for a signed estimate too.
 - `u` touches no document and stays on the same screen. It's a letter in a box, and does nothing during a question.
 - A change is saved within a fifth of a second, and at exit. If saving fails, the screen says so and it's tried again. If it fails at exit, the estimate is printed and the exit code is 1.
 - Only one copy of the program can have a folder open, unless the folder is replaced meanwhile. An estimate that can't be read is refused and left as it is.
-- If estimate.json isn't, byte for byte, what this copy last read or saved, it isn't saved over and no document is written. That counts as a failed save, so saving goes on if the file is put back. If there's no estimate.json, it's saved afresh.
+- If estimate.json isn't, byte for byte, what this copy last read or saved, it isn't saved over and no document is written. That counts as a failed save, so saving goes on if the file is put back.
 - Hand edits to estimate.json between sittings are checked only as far as README.md says.

@@ -8,6 +8,11 @@ A terminal questionnaire for an agency's first meeting with a client. It prices 
 
 The folder holds one client's `estimate.json`, which is saved as you go, with `proposal.txt`, `change-1.txt` and so on. Name it again to carry on. When `w` replaces a document with different text, it keeps the old one as `proposal.old-1.txt`, `proposal.old-2.txt` and so on.
 
+A second copy of the program can't open a folder that's open, unless the folder has been replaced meanwhile. So if `estimate.json` isn't what this copy last read or saved, even through a hand edit, this copy says so, and neither saves nor writes a document. When you quit, it prints its unsaved estimate and exits with 1. That protection has limits:
+- It only looks when it has something to save or write, and it never merges the two estimates.
+- Copies on one machine take turns to save. But a change by an editor, a sync tool or another machine in the instant of a save can still be lost, and nothing stops those from overwriting the folder themselves.
+- A missing `estimate.json` is saved afresh.
+
 ## Keys
 Up and Down move, 1 to 5 or Left and Right change the screen, `c` names the client, `b` sets the budget and `q` quits.
 
@@ -22,6 +27,10 @@ Up and Down move, 1 to 5 or Left and Right change the screen, `c` names the clie
 | 5 Terms | The work, discount, tax and total, and the payments. During a change, the new amounts are beside the signed ones | Enter edits a percentage or a stage's share, `a` adds a stage and `x` removes one, until the proposal is signed. After that, Space marks a payment billed |
 
 The total is the work, less the discount, plus tax on what's left. Every cost, saving and budget comparison uses it, and pieces of work keep their list prices. The stages' shares have to come to 100 before anything is written or signed. A change leaves billed payments alone, and divides the rest among the unbilled stages. If it can't, the rest is a payment called Balance, which is owed to the client if it's negative.
+
+Billing a payment or completing work can alter a change order that you've sent. If its file could be signed now, and couldn't after a yes, the question names it. You'd have to write and send it again.
+
+If Options has no room for a row's change or its gap to the budget, it leaves that figure out. At 80 columns the letters, the total and whether it's within the budget always fit, with a currency sign of up to 20 columns.
 
 ## The rate book
 Copy sample-rates.json and edit it. Here is a small one:
@@ -44,8 +53,11 @@ Copy sample-rates.json and edit it. Here is a small one:
 ```
 
 - `platforms`, `languages`, `screens` and `features` are the choices on the form. Each `needs` work, by its id, and work may need other work. Keep the ids when you revise a book. A signed estimate refuses one that drops an id and gives that work's name, in any capitals, to a new id. But work with a new id and a new name is new work, and is charged as such. So is work with a new id and an old name, if the book still has the old id, so the same job could then be charged twice.
+- Keep the names of the choices too. A signed estimate refuses a book that counts work that it already has for each screen of a kind that it lacks, as renaming a kind does. A renamed platform or language is a new one in a signed estimate, so its work is charged afresh, even if it was completed under the old name.
+- A kind of screen that a signed estimate gains is charged for its per-screen work in the new book. The estimate's old kinds of screen gain no new work, such as translation, even if it gains languages.
+- A book is refused if two of its languages differ only in case. A folder that was saved with such a book still opens, so long as `--rates` doesn't name it.
 - Work is done once, unless it's `per` platform, language or both, or `per_screen` of one kind. A book with work per platform has to list a platform.
-- `every_app_needs` lists the work that's always done, and `other_language_needs` the work for a language that's typed in.
+- `every_app_needs` lists the work that's always done, and `other_language_needs` the work for a language that's typed in. A typed name is one language even with a comma, so type Dutch and Italian separately.
 - `terms` has the paragraphs that the proposal prints above the signature. Put conditions there, since a document that's edited by hand can't be signed. A signed estimate keeps the terms that it had.
 
 ## What's proved
@@ -55,6 +67,8 @@ These hold for any rate book that's accepted, and any answers. "The book" is the
 - **The total is the work, less the discount, plus tax,** with each of those two rounded half up, once. It's never negative, and with neither it's just the work.
 - **Prices are true.** Ticking or unticking a choice, or counting one screen more or fewer, moves the total by exactly the cost or saving that was worked out for it, and changes no other answer. Asking for less never costs more.
 - **Completed work is never credited back.** The total never falls below the price of the completed work, with its discount and tax. Answering, signing, discarding changes, adding a language and taking a new rate book never undo or reprice it, and never alter a signed version. A new rate book also keeps each answer whose choice is still there, and ticks nothing but its own spelling of a language that was ticked.
+- **A new kind of screen brings its work.** If a signed estimate takes a book, it has all the work that the book counts for each screen of a kind that the estimate lacked, with the same hours and role. That it's then charged wherever the new book would charge it is only tested.
+- **A book lists each language once.** No book that's accepted from a file has two that differ only in case. An estimate that was saved earlier may.
 - **Every combination is listed,** and is called within the budget exactly when its total is. Using one ticks just its optional features, gives that total, and leaves the other answers alone.
 - **The documents add up.** The latest signed answers always come to the signed total. A proposal's work, discount and tax add up to its price. A change order's charges, credits, discount and tax add up to the new total less the signed one.
 - **The payments add up.** If the stages' shares come to 100, the next document's payments add up to the total, and none of its unbilled stages is negative. If there are stages and they don't, nothing is signed. Signing keeps just those payments, and they always add up to the signed total. How much each stage gets is only tested.
@@ -71,10 +85,8 @@ These hold for any rate book that's accepted, and any answers. "The book" is the
 The proofs don't cover:
 - The keys, the printed text, the JSON or the paths that files are saved to.
 - That a good rate book or file is accepted, or that a total can't overflow.
-- That an estimate takes all it should from a new book. A choice that a signed estimate gains can cost less than the new book says, or nothing, so check its price.
-- Anything else changing or replacing the folder while it's open. The next save can then overwrite a newer estimate, even a signed one.
-
-REVIEWS.md has examples of the last two.
+- That an estimate takes all it should from a new book. A choice that a signed estimate gains can cost less than the new book says, since the work that the estimate already had keeps its hours and groundwork, so check its price.
+- Anything else changing or replacing the folder while it's open. That's only tested.
 
 ## What's only tested
 - That each key does what it should, that the screens show the right figures, and the order of the combinations. The rules are also tested under random keys, with new rate books along the way.
@@ -91,8 +103,11 @@ REVIEWS.md has examples of the last two.
 - That each action is one step for `u`, that 100 are kept in order, that the notice names the right one, and that the result reopens the same. Random keys are compared with a plain model that keeps whole estimates. That `u` does nothing in a question, and that the keys fit at 80 by 24, are tested too.
 - That the form's selection stays on its choice as rows come and go.
 - That a new book is offered only if it has changed, that the question shows a budget that changes currency, and that a signed estimate gains its choices and their work while its own cost the same.
+- That a question names a change order's file just when a yes would stop it from being signed.
+- That the rows of Options and the header have only whole figures at 80 columns, however wide the amounts.
 - That the screens keep up with a book of 120 features and 40 languages.
-- That a change is saved in time, and what's on the disk after a crash, a power cut or a failed write during a save or a signing. A second copy of the program is tested too.
+- That a change is saved in time, and what's on the disk after a crash, a power cut or a failed write during a save or a signing.
+- That a second copy is kept out, and that if one gets in, neither erases what the other has saved. That's tried with random keys, hand edits and disk faults, and with both saving at once.
 
 ## What's checked as it runs
-Rate books, saved estimates and typed numbers are checked as they're read. An estimate is refused if its rates and percentages don't give the latest signed total, if its payments don't add up to that or don't fit its stages, or if more work is completed than was signed for. Earlier versions' totals aren't checked again, and a hand edit that keeps to those rules is taken as it is, even one that unmarks a billed payment. That only signed work is marked completed, and only a signed payment billed, is checked on every call. When `u` takes back a step in a signed estimate, it checks that the terms are the same, and that the earlier rate book has the completed work and the same prices.
+Rate books, saved estimates and typed numbers are checked as they're read. That estimate.json is still this copy's own is checked at every save, signing and writing of a document. An estimate is refused if its rates and percentages don't give the latest signed total, if its payments don't add up to that or don't fit its stages, or if more work is completed than was signed for. Earlier versions' totals aren't checked again, and a hand edit that keeps to those rules is taken as it is, even one that unmarks a billed payment. That only signed work is marked completed, and only a signed payment billed, is checked on every call. When `u` takes back a step in a signed estimate, it checks that the terms are the same, and that the earlier rate book has the completed work and the same prices.

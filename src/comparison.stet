@@ -38,7 +38,7 @@ table Column | title: Str {
   verdict    | "Budget"
 }
 
-// The columns that the table can have, best first. The last are the ones that it can't do without.
+// The columns that the table can have, best first. It can't do without those of the last layout.
 const layouts: List<List<Column>> = [
   [:now, :includes, :change, :total, :gap],
   [:now, :includes, :total, :gap],
