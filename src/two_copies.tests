@@ -1,4 +1,5 @@
 // Replaces a client's folder while it's open, so that its lock no longer keeps a second copy out.
+import file_trees
 import io
 import sim
 import system { FakeDisk }
@@ -19,8 +20,10 @@ fn first_copy() -> Screen {
   screen
 }
 
+// It leaves out the hidden file by which saves take turns, which a disk fault can leave behind.
 fn files() -> Map<Text, List<u8>> {
-  Map.of(io.list_names("acme"), name => (name, io.read("acme/{name}")))
+  names = io.list_names("acme").filter(name => not file_trees.is_unfinished(name))
+  Map.of(names, name => (name, io.read("acme/{name}")))
 }
 
 fn replace_folder() {
