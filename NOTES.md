@@ -1,9 +1,5 @@
 # Notes
 
-## Open questions
-- **Should a deleted estimate.json stop the saving, as a changed one does?** It doesn't. There's nothing to erase, and rule 7 says to keep what was entered, so it's saved afresh.
-- **Is it right for a signed estimate to charge a new kind of screen's work a little too readily?** A new book may need that work only as groundwork of other work that the estimate doesn't take on, such as a new check for each language. Because of rule 15 the estimate then needs it directly, even with no language ticked.
-
 ## Rules that must always hold
 1. Shared work is charged once, however many features need it.
 2. Work leaves the price when no remaining choice needs it, and only then.

@@ -30,6 +30,8 @@ The total is the work, less the discount, plus tax on what's left. Every cost, s
 
 Billing a payment or completing work can alter a change order that you've sent. If its file could be signed now, and couldn't after a yes, the question names it. You'd have to write and send it again.
 
+Options doesn't warn that no platform is ticked, and its selection keeps its row when a new budget reorders the combinations. `w` and `s` don't mention a book that's on offer.
+
 If Options has no room for a row's change or its gap to the budget, it leaves that figure out. At 80 columns the letters, the total and whether it's within the budget always fit, with a currency sign of up to 20 columns.
 
 ## The rate book
@@ -54,7 +56,7 @@ Copy sample-rates.json and edit it. Here is a small one:
 
 - `platforms`, `languages`, `screens` and `features` are the choices on the form. Each `needs` work, by its id, and work may need other work. Keep the ids when you revise a book. A signed estimate refuses one that drops an id and gives that work's name, in any capitals, to a new id. But work with a new id and a new name is new work, and is charged as such. So is work with a new id and an old name, if the book still has the old id, so the same job could then be charged twice.
 - Keep the names of the choices too. A signed estimate refuses a book that counts work that it already has for each screen of a kind that it lacks, as renaming a kind does. A renamed platform or language is a new one in a signed estimate, so its work is charged afresh, even if it was completed under the old name.
-- A kind of screen that a signed estimate gains is charged for its per-screen work in the new book. The estimate's old kinds of screen gain no new work, such as translation, even if it gains languages.
+- A kind of screen that a signed estimate gains is charged for its per-screen work in the new book. That work may be charged where the new book wouldn't charge it, such as with no language ticked if the book only needs it as groundwork of new work per language. The estimate's old kinds of screen gain no new work, such as translation, even if it gains languages.
 - A book is refused if two of its languages differ only in case. A folder that was saved with such a book still opens, so long as `--rates` doesn't name it.
 - Work is done once, unless it's `per` platform, language or both, or `per_screen` of one kind. A book with work per platform has to list a platform.
 - `every_app_needs` lists the work that's always done, and `other_language_needs` the work for a language that's typed in. A typed name is one language even with a comma, so type Dutch and Italian separately.
