@@ -1,7 +1,7 @@
-import ./fixtures { estimate_of }
+import ./fixtures { estimate_of, single_spaced }
 import ./money { Price }
 import ./rate_book { RateBook }
-import ./screen { Screen, down }
+import ./screen { Screen, down, end, home, page_down }
 
 test "picking a combination ticks its features, and gives the total that was shown" {
   var screen = Screen.new(estimate_of(["Web", "Chat", "Map"]))
@@ -59,7 +59,7 @@ fn shown_rows(edit screen: Screen) -> List<Text> {
   frame = screen.render().text()
   frame.lines()
     .filter(line => line.starts_with("│("))
-    .map(line => line.replace("│", "").replace("┃", "").words().list().join(" "))
+    .map(line => single_spaced(line.replace("│", "").replace("┃", "")))
 }
 
 test "with long amounts, each row still has all its letters" {
@@ -71,10 +71,10 @@ test "with long amounts, each row still has all its letters" {
 }
 
 table Move       | keys: Str {
-  down           | "\x1b[B"
-  page_down      | "\x1b[6~"
-  end            | "\x1b[F"
-  home           | "\x1b[H"
+  down           | down
+  page_down      | page_down
+  end            | end
+  home           | home
   pick           | "\r"
   small_budget   | "b1\r"
   largest_budget | "b1000000000000\r"

@@ -4,6 +4,7 @@ import extra/tui
 import server/scenarios { HostProcess, power_loss, read_file, start_command }
 import ./estimate { Estimate }
 import ./main
+import ./screen { end }
 
 // This looks far more often than the program saves, so that a kill can come before the next save.
 fn shows(program: HostProcess, text: Str) -> Bool {
@@ -49,7 +50,7 @@ test "a kill just after the screen says Signed doesn't lose the signing" with sc
 
     second = start_command("acme", has_terminal: true)
     expect shows(second, "Signed $10,500.00")
-    second.type_text("\x1b[F 3w")
+    second.type_text("{end} 3w")
     expect shows(second, "Wrote change-1.txt") and read_file("acme/proposal.txt") == proposal
   })
 }

@@ -1,5 +1,5 @@
 import ./fixtures { estimate_of }
-import ./screen { Screen }
+import ./screen { Screen, escape }
 
 test "the header names the client, and compares the total with the budget" {
   var screen = Screen.new(estimate_of(["Web"]))
@@ -25,7 +25,7 @@ test "a value that's refused or canceled changes nothing" {
   screen.select("Forms")
   screen.press(each("\r10000\r", "\r-1\r", "\r\r", "blots\r", "b-5\r"))
   expect screen.shows("Type a")
-  screen.press("\x1b")
+  screen.press(escape)
   expect screen.app.entry is none and screen.app.estimate == estimate_of(["Web"])
 }
 
@@ -41,7 +41,7 @@ test "a budget needs one to three digits before its first comma" {
   var screen = Screen.new(estimate_of(["Web"]))
   screen.press("b{each("12345,678", ",500", "$,500")}\r")
   expect screen.shows("Type an amount") and screen.app.estimate.budget is none
-  screen.press("\x1b")
+  screen.press(escape)
   screen.press("b{each("12,345,678", "12345678")}\r")
   expect screen.shows("Budget $12,345,678.00")
 }

@@ -1,4 +1,4 @@
-// A small rate book for the tests. Work costs $10 an hour.
+// The rate book, the estimates and the small helpers that many tests share.
 import json
 import time { Date }
 import ./answers { Answers }
@@ -7,6 +7,7 @@ import ./payments { Stage }
 import ./rate_book { RateBook }
 import ./terms { Terms }
 
+// Work costs $10 an hour.
 pub const book_json = `
   {
     "agency": "Test Agency", "currency": "$", "hourly_rates": {"Developer": 10},
@@ -99,3 +100,6 @@ pub fn signed_estimate(
   signed.sign(today()) catch e { panic("{e.message}") }
   signed
 }
+
+// Returns the text with each run of spaces and line breaks as one space.
+pub fn single_spaced(text: Str) -> Text { text.words().list().join(" ") }

@@ -5,6 +5,7 @@ import tasks
 import unix { FakeTerminal }
 import ./fixtures { book_json, estimate_of }
 import ./money
+import ./screen { down }
 
 fn disk_with_rates() -> FakeDisk {
   var disk = FakeDisk.new()
@@ -81,7 +82,7 @@ test "a rate book with a mistake stops the program" {
 test "an estimate is saved within a fifth of a second, even while keys keep coming" {
   run_as_written()
   Stdin.after(1s, " ")
-  for at in 1..20 { Stdin.after(1s + 30ms * at, "\x1b[B") }
+  for at in 1..20 { Stdin.after(1s + 30ms * at, down) }
   Stdin.after(2s, "q")
   (_, found) = tasks.all(
     () => main(),

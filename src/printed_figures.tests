@@ -3,7 +3,7 @@ import random { Rng }
 import ./answers { Answers }
 import ./documents
 import ./estimate { Estimate }
-import ./fixtures { today }
+import ./fixtures { single_spaced, today }
 import ./model { Bill, Job }
 import ./pricing { PieceId }
 import ./rate_book { RateBook }
@@ -15,8 +15,6 @@ fn section(document: Str, title: Str) -> List<Text> {
   (body, _) = (rest else return []).cut_text("\n\n")
   body.lines().map(line => single_spaced(line))
 }
-
-fn single_spaced(line: Str) -> Text { line.words().list().join(" ") }
 
 fn dollars(cents: Int) -> Text { "${(cents / 100).with_commas()}.{(cents % 100).zero_pad(2)}" }
 

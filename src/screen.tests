@@ -4,13 +4,17 @@ import extra/term_ui as ui
 import extra/tui { Frame }
 import ./app { App }
 import ./estimate { Estimate }
-import ./fixtures
+import ./fixtures { single_spaced }
 import ./storage
 import ./view
 
 pub const up = "\x1b[A"
 pub const down = "\x1b[B"
+pub const left = "\x1b[D"
 pub const home = "\x1b[H"
+pub const end = "\x1b[F"
+pub const page_down = "\x1b[6~"
+pub const escape = "\x1b"
 
 pub data Screen { app: App, session: ui.Session, today: Date = fixtures.today() }
 
@@ -41,9 +45,7 @@ pub fn Screen.wait_for_save(edit self) {
 }
 
 // Looks for the text, counting each run of spaces on the screen as one.
-pub fn Screen.shows(edit self, text: Str) -> Bool {
-  @render().text().words().list().join(" ").contains(text)
-}
+pub fn Screen.shows(edit self, text: Str) -> Bool { single_spaced(@render().text()).contains(text) }
 
 pub fn Screen.selection(edit self) -> Text { ui.highlighted_text(@render()) }
 

@@ -4,7 +4,7 @@ import system { FakeDisk }
 import ./app { App }
 import ./documents
 import ./fixtures { Pick, sample_estimate, usual_terms }
-import ./screen { Screen, down, home }
+import ./screen { Screen, down, escape, home }
 import ./terms { Terms }
 
 with Fs, Disk, FileInfo, FileControl = FakeDisk.new()
@@ -77,7 +77,7 @@ type Row = Int where 0 <= it <= 7
 type Steps = List<Step> where it.size <= 8
 
 fn expect_fair_warning(edit screen: Screen) {
-  if screen.app.pending is none { return screen.press("\x1b") }
+  if screen.app.pending is none { return screen.press(escape) }
   name = documents.file_name(screen.app.estimate.versions.size)
   (names_file, warns) = (screen.shows(name), screen.shows(warning))
   could_sign = can_sign_the_file(screen.app)

@@ -1,7 +1,7 @@
 import io
 import system { FakeDisk }
-import ./fixtures { sample_estimate, usual_terms }
-import ./screen { Screen, down, up }
+import ./fixtures { sample_estimate, single_spaced, usual_terms }
+import ./screen { Screen, down, end, escape, home, up }
 import ./terms { Terms }
 import ./storage
 
@@ -26,7 +26,7 @@ test "a percentage that's refused changes nothing" {
   var screen = terms_screen(["iOS"], usual_terms)
   screen.press("{each("", down)}\r{each("100.01", "-5", "7.125", "12,5", "1e1", "ten", "")}\r")
   expect screen.shows("Type a percentage from 0 to 100")
-  screen.press("\x1b")
+  screen.press(escape)
   expect screen.app.estimate.terms == usual_terms
 }
 
@@ -76,7 +76,7 @@ test "a stage needs a name and a whole share from 1 to 100" {
     expect screen.shows("Type a whole number from 1 to 100.")
   }
 
-  screen.press("\x1b")
+  screen.press(escape)
   expect screen.app.entry is none and screen.app.estimate.terms == usual_terms
 }
 
@@ -111,7 +111,7 @@ test "nothing is written or signed until the shares come to 100" {
   expect proposal.contains("Deposit 40% $4,429.04 Beta 30% $3,321.78 Launch 30% $3,321.80")
 }
 
-fn document(name: Str) -> Text { io.read_text("acme/{name}").words().list().join(" ") }
+fn document(name: Str) -> Text { single_spaced(io.read_text("acme/{name}")) }
 
 fn bill(edit screen: Screen, payment: Str) {
   screen.press("5")
@@ -216,14 +216,14 @@ test "with every stage billed, a change is a Balance, which is worked out afresh
 
 test "the screen scrolls through more Balances than fit, and back to the work" {
   var screen = terms_screen(["iOS"])
-  screen.press("aUp front\r100\r3sy5\x1b[F y")
+  screen.press("aUp front\r100\r3sy5{end} y")
   for count in 1..=15 {
     screen.app.estimate.answer("Simple screens", count)
-    screen.press("3sy5\x1b[F y")
+    screen.press("3sy5{end} y")
   }
 
   expect screen.shows("Billed so far: $19,425.00") and not screen.shows("Work $19,425.00")
   expect screen.selection().contains("Balance")
-  screen.press(each("\x1b[H", up.repeat(20)))
+  screen.press(each(home, up.repeat(20)))
   expect screen.shows("Work $19,425.00")
 }

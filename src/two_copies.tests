@@ -7,7 +7,7 @@ import tasks
 import ./app { App }
 import ./fixtures { sample_estimate }
 import ./money { Price }
-import ./screen { Screen }
+import ./screen { Screen, end }
 import ./storage
 
 with Fs, Disk, FileInfo, FileControl = FakeDisk.new()
@@ -85,7 +85,7 @@ test "a copy that was refused saves once its own folder is back" {
 }
 
 table Action | keys: Str {
-  tick       | "1\x1b[F "
+  tick       | "1{end} "
   budget     | "b9000\r"
   undo       | "u"
   write      | "3w"

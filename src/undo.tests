@@ -2,7 +2,7 @@ import io
 import system { FakeDisk }
 import ./rate_book
 import ./rate_update
-import ./screen { Screen, down }
+import ./screen { Screen, down, end, escape }
 import ./storage
 import ./fixtures
 
@@ -72,7 +72,7 @@ test "an entry that changes nothing, or is refused or cancelled, isn't a step" {
   expect screen.shows("Total $18,235.00")
   screen.press("\r13\rbabc\r")
   expect screen.shows("Type an amount")
-  screen.press("\x1b")
+  screen.press(escape)
   screen.press("u")
   expect screen.shows("12 Simple screens") and screen.shows("Total $17,640.00")
   expect screen.shows("Took back setting Simple screens to 13.")
@@ -207,7 +207,7 @@ test "a signing that's refused leaves the steps" {
 test "u passes over completed work and a billed payment, which stay" {
   var screen = meeting(["iOS", "Analytics"])
   screen.press("5aDeposit\r30\raLaunch\r70\r3sy")
-  screen.press("1lUrdu\r4\x1b[F y5\x1b[F yu")
+  screen.press("1lUrdu\r4{end} y5{end} yu")
   expect screen.shows("Took back adding Urdu.") and screen.shows("Launch billed 70% $8,050.00")
   screen.press("u")
   reopen(edit screen)
@@ -242,7 +242,7 @@ test "u does nothing during a question" {
   screen.toggle(["French"])
   screen.app.newer_book = doubled_rates()
   before = copy screen.app.estimate
-  screen.press(each("s", "d", "r", "4 ", "5\x1b[F "))
+  screen.press(each("s", "d", "r", "4 ", "5{end} "))
   screen.press("u")
   expect screen.shows("y yes") and screen.app.estimate == before
   screen.press("nu")

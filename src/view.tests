@@ -8,18 +8,18 @@ import ./money { Money }
 import ./payments
 import ./pricing
 import ./rate_book { Choice, RateBook, Work }
-import ./screen { Screen, down, up }
+import ./screen { Screen, down, end, escape, left, up }
 import ./terms { Percent, Terms }
 
 with Fs, Disk, FileInfo, FileControl = FakeDisk.new()
 
 table Move | keys: Str {
-  up       | "\x1b[A"
-  down     | "\x1b[B"
-  end      | "\x1b[F"
+  up       | up
+  down     | down
+  end      | end
   tab      | "\t"
   enter    | "\r"
-  escape   | "\x1b"
+  escape   | escape
   tick     | "1 "
   more     | "1+"
   fewer    | "1-"
@@ -31,7 +31,7 @@ table Move | keys: Str {
   complete | "4 y"
   yes      | "y"
   language | "1lWelsh\r"
-  left     | "\x1b[D"
+  left     | left
   write    | "3w"
   ask      | "3s"
   rates    | "ry"
@@ -201,7 +201,7 @@ fn expect_steps_to_be_taken_back(is_signed: Bool, has_terms: Bool, moves: [Move]
   var screen = first_screen(is_signed, has_terms), past = List<Estimate>()
   for at, move in moves + [:escape] {
     if move is :rates { rate_update.offer(edit screen.app, book_for(at)) }
-    keys: List<Text> = if move.keys.starts_with("\x1b") {
+    keys: List<Text> = if move.keys.starts_with(escape) {
       [move.keys]
     } else {
       move.keys.char_list().map(key => "{key}")

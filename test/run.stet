@@ -5,6 +5,11 @@ import net
 import tasks
 import extra/tui
 
+const up = "\x1b[A"
+const down = "\x1b[B"
+const home = "\x1b[H"
+const end = "\x1b[F"
+
 // Plays the program's output on `screen`, which is a terminal emulator, until that shows `text`.
 fn wait_for(terminal: net.Conn, edit screen: tui.Pane, text: Str) {
   while not screen.frame(0).text().contains(text) {
@@ -108,13 +113,13 @@ const dearest_book = `
 fn bill_the_largest_total(program: Setting) {
   io.save("dearest.json", dearest_book)
   run_session("{program} dearest --rates dearest.json", [
-    ("\r9999\r5\x1b[B\r100\r", "Total $19,998,000,000,000,000.00"),
+    ("\r9999\r5{down}\r100\r", "Total $19,998,000,000,000,000.00"),
     ("aFirst\r93\r" + "aNext\r1\r".repeat(7), "$18,598,140,000,000,000.00"),
-    ("cAcme\r3sy5\x1b[B y", "Billed so far: $18,598,140,000,000,000.00"),
+    ("cAcme\r3sy5{down} y", "Billed so far: $18,598,140,000,000,000.00"),
   ])
 
   run_session("{program} dearest", [
-    ("\r0\r5\x1b[F", "-$18,598,140,000,000,000.00"),
+    ("\r0\r5{end}", "-$18,598,140,000,000,000.00"),
     ("3sy5 y", "Billed so far: $0.00"),
   ])
 
@@ -128,7 +133,7 @@ fn take_back_a_hundred_steps(program: Setting) {
   // Keys that come together are drawn together, so these go to Progress, which is quick to draw.
   budgets = "b1\rb2\r".repeat(16)
   run_session("{program} undone --rates languages.json", [
-    (" \x1b[F lUrdu\r4", "Once the client has signed"),
+    (" {end} lUrdu\r4", "Once the client has signed"),
     (budgets + "b3\r", "Budget $3.00"),
     (budgets + "b4\r", "Budget $4.00"),
     (budgets + "b5\r", "Budget $5.00"),
@@ -136,7 +141,7 @@ fn take_back_a_hundred_steps(program: Setting) {
   ])
 
   if io.read_text("undone/estimate.json").contains("Urdu") { panic("the language is still saved") }
-  run_session("{program} undone", [("\x1b[Fu", "nothing to take back"), ("", "[x] Feature 119")])
+  run_session("{program} undone", [("{end}u", "nothing to take back"), ("", "[x] Feature 119")])
 }
 
 // Once iOS has been saved, this moves the folder aside and puts a copy in its place.
@@ -161,7 +166,7 @@ fn replace_open_folders(program: Setting) {
     [("cAcme\r ", "[x] iOS")],
     () => {
       replace_folder("shared")
-      run_session("{program} shared", [("\x1b[F 3sy", "Signed $11,500.00")])
+      run_session("{program} shared", [("{end} 3sy", "Signed $11,500.00")])
       proposal = io.read_text("shared/proposal.txt")
     },
     [("b20,000\r", "Not saved: estimate.json was changed"), ("3w", "Not written")],
@@ -176,7 +181,7 @@ fn replace_open_folders(program: Setting) {
     "{program} copied",
     [("cAcme\r ", "[x] iOS")],
     () => replace_folder("copied"),
-    [("\x1b[B".repeat(4) + " ", "[x] French")],
+    [(down.repeat(4) + " ", "[x] French")],
     exit_code: 0,
   )
 
@@ -189,12 +194,12 @@ fn main() {
   // Sign for iOS and Analytics, and complete the work for Analytics.
   run_session("{program} acme", [
     (" ", "[x] iOS"),
-    ("\x1b[F cAcme\r3sy", "Signed $11,500.00"),
-    ("4\x1b[F y", "Completed so far: $1,000.00"),
+    ("{end} cAcme\r3sy", "Signed $11,500.00"),
+    ("4{end} y", "Completed so far: $1,000.00"),
   ])
 
   // Later, dropping it saves nothing.
-  run_session("{program} acme", [("\x1b[F ", "change $0.00"), ("3w", "Wrote change-1.txt")])
+  run_session("{program} acme", [("{end} ", "change $0.00"), ("3w", "Wrote change-1.txt")])
   if not io.read_text("acme/change-1.txt").contains("because it's completed") {
     panic("the change order doesn't list the completed work")
   }
@@ -215,10 +220,10 @@ fn main() {
 
   io.save("large.json", large_book())
   run_session("{program} large --rates large.json", [
-    (" \x1b[F ", "Total $1,000.00"),
-    ("o\x1b[A".repeat(8) + "2", "256 combinations"),
-    ("\x1b[F\r", "Total $0.00"),
-    ("\x1b[H\rcLarge\r3sy4", "Completed so far"),
+    (" {end} ", "Total $1,000.00"),
+    ("o{up}".repeat(8) + "2", "256 combinations"),
+    ("{end}\r", "Total $0.00"),
+    ("{home}\rcLarge\r3sy4", "Completed so far"),
   ])
 
   io.save("renamed.json", large_book().replace(`"299"`, `"last"`))
@@ -228,11 +233,11 @@ fn main() {
   io.save("languages.json", multilingual_book())
   start = Clock.monotonic()
   run_session("{program} languages --rates languages.json", [
-    (" " + "\x1b[B".repeat(4) + " \x1b[F ", "Total $800.00"),
-    ("o\x1b[A".repeat(4) + "2", "16 combinations"),
-    ("1" + "o\x1b[A".repeat(4) + "2", "256 combinations"),
-    ("\x1b[B".repeat(5) + "\x1b[F\r", "Total $0.00"),
-    ("\x1b[H\rcA\r3sy4", "Completed so far"),
+    (" " + down.repeat(4) + " {end} ", "Total $800.00"),
+    ("o{up}".repeat(4) + "2", "16 combinations"),
+    ("1" + "o{up}".repeat(4) + "2", "256 combinations"),
+    (down.repeat(5) + "{end}\r", "Total $0.00"),
+    ("{home}\rcA\r3sy4", "Completed so far"),
     ("5", "No payment stages"),
   ])
 
