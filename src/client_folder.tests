@@ -3,7 +3,8 @@ import io
 import system { FakeDisk }
 import ./app { App }
 import ./documents
-import ./fixtures { Pick, estimate_of }
+import ./fixtures { Pick, acme_estimate, estimate_of }
+import ./folder { papers }
 import ./screen { Screen }
 
 with Fs, Disk, FileInfo, FileControl = FakeDisk.new()
@@ -23,12 +24,6 @@ type Step =
 
 type CopyNumber = Int where 1 <= it <= 3
 type Steps = List<Step> where it.size <= 12
-
-// Every file in the folder but the estimate.
-fn papers() -> Map<Text, List<u8>> {
-  names = io.list_names("acme").filter(name => name != "estimate.json")
-  Map.of(names, name => (name, io.read("acme/{name}")))
-}
 
 fn next_name(screen: Screen) -> Text { documents.file_name(screen.app.estimate.versions.size) }
 
@@ -67,9 +62,7 @@ fn take_step(edit screen: Screen, step: Step) {
 
 // A proposal or a change order has just been sent.
 fn screen_with_document(is_change: Bool) -> Screen {
-  io.make_folders("acme")
-  var screen = Screen.new(estimate_of(["Web", "French"]))
-  screen.press("cAcme\r3")
+  var screen = Screen.in_folder(acme_estimate(["Web", "French"]), :paperwork)
   if is_change {
     screen.press("sy")
     screen.app.estimate.toggle("Chat")

@@ -77,9 +77,18 @@ pub const usual_terms = Terms {
   ],
 }
 
-// An estimate for Acme at the sample rates.
+// A draft whose client has been named, so that it can be written and signed.
+pub fn acme_estimate(choices: [Str], terms: Terms = Terms {}) -> Estimate {
+  acme_estimate_from(book(), choices, terms)
+}
+
+// The same, at the sample rates.
 pub fn sample_estimate(choices: [Str], terms: Terms = Terms {}) -> Estimate {
-  var draft = Estimate.new(rate_book.sample()) catch _ { panic("the book is valid") }
+  acme_estimate_from(rate_book.sample(), choices, terms)
+}
+
+pub fn acme_estimate_from(rates: RateBook, choices: [Str], terms: Terms = Terms {}) -> Estimate {
+  var draft = Estimate.new(rates) catch _ { panic("the book is valid") }
   draft.client = "Acme"
   draft.set_terms(terms) catch _ { panic("it isn't signed") }
   for choice in choices { draft.toggle(choice) }
@@ -93,9 +102,7 @@ pub fn signed_estimate(
   forms: answers.Count = 0,
   terms: Terms = Terms {},
 ) -> Estimate {
-  var signed = estimate_of(choices)
-  signed.client = "Acme"
-  signed.set_terms(terms) catch _ { panic("it isn't signed") }
+  var signed = acme_estimate(choices, terms)
   signed.answer("Forms", forms)
   signed.sign(today()) catch e { panic("{e.message}") }
   signed

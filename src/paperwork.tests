@@ -1,26 +1,20 @@
 import file_details
 import io
 import system { FakeDisk }
-import ./fixtures { estimate_of, sample_estimate }
+import ./fixtures { acme_estimate, estimate_of, sample_estimate }
+import ./folder { file_text }
 import ./screen { Screen }
 import ./rate_book
 import ./rate_update
 
 with Fs, Disk, FileInfo, FileControl = FakeDisk.new()
 
-fn screen_for_acme(choices: [Str]) -> Screen {
-  io.make_folders("acme")
-  var screen = Screen.new(estimate_of(choices))
-  screen.press("cAcme\r3")
-  screen
-}
-
 test "w writes the proposal that's on the screen" {
-  var screen = screen_for_acme(["Web", "Chat"])
+  var screen = Screen.in_folder(acme_estimate(["Web", "Chat"]), :paperwork)
   expect screen.shows("Price: $6,400.00")
   screen.press("w")
   expect screen.shows("Wrote proposal.txt")
-  expect io.read_text("acme/proposal.txt").contains("Price: $6,400.00")
+  expect file_text("proposal.txt").contains("Price: $6,400.00")
 }
 
 test "a proposal needs a client and a platform" {
@@ -32,116 +26,100 @@ test "a proposal needs a client and a platform" {
 }
 
 test "it says so if the file can't be written" {
-  var screen = screen_for_acme(["Web"])
+  var screen = Screen.in_folder(acme_estimate(["Web"]), :paperwork)
   Fs.free_bytes = 0
   screen.press("w")
   expect screen.shows("Not written")
 }
 
 test "signing asks first, and leaves the signed version in the file" {
-  var screen = screen_for_acme(["Web"])
+  var screen = Screen.in_folder(acme_estimate(["Web"]), :paperwork)
   screen.press("wsn1 3")
   expect screen.shows("Not signed")
   screen.press("wsy")
   expect screen.shows("Signed $1,100.00") and screen.shows("2027-01-08 proposal.txt $1,100.00")
-  expect io.read_text("acme/proposal.txt").contains("Price: $1,100.00")
+  expect file_text("proposal.txt").contains("Price: $1,100.00")
 }
 
 test "nothing is signed unless its document is written" {
-  var screen = screen_for_acme(["Web"])
+  var screen = Screen.in_folder(acme_estimate(["Web"]), :paperwork)
   Fs.free_bytes = 0
   screen.press("sy")
   expect screen.shows("Not written") and screen.shows("Not signed")
 }
 
 test "a change is priced against the latest signed version, and can be discarded" {
-  var screen = screen_for_acme(["Web"])
+  var screen = Screen.in_folder(acme_estimate(["Web"]), :paperwork)
   screen.press("sy1 ")
-  proposal = io.read_text("acme/proposal.txt")
+  proposal = file_text("proposal.txt")
   expect screen.shows("Signed $1,000.00, change +$100.00")
   screen.press("3sy1 ")
   expect screen.shows("Signed $1,100.00, change -$100.00")
   screen.press("3dy")
   expect screen.shows("Total $1,100.00") and screen.shows("change-1.txt $1,100.00")
-  expect io.read_text("acme/proposal.txt") == proposal
+  expect file_text("proposal.txt") == proposal
 }
-
-fn sample_screen(choices: [Str]) -> Screen {
-  io.make_folders("acme")
-  var screen = Screen.new(sample_estimate(choices), (80, 24))
-  screen.press("3")
-  screen
-}
-
-// Quits, and opens the estimate again at this screen.
-fn reopen(edit screen: Screen) {
-  storage.save_changes("acme", edit screen.app)
-  screen = Screen.reopened()
-  screen.press("3")
-}
-
-fn file(name: Str) -> Text { io.read_text("acme/{name}") }
 
 fn set_mode(name: Str, mode: Int) {
   file_details.set_metadata(io.Folder.open_to_edit("acme"), name, mode: mode)
 }
 
 test "a proposal isn't signed if the form has changed since it was written" {
-  var screen = sample_screen(["iOS", "French"])
+  var screen = Screen.in_folder(sample_estimate(["iOS", "French"]), :paperwork)
   screen.press("w")
-  french = file("proposal.txt")
+  french = file_text("proposal.txt")
   screen.toggle(["French", "German"])
   for _ in 0..2 {
     screen.press("sy")
     expect screen.app.estimate.signed() is none
     expect screen.shows("proposal.txt differs") and screen.shows("Press w to write it again")
-    expect file("proposal.txt") == french and french.contains("French")
-    reopen(edit screen)
+    expect file_text("proposal.txt") == french and french.contains("French")
+    screen.reopen()
   }
 
   screen.press("w")
-  expect file("proposal.txt").contains("German")
-  expect screen.shows("proposal.old-1.txt") and file("proposal.old-1.txt") == french
+  expect file_text("proposal.txt").contains("German")
+  expect screen.shows("proposal.old-1.txt") and file_text("proposal.old-1.txt") == french
   screen.press("sy")
   expect screen.shows("Signed $12,930.00")
   expect io.list_names("acme") == ["estimate.json", "proposal.old-1.txt", "proposal.txt"]
 }
 
 test "signing leaves a document as it was sent, and a change order has to match too" {
-  var screen = sample_screen(["iOS"])
+  var screen = Screen.in_folder(sample_estimate(["iOS"]), :paperwork)
   screen.press("ww")
-  proposal = file("proposal.txt").replace("2027-01-08", "2026-12-01")
+  proposal = file_text("proposal.txt").replace("2027-01-08", "2026-12-01")
   io.save("acme/proposal.txt", proposal)
   screen.press("sy")
-  expect screen.shows("Signed $10,500.00") and file("proposal.txt") == proposal
+  expect screen.shows("Signed $10,500.00") and file_text("proposal.txt") == proposal
 
   screen.toggle(["Analytics"])
   screen.press("w")
-  change = file("change-1.txt")
+  change = file_text("change-1.txt")
   screen.toggle(["Android"])
   screen.press("sy")
   expect screen.shows("change-1.txt differs") and screen.shows("Signed $10,500.00")
   screen.toggle(["Android"])
   screen.press("sy")
-  expect screen.shows("Signed $11,500.00") and file("change-1.txt") == change
+  expect screen.shows("Signed $11,500.00") and file_text("change-1.txt") == change
   expect io.list_names("acme") == ["change-1.txt", "estimate.json", "proposal.txt"]
 }
 
 test "a signed proposal is kept when its estimate is lost, and so is a file that has a copy's name" {
-  var screen = sample_screen(["iOS"])
+  var screen = Screen.in_folder(sample_estimate(["iOS"]), :paperwork)
   screen.press("sy")
-  signed = file("proposal.txt")
+  signed = file_text("proposal.txt")
   io.remove("acme/estimate.json")
   io.save("acme/proposal.old-1.txt", "my own")
 
-  screen = sample_screen(["Android"])
+  screen = Screen.in_folder(sample_estimate(["Android"]), :paperwork)
   screen.press("w")
-  expect screen.shows("proposal.old-2.txt") and file("proposal.txt").contains("Android")
-  expect file("proposal.old-2.txt") == signed and file("proposal.old-1.txt") == "my own"
+  expect screen.shows("proposal.old-2.txt") and file_text("proposal.txt").contains("Android")
+  expect file_text("proposal.old-2.txt") == signed and file_text("proposal.old-1.txt") == "my own"
 }
 
 test "a document that can't be kept isn't replaced" {
-  var screen = sample_screen(["iOS"])
+  var screen = Screen.in_folder(sample_estimate(["iOS"]), :paperwork)
   io.save("acme/proposal.txt", "my terms")
   Fs.denied.push(each("acme/proposal.txt", "acme/proposal.old-1.txt"))
   screen.press("w")
@@ -150,7 +128,7 @@ test "a document that can't be kept isn't replaced" {
 }
 
 test "a document that's read-only can be signed, but not one that can't be read" {
-  var screen = sample_screen(["iOS"])
+  var screen = Screen.in_folder(sample_estimate(["iOS"]), :paperwork)
   screen.press("w")
   (mode, status) = each((0o400, "Signed $10,500.00"), (0o200, "Not signed"))
   set_mode("proposal.txt", mode)
@@ -159,16 +137,16 @@ test "a document that's read-only can be signed, but not one that can't be read"
 }
 
 test "a copy is named even if the document then can't be written" {
-  var screen = sample_screen(["iOS"])
+  var screen = Screen.in_folder(sample_estimate(["iOS"]), :paperwork)
   io.save("acme/proposal.txt", "my terms")
   set_mode("proposal.txt", 0o400)
   screen.press("w")
   expect screen.shows("Not written") and screen.shows("kept as proposal.old-1.txt")
-  expect file("proposal.txt") == "my terms" and file("proposal.old-1.txt") == "my terms"
+  expect file_text("proposal.txt") == "my terms" and file_text("proposal.old-1.txt") == "my terms"
 }
 
 test "a change order needs a platform, as a proposal does" {
-  var screen = sample_screen(["iOS", "Chat"])
+  var screen = Screen.in_folder(sample_estimate(["iOS", "Chat"]), :paperwork)
   screen.press("sy")
   screen.toggle(["iOS"])
   expect screen.shows("Signed $35,570.00")
@@ -185,7 +163,7 @@ test "a change order needs a platform, as a proposal does" {
 }
 
 test "a change that drops the last platform can be discarded" {
-  var screen = sample_screen(["iOS", "Chat"])
+  var screen = Screen.in_folder(sample_estimate(["iOS", "Chat"]), :paperwork)
   screen.press("sy")
   screen.toggle(["iOS"])
   screen.press("dy")
@@ -197,10 +175,10 @@ fn book_with_terms(sentence: Str) -> rate_book.RateBook {
 }
 
 test "a draft takes a new book's terms, and a signed estimate keeps its own" {
-  var screen = sample_screen(["iOS"])
+  var screen = Screen.in_folder(sample_estimate(["iOS"]), :paperwork)
   screen.app.estimate.set_terms(fixtures.usual_terms)
   screen.press("w")
-  reopen(edit screen)
+  screen.reopen()
   rate_update.offer(edit screen.app, book_with_terms("Invoices are due in 30 days."))
   screen.press("r")
   expect screen.shows("The terms in the proposal change.")
@@ -210,9 +188,10 @@ test "a draft takes a new book's terms, and a signed estimate keeps its own" {
 
   screen.press("wsy")
   expect screen.shows("Signed $11,340.00")
-  expect file("proposal.txt").contains("Terms\n-----\nInvoices are due in 30 days.\n\nAccepted by")
+  expect file_text("proposal.txt")
+    .contains("Terms\n-----\nInvoices are due in 30 days.\n\nAccepted by")
 
-  reopen(edit screen)
+  screen.reopen()
   var later = book_with_terms("Invoices are due in 14 days.")
   rate_update.offer(edit screen.app, later)
   expect screen.app.newer_book is none

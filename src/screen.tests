@@ -1,10 +1,12 @@
 // Runs the interface with no terminal, for the tests of each screen.
+import io
 import time { Date }
 import extra/term_ui as ui
 import extra/tui { Frame }
-import ./app { App }
+import ./app { App, Tab }
 import ./estimate { Estimate }
 import ./fixtures { single_spaced }
+import ./rate_book
 import ./storage
 import ./view
 
@@ -18,13 +20,40 @@ pub const escape = "\x1b"
 
 pub data Screen { app: App, session: ui.Session, today: Date = fixtures.today() }
 
+// This has no folder, so it suits a test that saves and writes nothing.
 pub fn Screen.new(take estimate: Estimate, size: (Int, Int) = (100, 30)) -> Screen {
   Screen { app: App { estimate }, session: ui.Session.new(size) }
+}
+
+// Makes the client's folder, and shows the estimate at 80 by 24. Nothing has been saved yet, and
+// there's nothing for `u` to take back.
+pub fn Screen.in_folder(take estimate: Estimate, tab: Tab = :form) -> Screen {
+  io.make_folders("acme")
+  var screen = Screen.new(estimate, (80, 24))
+  screen.press("{tab.key}")
+  screen
+}
+
+// Begins a new estimate at the sample rates. It names Acme and ticks the choices by their keys, so
+// each is a step for `u`.
+pub fn Screen.meeting(choices: [Str]) -> Screen {
+  var screen = Screen.in_folder(Estimate.new(rate_book.sample()))
+  screen.press("cAcme\r")
+  screen.toggle(choices)
+  screen
 }
 
 // Opens the estimate that's in the folder.
 pub fn Screen.reopened() -> Screen {
   Screen { app: storage.load("acme") else panic("it was saved"), session: ui.Session.new((80, 24)) }
+}
+
+// Quits, opens the estimate again, and goes back to the screen that it was on.
+pub fn Screen.reopen(edit self) {
+  tab = @app.tab
+  storage.save_changes("acme", edit @app)
+  self = Screen.reopened()
+  @press("{tab.key}")
 }
 
 pub fn Screen.render(edit self) -> Frame {

@@ -12,9 +12,8 @@ with Fs, Disk, FileInfo, FileControl = FakeDisk.new()
 const warning = "would have to be written and sent again"
 
 // iOS and Chat are signed for, and change-1.txt adds or drops the feature.
-fn with_order_for(feature: Str, chosen: Terms) -> Screen {
-  io.make_folders("acme")
-  var screen = Screen.new(sample_estimate(["iOS", "Chat"], chosen), (80, 24))
+fn with_order_sent_for(feature: Str, chosen: Terms) -> Screen {
+  var screen = Screen.in_folder(sample_estimate(["iOS", "Chat"], chosen))
   screen.press("3sy")
   screen.toggle([feature])
   screen.press("w")
@@ -29,7 +28,7 @@ fn ask_about(edit screen: Screen, key: Str, row: Str) {
 }
 
 test "billing says first if it would spoil the change order that was sent" {
-  var screen = with_order_for("Analytics", Terms { stages: usual_terms.stages })
+  var screen = with_order_sent_for("Analytics", Terms { stages: usual_terms.stages })
   ask_about(edit screen, "5", "Deposit")
   expect screen.shows("change-1.txt") and screen.shows(warning)
   screen.press("n3sy")
@@ -40,7 +39,7 @@ test "billing says first if it would spoil the change order that was sent" {
 }
 
 test "completing work says so too, but only for work that the order would credit" {
-  var screen = with_order_for("Chat", Terms {})
+  var screen = with_order_sent_for("Chat", Terms {})
   expect screen.shows("change -$25,070.00")
   ask_about(edit screen, "4", "Kick-off and planning")
   expect screen.shows("Is this work completed?") and not screen.shows(".txt")
@@ -88,8 +87,7 @@ fn expect_fair_warning(edit screen: Screen) {
 
 // It begins by writing a change order for one choice.
 fn expect_fair_warnings(first_change: Pick, steps: [Step]) {
-  io.make_folders("acme")
-  var screen = Screen.new(fixtures.signed_estimate(["Web", "Chat"], 3, usual_terms), (80, 24))
+  var screen = Screen.in_folder(fixtures.signed_estimate(["Web", "Chat"], 3, usual_terms))
   screen.wait_for_save()
   opening: List<Step> = [:toggle(first_change), :write]
   for step in opening + steps {

@@ -1,21 +1,14 @@
 import io
 import system { FakeDisk }
 import ./fixtures { sample_estimate, single_spaced, usual_terms }
+import ./folder { file_text }
 import ./screen { Screen, down, end, escape, home, up }
 import ./terms { Terms }
-import ./storage
 
 with Fs, Disk, FileInfo, FileControl = FakeDisk.new()
 
-fn terms_screen(choices: [Str], chosen: Terms = Terms {}) -> Screen {
-  io.make_folders("acme")
-  var screen = Screen.new(sample_estimate(choices, chosen), (80, 24))
-  screen.press("5")
-  screen
-}
-
 test "Enter edits the discount and the tax, which are 0 at first" {
-  var screen = terms_screen(["iOS"])
+  var screen = Screen.in_folder(sample_estimate(["iOS"]), :terms)
   expect screen.shows("Discount 0% $0.00") and screen.shows("Tax 0% $0.00")
   screen.press("\r10\r{down}\r20%\r")
   expect screen.shows("Work $10,500.00") and screen.shows("Discount 10% -$1,050.00")
@@ -23,7 +16,7 @@ test "Enter edits the discount and the tax, which are 0 at first" {
 }
 
 test "a percentage that's refused changes nothing" {
-  var screen = terms_screen(["iOS"], usual_terms)
+  var screen = Screen.in_folder(sample_estimate(["iOS"], usual_terms), :terms)
   screen.press("{each("", down)}\r{each("100.01", "-5", "7.125", "12,5", "1e1", "ten", "")}\r")
   expect screen.shows("Type a percentage from 0 to 100")
   screen.press(escape)
@@ -31,7 +24,7 @@ test "a percentage that's refused changes nothing" {
 }
 
 test "the selection stays on the rows that can be edited" {
-  var screen = terms_screen(["iOS"])
+  var screen = Screen.in_folder(sample_estimate(["iOS"]), :terms)
   screen.press(up)
   expect screen.selection().contains("Discount")
   screen.press("{down}{down}")
@@ -39,7 +32,7 @@ test "the selection stays on the rows that can be edited" {
 }
 
 test "a change shows the new figures beside the signed ones, and the percentages are fixed" {
-  var screen = terms_screen(["iOS"], usual_terms)
+  var screen = Screen.in_folder(sample_estimate(["iOS"], usual_terms), :terms)
   screen.app.estimate.sign(fixtures.today())
   expect screen.shows("The proposal is signed, so")
   screen.press("\r")
@@ -51,7 +44,7 @@ test "a change shows the new figures beside the signed ones, and the percentages
 }
 
 test "stages are added in order, and Enter and x change the one that's selected" {
-  var screen = terms_screen(["iOS"])
+  var screen = Screen.in_folder(sample_estimate(["iOS"]), :terms)
   expect screen.shows("No payment stages")
   screen.press("a Deposit \r30\raBeta\r20%\raLaunch\r50\r")
   expect screen.shows("Deposit 30% $3,150.00") and screen.shows("Launch 50% $5,250.00")
@@ -66,7 +59,7 @@ test "stages are added in order, and Enter and x change the one that's selected"
 }
 
 test "a stage needs a name and a whole share from 1 to 100" {
-  var screen = terms_screen(["iOS"], usual_terms)
+  var screen = Screen.in_folder(sample_estimate(["iOS"], usual_terms), :terms)
   screen.select("Beta")
   if each(false, true) {
     screen.press("a{each("", " ", "\u{3000}")}\r")
@@ -81,7 +74,7 @@ test "a stage needs a name and a whole share from 1 to 100" {
 }
 
 test "eight stages fit on the screen, however long their names, and a ninth is refused" {
-  var screen = terms_screen(["iOS"])
+  var screen = Screen.in_folder(sample_estimate(["iOS"]), :terms)
   for number in 1..=7 { screen.press("aStage {number}\r10\r") }
   screen.press("a{"Long ".repeat(30)}\r30\ra")
   expect screen.shows("8 stages at most") and screen.app.entry is none
@@ -90,7 +83,7 @@ test "eight stages fit on the screen, however long their names, and a ninth is r
 
 // Two simple screens on iOS, with stages whose shares come to 70.
 fn screen_with_two_stages() -> Screen {
-  var screen = terms_screen(["iOS"])
+  var screen = Screen.in_folder(sample_estimate(["iOS"]), :terms)
   screen.app.estimate.answer("Simple screens", 2)
   screen.press("\r12.5\r{down}\r8.25\raDeposit\r40\raBeta\r30\r")
   screen
@@ -106,12 +99,10 @@ test "nothing is written or signed until the shares come to 100" {
   screen.press(each("w", "s"))
   expect screen.shows("shares don't come to 100%")
   screen.press("5aLaunch\r30\r3sy")
-  proposal = document("proposal.txt")
+  proposal = single_spaced(file_text("proposal.txt"))
   expect proposal.contains("Work $11,690.00 Discount (12.5%) -$1,461.25 Tax (8.25%) +$843.87")
   expect proposal.contains("Deposit 40% $4,429.04 Beta 30% $3,321.78 Launch 30% $3,321.80")
 }
-
-fn document(name: Str) -> Text { single_spaced(io.read_text("acme/{name}")) }
 
 fn bill(edit screen: Screen, payment: Str) {
   screen.press("5")
@@ -120,7 +111,7 @@ fn bill(edit screen: Screen, payment: Str) {
 }
 
 test "Space asks before it bills, and only once the proposal is signed" {
-  var screen = terms_screen(["iOS"], usual_terms)
+  var screen = Screen.in_folder(sample_estimate(["iOS"], usual_terms), :terms)
   screen.select("Launch")
   screen.press(" ")
   expect screen.shows("can't be billed until the client has signed") and screen.app.pending is none
@@ -138,11 +129,9 @@ test "billing moves no other amount, and after reopening the terms still can't b
   var screen = screen_with_two_stages()
   screen.press("aLaunch\r30\r3sy")
   bill(edit screen, "Deposit")
-  storage.save_changes("acme", edit screen.app)
-  screen = Screen.reopened()
+  screen.reopen()
   saved = copy screen.app.estimate
 
-  screen.press("5")
   expect screen.shows("Deposit billed 40% $4,429.04")
   expect screen.shows("Beta 30% $3,321.78") and screen.shows("Launch 30% $3,321.80")
 
@@ -154,7 +143,7 @@ test "billing moves no other amount, and after reopening the terms still can't b
 }
 
 test "during a change, a payment is billed at its signed amount" {
-  var screen = terms_screen(["iOS", "Chat"], usual_terms)
+  var screen = Screen.in_folder(sample_estimate(["iOS", "Chat"], usual_terms), :terms)
   screen.press("3sy5")
   expect screen.shows("Signed $38,415.60") and screen.shows("Launch 40% $15,366.24")
   screen.toggle(["Analytics"])
@@ -168,14 +157,14 @@ test "during a change, a payment is billed at its signed amount" {
   expect screen.shows("change-1.txt differs") and screen.shows("Signed $38,415.60")
   screen.press("wsy")
   expect screen.shows("Signed $39,495.60")
-  change = document("change-1.txt")
+  change = single_spaced(file_text("change-1.txt"))
   expect change.contains("Work +$1,000.00 Discount (10%) -$100.00 Tax (20%) +$180.00")
   expect change.contains("This change +$1,080.00 New total $39,495.60")
   expect change.contains("Deposit $11,524.68 (billed) Beta $11,987.53 Launch $15,983.39 Accepted")
 }
 
 test "a total below what's billed leaves a Balance that's owed to the client" {
-  var screen = terms_screen(["iOS", "Chat"], usual_terms)
+  var screen = Screen.in_folder(sample_estimate(["iOS", "Chat"], usual_terms), :terms)
   screen.press("3sy")
   bill(edit screen, "Deposit")
   screen.toggle(["Chat"])
@@ -183,7 +172,7 @@ test "a total below what's billed leaves a Balance that's owed to the client" {
   expect screen.shows("Beta 30% $11,524.68 $0.00") and screen.shows("Launch 40% $15,366.24 $0.00")
   screen.select("Balance")
   screen.press("3wdy5")
-  expect document("change-1.txt").contains("Balance -$184.68 (owed to the client)")
+  expect single_spaced(file_text("change-1.txt")).contains("Balance -$184.68 (owed to the client)")
   expect screen.shows("Beta 30% $11,524.68") and not screen.shows("$0.00")
 
   screen.press("4")
@@ -196,7 +185,7 @@ test "a total below what's billed leaves a Balance that's owed to the client" {
 }
 
 test "with every stage billed, a change is a Balance, which is worked out afresh until it's billed" {
-  var screen = terms_screen(["iOS"])
+  var screen = Screen.in_folder(sample_estimate(["iOS"]), :terms)
   screen.press("aUp front\r100\r3sy")
   bill(edit screen, "Up front")
   screen.toggle(["Analytics"])
@@ -209,13 +198,13 @@ test "with every stage billed, a change is a Balance, which is worked out afresh
   screen.toggle(["French"])
   screen.press("3w")
   balances = if is_marked { "$1,000.00 (billed) Balance $2,430.00" } else { "$3,430.00" }
-  expect document("change-2.txt").contains(
+  expect single_spaced(file_text("change-2.txt")).contains(
     "New total $13,930.00 Payments -------- Up front $10,500.00 (billed) Balance {balances} Accepted"
   )
 }
 
 test "the screen scrolls through more Balances than fit, and back to the work" {
-  var screen = terms_screen(["iOS"])
+  var screen = Screen.in_folder(sample_estimate(["iOS"]), :terms)
   screen.press("aUp front\r100\r3sy5{end} y")
   for count in 1..=15 {
     screen.app.estimate.answer("Simple screens", count)

@@ -1,33 +1,25 @@
 // Replaces a client's folder while it's open, so that its lock no longer keeps a second copy out.
-import file_trees
 import io
 import sim
 import system { FakeDisk }
 import tasks
 import ./app { App }
 import ./fixtures { sample_estimate }
+import ./folder { finished_files }
 import ./money { Price }
 import ./screen { Screen, end }
 import ./storage
 
 with Fs, Disk, FileInfo, FileControl = FakeDisk.new()
 
-// The first copy has saved an estimate with iOS ticked, and is still open.
-fn first_copy() -> Screen {
-  io.make_folders("acme")
-  var screen = Screen.new(sample_estimate(["iOS"]), (80, 24))
+fn with_ios_saved() -> Screen {
+  var screen = Screen.in_folder(sample_estimate(["iOS"]))
   screen.wait_for_save()
   screen
 }
 
-// It leaves out the hidden file by which saves take turns, which a disk fault can leave behind.
-fn files() -> Map<Text, List<u8>> {
-  names = io.list_names("acme").filter(name => not file_trees.is_unfinished(name))
-  Map.of(names, name => (name, io.read("acme/{name}")))
-}
-
 fn replace_folder() {
-  originals = files()
+  originals = finished_files()
   io.remove_tree("aside")
   io.rename("acme", "aside")
   io.make_folders("acme")
@@ -35,23 +27,23 @@ fn replace_folder() {
 }
 
 test "a signing by a second copy survives whatever the first does next, and the first says why" {
-  var first = first_copy()
+  var first = with_ios_saved()
   replace_folder()
   var second = Screen.reopened()
   second.toggle(["Analytics"])
   second.press("3sy")
-  signed = files()
+  signed = finished_files()
 
   first.press(each("b20,000\r", "3w", "3sy", "b20,000\r3w"))
   first.wait_for_save()
-  expect Screen.reopened().app.estimate == second.app.estimate and files() == signed
+  expect Screen.reopened().app.estimate == second.app.estimate and finished_files() == signed
   expect second.shows("Signed $11,500.00") and first.shows("Not signed")
   expect first.shows("Not saved: estimate.json was changed by another copy")
     and first.app.is_unsaved()
 }
 
 test "a folder that's replaced by an exact copy is saved to as before" {
-  var first = first_copy()
+  var first = with_ios_saved()
   replace_folder()
   first.toggle(["French"])
   first.wait_for_save()
@@ -59,7 +51,7 @@ test "a folder that's replaced by an exact copy is saved to as before" {
 }
 
 test "an estimate.json that has gone is saved again" {
-  var first = first_copy()
+  var first = with_ios_saved()
   io.remove("acme/estimate.json")
   first.press("b20,000\r")
   first.wait_for_save()
@@ -67,7 +59,7 @@ test "an estimate.json that has gone is saved again" {
 }
 
 test "a copy that was refused saves once its own folder is back" {
-  var first = first_copy()
+  var first = with_ios_saved()
   io.rename("acme", "aside")
   if each(false, true) {
     io.make_folders("acme")
@@ -115,12 +107,12 @@ fn estimate_file() -> List<u8> { io.read("acme/estimate.json") }
 fn start() -> Running { Running { screen: Screen.reopened(), seen: estimate_file() } }
 
 fn act(edit running: Running, action: Action, faults: [Int]) {
-  (before, is_behind) = (files(), estimate_file() != running.seen)
+  (before, is_behind) = (finished_files(), estimate_file() != running.seen)
   Fs.failing_changes = copy faults
   running.screen.press(action.keys)
   running.screen.wait_for_save()
   Fs.failing_changes = []
-  if is_behind { expect files() == before } else { running.seen = estimate_file() }
+  if is_behind { expect finished_files() == before } else { running.seen = estimate_file() }
 }
 
 test "a copy changes no file after another has saved, and otherwise saves even after a fault" (
@@ -160,7 +152,7 @@ fn saves_budget(opened: App, budget: Price) -> Bool {
 }
 
 test "if two copies save at the same moment, one that says it has saved isn't erased" {
-  opened = first_copy().app
+  opened = with_ios_saved().app
   (is_first_saved, is_second_saved) = simulate(() => {
     tasks.all(() => saves_budget(opened, 100), () => saves_budget(opened, 200))
   })
@@ -184,7 +176,7 @@ fn try_to_sign(opened: App) -> Text? {
 }
 
 test "a copy that's held up as it writes a document doesn't replace one that's signed meanwhile" {
-  opened = first_copy().app
+  opened = with_ios_saved().app
   if each(false, true) { io.save("acme/proposal.txt", "an earlier proposal") }
   (_, signed) = simulate(() => tasks.all(() => try_to_write(opened), () => try_to_sign(opened)))
   if signed is some(text) {

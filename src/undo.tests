@@ -1,26 +1,12 @@
 import io
 import system { FakeDisk }
+import ./fixtures
+import ./folder { file_text }
 import ./rate_book
 import ./rate_update
 import ./screen { Screen, down, end, escape }
-import ./storage
-import ./fixtures
 
 with Fs, Disk, FileInfo, FileControl = FakeDisk.new()
-
-// A new estimate at the sample rates, in which the client is named and then these are ticked.
-fn meeting(choices: [Str]) -> Screen {
-  io.make_folders("acme")
-  var screen = Screen.new(Estimate.new(rate_book.sample()), (80, 24))
-  screen.press("cAcme\r")
-  screen.toggle(choices)
-  screen
-}
-
-fn reopen(edit screen: Screen) {
-  storage.save_changes("acme", edit screen.app)
-  screen = Screen.reopened()
-}
 
 fn doubled_rates() -> RateBook {
   var book = rate_book.sample()
@@ -29,7 +15,7 @@ fn doubled_rates() -> RateBook {
 }
 
 test "u takes back one change at a time, until there's nothing left" {
-  var screen = meeting(["iOS", "Chat"])
+  var screen = Screen.meeting(["iOS", "Chat"])
   expect screen.shows("Total $35,570.00")
   screen.press("u")
   expect screen.shows("Took back ticking Chat.") and screen.shows("[ ] Chat")
@@ -44,7 +30,7 @@ test "u takes back one change at a time, until there's nothing left" {
 }
 
 test "using a combination is one step, and so is each optional mark" {
-  var screen = meeting(["iOS"])
+  var screen = Screen.meeting(["iOS"])
   for feature in ["Chat", "Analytics"] {
     screen.select(feature)
     screen.press("o")
@@ -64,7 +50,7 @@ test "using a combination is one step, and so is each optional mark" {
 }
 
 test "an entry that changes nothing, or is refused or cancelled, isn't a step" {
-  var screen = meeting(["iOS"])
+  var screen = Screen.meeting(["iOS"])
   screen.select("Simple screens")
   screen.press("\r12\r")
   expect screen.shows("Total $17,640.00")
@@ -81,7 +67,7 @@ test "an entry that changes nothing, or is refused or cancelled, isn't a step" {
 }
 
 test "a stage goes back in its place, and a percentage to what it was" {
-  var screen = meeting(["iOS"])
+  var screen = Screen.meeting(["iOS"])
   screen.press("5\r10\r{down}\r20\raDeposit\r30\raBeta\r30\raLaunch\r40\r")
   screen.select("Discount")
   screen.press("\r15\r")
@@ -105,7 +91,7 @@ test "a stage goes back in its place, and a percentage to what it was" {
 }
 
 test "a typed language leaves the form, and u is just a letter in it" {
-  var screen = meeting(["iOS"])
+  var screen = Screen.meeting(["iOS"])
   screen.press("lUrdu\r")
   expect screen.shows("[x] Urdu") and screen.shows("Total $12,930.00")
   screen.select("Urdu")
@@ -116,7 +102,7 @@ test "a typed language leaves the form, and u is just a letter in it" {
 }
 
 test "a typed language that was listed before is only unticked" {
-  var screen = meeting(["iOS"])
+  var screen = Screen.meeting(["iOS"])
   screen.press("lUrdu\r")
   screen.toggle(["Urdu"])
   language = each("French", "Urdu")
@@ -125,7 +111,7 @@ test "a typed language that was listed before is only unticked" {
 }
 
 test "discarded changes come back" {
-  var screen = meeting(["iOS"])
+  var screen = Screen.meeting(["iOS"])
   screen.press("3sy")
   screen.toggle(["French", "Analytics"])
   expect screen.shows("Total $13,930.00")
@@ -137,20 +123,20 @@ test "discarded changes come back" {
 }
 
 test "u touches no document, its result is saved, and the steps aren't" {
-  var screen = meeting(["iOS", "French"])
+  var screen = Screen.meeting(["iOS", "French"])
   screen.press("3w")
-  proposal = io.read_text("acme/proposal.txt")
+  proposal = file_text("proposal.txt")
   screen.press("u")
-  expect screen.shows("Total $10,500.00") and io.read_text("acme/proposal.txt") == proposal
-  reopen(edit screen)
+  expect screen.shows("Total $10,500.00") and file_text("proposal.txt") == proposal
+  screen.reopen()
   screen.press("u")
   expect screen.shows("Total $10,500.00") and screen.shows("nothing to take back")
   expect io.list_names("acme") == ["estimate.json", "proposal.txt"]
 }
 
 test "a rate book that's taken back is offered again" {
-  var screen = meeting(["iOS"])
-  reopen(edit screen)
+  var screen = Screen.meeting(["iOS"])
+  screen.reopen()
   rate_update.offer(edit screen.app, doubled_rates())
   screen.press("ry")
   expect screen.shows("Total $21,000.00") and not screen.shows("r rates")
@@ -161,7 +147,7 @@ test "a rate book that's taken back is offered again" {
 }
 
 test "u is among the keys on every screen, and they fit at 80 by 24" {
-  var screen = meeting(["iOS"])
+  var screen = Screen.meeting(["iOS"])
   screen.press("5aUp front\r100\r1")
   screen.select("Chat")
   screen.press("o")
@@ -180,7 +166,7 @@ test "u is among the keys on every screen, and they fit at 80 by 24" {
 }
 
 test "u can't reach past a signing" {
-  var screen = meeting(["iOS"])
+  var screen = Screen.meeting(["iOS"])
   screen.press("5\r10\r3sy")
   if each(false, true) {
     screen.toggle(["Analytics"])
@@ -195,7 +181,7 @@ test "u can't reach past a signing" {
 }
 
 test "a signing that's refused leaves the steps" {
-  var screen = meeting(["iOS"])
+  var screen = Screen.meeting(["iOS"])
   screen.press("3w")
   screen.toggle(["French"])
   screen.press("sy")
@@ -205,19 +191,19 @@ test "a signing that's refused leaves the steps" {
 }
 
 test "u passes over completed work and a billed payment, which stay" {
-  var screen = meeting(["iOS", "Analytics"])
+  var screen = Screen.meeting(["iOS", "Analytics"])
   screen.press("5aDeposit\r30\raLaunch\r70\r3sy")
   screen.press("1lUrdu\r4{end} y5{end} yu")
   expect screen.shows("Took back adding Urdu.") and screen.shows("Launch billed 70% $8,050.00")
   screen.press("u")
-  reopen(edit screen)
+  screen.reopen()
   expect screen.shows("Total $11,500.00") and screen.app.estimate.book == rate_book.sample()
   expect screen.app.estimate.signed_payments[1].is_billed
   expect screen.app.estimate.saving("Analytics") == 0
 }
 
 test "a signed estimate gives back the choices of a book that's taken back" {
-  var screen = meeting(["iOS"]), book = doubled_rates()
+  var screen = Screen.meeting(["iOS"]), book = doubled_rates()
   book.features.insert(0, rate_book.Choice { name: "Polls" })
   screen.press("3sy1")
   signed = copy screen.app.estimate
@@ -229,7 +215,7 @@ test "a signed estimate gives back the choices of a book that's taken back" {
 }
 
 test "a book that was taken with no effect is offered again once it would have one" {
-  var screen = meeting(["iOS"]), book = rate_book.sample()
+  var screen = Screen.meeting(["iOS"]), book = rate_book.sample()
   _ = book.add_language("Urdu")
   rate_update.offer(edit screen.app, book)
   screen.press("lUrdu\rryu")
@@ -237,7 +223,7 @@ test "a book that was taken with no effect is offered again once it would have o
 }
 
 test "u does nothing during a question" {
-  var screen = meeting(["iOS"])
+  var screen = Screen.meeting(["iOS"])
   screen.press("5aUp front\r100\r3sy")
   screen.toggle(["French"])
   screen.app.newer_book = doubled_rates()
@@ -250,7 +236,7 @@ test "u does nothing during a question" {
 }
 
 test "the latest 100 steps can be taken back" {
-  var screen = meeting([])
+  var screen = Screen.meeting([])
   screen.select("Simple screens")
   screen.press("+".repeat(105) + "u".repeat(100))
   expect screen.shows(" 5 Simple screens")

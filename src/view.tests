@@ -1,8 +1,8 @@
 // Presses keys at random, and checks the rules in NOTES.md after each one.
-import io
 import system { FakeDisk }
 import ./documents
-import ./fixtures { Pick, estimate_of, signed_estimate }
+import ./fixtures { Pick, acme_estimate, estimate_of, signed_estimate }
+import ./folder { file_text }
 import ./model
 import ./money { Money }
 import ./payments
@@ -64,7 +64,7 @@ fn book_for(year: Size) -> RateBook {
 }
 
 fn signed_documents(estimate: Estimate) -> List<Text> {
-  List.filled_by(estimate.versions.size, at => io.read_text("acme/{documents.file_name(at)}"))
+  List.filled_by(estimate.versions.size, at => file_text(documents.file_name(at)))
 }
 
 fn expect_payments_to_hold(before: Estimate, now: Estimate) {
@@ -85,9 +85,7 @@ fn expect_payments_to_hold(before: Estimate, now: Estimate) {
 }
 
 fn first_screen(is_signed: Bool, has_terms: Bool) -> Screen {
-  io.make_folders("acme")
-  var screen = Screen.new(estimate_of(["Web", "Chat"]))
-  screen.app.estimate.client = "Acme"
+  var screen = Screen.in_folder(acme_estimate(["Web", "Chat"]))
   if has_terms { screen.app.estimate.set_terms(fixtures.usual_terms) }
   if is_signed {
     screen.app.estimate.toggle("Shop")
