@@ -1,8 +1,9 @@
 import ./app { Tab }
-import ./fixtures { Pick, estimate_of, sample_estimate }
+import ./fixtures { Pick, estimate_of, sample_estimate, signed_estimate }
 import ./rate_book { Choice }
 import ./rate_update
 import ./screen { Screen, down, up }
+import ./terms { Percent, Terms }
 
 test "ticking a feature reprices the others" {
   var screen = Screen.new(estimate_of(["Web"]))
@@ -12,6 +13,33 @@ test "ticking a feature reprices the others" {
   expect screen.shows("[x] Shop drop -$5,800.00") and screen.shows("[ ] Chat add +$400.00")
   screen.press("{up} ")
   expect screen.shows("[x] Shop drop -$800.00") and screen.shows("Total $7,200.00")
+}
+
+test "the figure on the screen is what Space does to the total" (
+  ticks: List<Pick>,
+  completed: List<u8>,
+  pick: Pick,
+  discount: Percent,
+  tax: Percent,
+) {
+  var estimate = signed_estimate(
+    ["iOS", "Web", "French", "Chat", "Shop", "Map"],
+    forms: 1,
+    terms: Terms { discount, tax },
+  )
+  for at in 0..estimate.pieces.size {
+    if estimate.signed_units(at) > 0 and completed.any(n => n % estimate.pieces.size == at) {
+      estimate.complete(at, 1)
+    }
+  }
+
+  for tick in ticks { estimate.toggle(tick.choice) }
+  before = estimate.total()
+  var screen = Screen.new(estimate)
+  screen.select(pick.choice)
+  row = screen.selection()
+  screen.press(if pick is :forms { "+" } else { " " })
+  expect row.trim().ends_with(" {estimate.format_change(screen.app.estimate.total() - before)}")
 }
 
 test "+ and - count screens, and stop at the ends of the range" {
