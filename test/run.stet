@@ -18,24 +18,24 @@ fn wait_for(terminal: net.Conn, edit screen: tui.Pane, text: Str) {
   }
 }
 
-// Each step is some keys to type, and the text that they should bring up.
-fn take_steps(terminal: net.Conn, edit screen: tui.Pane, steps: [(Str, Str)]) {
-  for (keys, text) in steps {
+// Each exchange is some keys to type, and the text that they should bring up.
+fn type_and_wait(terminal: net.Conn, edit screen: tui.Pane, exchanges: [(Str, Str)]) {
+  for (keys, text) in exchanges {
     terminal.add(keys.bytes)
     wait_for(terminal, edit screen, text)
   }
 }
 
-fn run_session(command: Command, steps: [(Str, Str)]) {
-  _ = run_interrupted(command, steps, () => {}, [], 0)
+fn run_session(command: Command, exchanges: [(Str, Str)]) {
+  _ = run_interrupted(command, exchanges, () => {}, [], 0)
 }
 
-// Calls `meanwhile` between the two lists of steps, and returns what's printed after the last.
+// Calls `meanwhile` between the two lists of exchanges, and returns what's printed after the last.
 fn run_interrupted<E>(
   command: Command,
-  steps: [(Str, Str)],
+  exchanges: [(Str, Str)],
   meanwhile: fn() fails E,
-  later_steps: [(Str, Str)],
+  later_exchanges: [(Str, Str)],
   exit_code: Int,
 ) -> Text {
   options = exec.Start {
@@ -50,9 +50,9 @@ fn run_interrupted<E>(
   terminal = Exec.stream(child, :input) else panic("it has no terminal")
   var screen = tui.Pane.new(80, 24, 0)
   wait_for(terminal, edit screen, "Total")
-  take_steps(terminal, edit screen, steps)
+  type_and_wait(terminal, edit screen, exchanges)
   meanwhile()
-  take_steps(terminal, edit screen, later_steps)
+  type_and_wait(terminal, edit screen, later_exchanges)
   terminal.add("q".bytes)
 
   // Read to the end, since it can't end while the terminal's buffer is full.
@@ -65,41 +65,31 @@ fn run_interrupted<E>(
   printed.utf8_lossy()
 }
 
-// Repeats the JSON, with # as its number and ^ as an earlier one.
-fn numbered(count: Size, item: Str) -> Text {
-  List.filled_by(count, i => item.replace("#", "{i}").replace("^", "{i / 2}")).join(",")
-}
+// Three sittings with one client, each of which carries on from the last.
+fn follow_a_job(program: Setting) {
+  // Sign for iOS and Analytics, and complete the work for Analytics.
+  run_session("{program} acme", [
+    (" ", "[x] iOS"),
+    ("{end} cAcme\r3sy", "Signed $11,500.00"),
+    ("4{end} y", "Completed so far: $1,000.00"),
+  ])
 
-// Far larger than an agency's book: 300 features on 4 platforms, each built on an earlier feature.
-fn large_book() -> Text {
-  platforms = numbered(4, `{"name": "Platform #"}`)
-  features = numbered(300, `{"name": "Feature #", "needs": ["#"]}`)
-  work = numbered(
-    300,
-    `{"id": "#", "name": "Work #", "role": "A", "hours": 1, "per": ["platform"], "needs": ["^"]}`,
-  )
+  // Later, dropping it saves nothing.
+  run_session("{program} acme", [("{end} ", "change $0.00"), ("3w", "Wrote change-1.txt")])
+  if not io.read_text("acme/change-1.txt").contains("because it's completed") {
+    panic("the change order doesn't list the completed work")
+  }
 
-  """
-    \{"agency": "Large", "currency": "$", "hourly_rates": \{"A": 100},
-      "platforms": [{platforms}], "features": [{features}], "work": [{work}]}
-    """
-}
+  // Terms that were added by hand stop the signing, and are kept when it's written again.
+  with_terms = io.read_text("acme/change-1.txt") + "Payment is due in 30 days.\n"
+  io.save("acme/change-1.txt", with_terms)
+  run_session("{program} acme", [
+    ("3sy", "change-1.txt differs"),
+    ("w", "kept as change-1.old-1.txt"),
+    ("sy", "Signed change-1.txt as it was sent"),
+  ])
 
-// 120 features, each with a check for every one of 4 platforms and 40 languages.
-fn multilingual_book() -> Text {
-  platforms = numbered(4, `{"name": "Platform #"}`)
-  languages = numbered(40, `{"name": "Language #"}`)
-  features = numbered(120, `{"name": "Feature #", "needs": ["#"]}`)
-  work = numbered(
-    120,
-    `{"id": "#", "name": "#", "role": "A", "hours": 1, "per": ["platform", "language"], "needs": ["^"]}`,
-  )
-
-  """
-    \{"agency": "Large", "currency": "$", "hourly_rates": \{"A": 100}, "platforms": [{platforms}],
-      "languages": [{languages}], "other_language_needs": [], "features": [{features}],
-      "work": [{work}]}
-    """
+  if io.read_text("acme/change-1.old-1.txt") != with_terms { panic("the terms are lost") }
 }
 
 // Its work comes to a trillion for each screen, which is the most that a book may have.
@@ -128,22 +118,6 @@ fn bill_the_largest_total(program: Setting) {
   }
 }
 
-// With the largest book, 100 steps are taken back, and the first of them changed the book.
-fn take_back_a_hundred_steps(program: Setting) {
-  // Keys that come together are drawn together, so these go to Progress, which is quick to draw.
-  budgets = "b1\rb2\r".repeat(16)
-  run_session("{program} undone --rates languages.json", [
-    (" {end} lUrdu\r4", "Once the client has signed"),
-    (budgets + "b3\r", "Budget $3.00"),
-    (budgets + "b4\r", "Budget $4.00"),
-    (budgets + "b5\r", "Budget $5.00"),
-    ("u".repeat(100), "Took back adding Urdu."),
-  ])
-
-  if io.read_text("undone/estimate.json").contains("Urdu") { panic("the language is still saved") }
-  run_session("{program} undone", [("{end}u", "nothing to take back"), ("", "[x] Feature 119")])
-}
-
 // Once iOS has been saved, this moves the folder aside and puts a copy in its place.
 fn replace_folder(folder: Path) {
   file: Path = "{folder}/estimate.json"
@@ -159,7 +133,8 @@ fn replace_folder(folder: Path) {
   io.copy_file("{folder}.old/estimate.json", file)
 }
 
-fn replace_open_folders(program: Setting) {
+// A second copy gets in and signs, and the first then neither saves nor writes.
+fn sign_in_a_replaced_folder(program: Setting) {
   var proposal = ""
   printed = run_interrupted(
     "{program} shared",
@@ -176,7 +151,10 @@ fn replace_open_folders(program: Setting) {
   if not printed.contains(`"budget": 20000.00`) { panic("the estimate isn't printed") }
   run_session("{program} shared", [("", "Signed $11,500.00")])
   if io.read_text("shared/proposal.txt") != proposal { panic("the signed proposal has changed") }
+}
 
+// With no second copy, the first saves as before.
+fn carry_on_in_a_replaced_folder(program: Setting) {
   _ = run_interrupted(
     "{program} copied",
     [("cAcme\r ", "[x] iOS")],
@@ -188,36 +166,28 @@ fn replace_open_folders(program: Setting) {
   run_session("{program} copied", [("", "Total $12,930.00")])
 }
 
-fn main() {
-  program = Env.get("PROGRAM") else panic("PROGRAM isn't set")
+// Repeats the JSON, with # as its number and ^ as an earlier one.
+fn numbered(count: Size, item: Str) -> Text {
+  List.filled_by(count, i => item.replace("#", "{i}").replace("^", "{i / 2}")).join(",")
+}
 
-  // Sign for iOS and Analytics, and complete the work for Analytics.
-  run_session("{program} acme", [
-    (" ", "[x] iOS"),
-    ("{end} cAcme\r3sy", "Signed $11,500.00"),
-    ("4{end} y", "Completed so far: $1,000.00"),
-  ])
+// Far larger than an agency's book: 300 features on 4 platforms, each built on an earlier feature.
+fn large_book() -> Text {
+  platforms = numbered(4, `{"name": "Platform #"}`)
+  features = numbered(300, `{"name": "Feature #", "needs": ["#"]}`)
+  work = numbered(
+    300,
+    `{"id": "#", "name": "Work #", "role": "A", "hours": 1, "per": ["platform"], "needs": ["^"]}`,
+  )
 
-  // Later, dropping it saves nothing.
-  run_session("{program} acme", [("{end} ", "change $0.00"), ("3w", "Wrote change-1.txt")])
-  if not io.read_text("acme/change-1.txt").contains("because it's completed") {
-    panic("the change order doesn't list the completed work")
-  }
+  """
+    \{"agency": "Large", "currency": "$", "hourly_rates": \{"A": 100},
+      "platforms": [{platforms}], "features": [{features}], "work": [{work}]}
+    """
+}
 
-  // Terms that were added by hand stop the signing, and are kept when it's written again.
-  with_terms = io.read_text("acme/change-1.txt") + "Payment is due in 30 days.\n"
-  io.save("acme/change-1.txt", with_terms)
-  run_session("{program} acme", [
-    ("3sy", "change-1.txt differs"),
-    ("w", "kept as change-1.old-1.txt"),
-    ("sy", "Signed change-1.txt as it was sent"),
-  ])
-
-  if io.read_text("acme/change-1.old-1.txt") != with_terms { panic("the terms are lost") }
-
-  bill_the_largest_total(program)
-  replace_open_folders(program)
-
+// The estimate is signed, and then refuses a book in which one id has changed.
+fn sign_with_many_features(program: Setting) {
   io.save("large.json", large_book())
   run_session("{program} large --rates large.json", [
     (" {end} ", "Total $1,000.00"),
@@ -228,8 +198,27 @@ fn main() {
 
   io.save("renamed.json", large_book().replace(`"299"`, `"last"`))
   run_session("{program} large --rates renamed.json", [("", `"299" to "last"`)])
+}
 
-  // Every screen keeps up with the keys. The limit leaves room for a slow machine.
+// 120 features, each with a check for every one of 4 platforms and 40 languages.
+fn multilingual_book() -> Text {
+  platforms = numbered(4, `{"name": "Platform #"}`)
+  languages = numbered(40, `{"name": "Language #"}`)
+  features = numbered(120, `{"name": "Feature #", "needs": ["#"]}`)
+  work = numbered(
+    120,
+    `{"id": "#", "name": "#", "role": "A", "hours": 1, "per": ["platform", "language"], "needs": ["^"]}`,
+  )
+
+  """
+    \{"agency": "Large", "currency": "$", "hourly_rates": \{"A": 100}, "platforms": [{platforms}],
+      "languages": [{languages}], "other_language_needs": [], "features": [{features}],
+      "work": [{work}]}
+    """
+}
+
+// Every screen keeps up with the keys. The limit leaves room for a slow machine.
+fn keep_up_with_many_languages(program: Setting) {
   io.save("languages.json", multilingual_book())
   start = Clock.monotonic()
   run_session("{program} languages --rates languages.json", [
@@ -243,6 +232,34 @@ fn main() {
 
   elapsed = Clock.monotonic() - start
   if elapsed > 45s { panic("the session took {elapsed}") }
+}
 
+// With the largest book, 100 steps are taken back, and the first of them changed the book.
+fn take_back_a_hundred_steps(program: Setting) {
+  io.save("undone.json", multilingual_book())
+
+  // Keys that come together are drawn together, so these go to Progress, which is quick to draw.
+  budgets = "b1\rb2\r".repeat(16)
+  run_session("{program} undone --rates undone.json", [
+    (" {end} lUrdu\r4", "Once the client has signed"),
+    (budgets + "b3\r", "Budget $3.00"),
+    (budgets + "b4\r", "Budget $4.00"),
+    (budgets + "b5\r", "Budget $5.00"),
+    ("u".repeat(100), "Took back adding Urdu."),
+  ])
+
+  if io.read_text("undone/estimate.json").contains("Urdu") { panic("the language is still saved") }
+  run_session("{program} undone", [("{end}u", "nothing to take back"), ("", "[x] Feature 119")])
+}
+
+// Each scenario has its own folder and writes its own rate book, so they can run in any order.
+fn main() {
+  program = Env.get("PROGRAM") else panic("PROGRAM isn't set")
+  follow_a_job(program)
+  bill_the_largest_total(program)
+  sign_in_a_replaced_folder(program)
+  carry_on_in_a_replaced_folder(program)
+  sign_with_many_features(program)
+  keep_up_with_many_languages(program)
   take_back_a_hundred_steps(program)
 }
