@@ -37,6 +37,14 @@ test "a language that the book doesn't list can be typed in, and isn't charged t
   expect screen.shows("can't price Chat as a language")
 }
 
+test "a typed name is one language, even with a comma" {
+  var screen = Screen.new(fixtures.sample_estimate(["iOS"]), (80, 24))
+  screen.press("lDutch, Italian\r")
+  expect screen.shows("[x] Dutch, Italian") and screen.shows("Total $12,930.00")
+  screen.press("ulDutch\rlItalian\r")
+  expect screen.shows("Total $13,610.00")
+}
+
 test "a budget needs one to three digits before its first comma" {
   var screen = Screen.new(estimate_of(["Web"]))
   screen.press("b{each("12345,678", ",500", "$,500")}\r")

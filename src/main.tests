@@ -113,6 +113,26 @@ test "a save that fails is tried again" {
   expect Stdout.out.contains("Not saved") and found == estimate_of(["iOS"])
 }
 
+test "q is a success once a hand edit that stopped the saving has been taken out" {
+  run_as_written()
+  Stdin.after(1s, "cAcme\r")
+  Stdin.after(3s, " 3sy")
+  Stdin.after(5s, "syq")
+  (exit_code, _) = tasks.all(
+    () => main(),
+    () => {
+      _ = tasks.sleep(2s)
+      saved = io.read_text("acme/estimate.json")
+      io.save("acme/estimate.json", saved + "\n")
+      _ = tasks.sleep(2s)
+      io.save("acme/estimate.json", saved)
+    },
+  )
+
+  expect Stdout.out.contains("Not saved") and exit_code == 0
+  expect storage.load("acme")?.estimate.versions.size == 1
+}
+
 test "an estimate that's opened with other rates keeps its own until r takes them" {
   run_as_written()
   Fs.files["acme/estimate.json"] = estimate_of(["Web"]).to_json().into_bytes()

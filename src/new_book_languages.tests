@@ -1,4 +1,5 @@
 // What a new rate book does to languages, which may have been typed in or spelled differently.
+import system { FakeDisk }
 import ./app { App }
 import ./estimate
 import ./fixtures { edited_book, estimate_of, signed_estimate }
@@ -8,6 +9,8 @@ import ./rate_update { offer }
 import ./revised_books { next_years_book }
 import ./screen { Screen }
 
+with Fs, Disk, FileInfo, FileControl = FakeDisk.new()
+
 test "a language that was typed in is kept, and priced by the new book" {
   var draft = estimate_of(["Web"])
   draft.add_language("Welsh")
@@ -16,6 +19,18 @@ test "a language that was typed in is kept, and priced by the new book" {
   expect draft == before
   draft.take_book(next_years_book())
   expect draft.saving("Welsh") == 140
+}
+
+test "a ticked language that leaves the book stays, and is priced as a typed one" {
+  var screen = Screen.meeting(["iOS", "Arabic"]), book = rate_book.sample()
+  book.languages.retain(language => language.name != "Arabic")
+  screen.reopen_with(book)
+  screen.press("r")
+  expect screen.shows("from $15,930.00 to $12,930.00") and not screen.shows("no longer")
+  screen.press("y")
+  expect screen.shows("[x] Arabic") and not screen.shows("r rates")
+  screen.press("u")
+  expect screen.shows("Total $15,930.00") and screen.shows("r rates")
 }
 
 test "a draft loses a language that the new book can't price" {

@@ -1,6 +1,7 @@
 // What a signed estimate's own choices, and those that it gains, cost once it takes a new rate
 // book.
 import random
+import system { FakeDisk }
 import ./estimate { Estimate }
 import ./fixtures { signed_estimate }
 import ./model
@@ -9,6 +10,8 @@ import ./rate_book { Choice, Work }
 import ./rate_update { offer }
 import ./revised_books { before_it_had, next_years_book }
 import ./screen { Screen }
+
+with Fs, Disk, FileInfo, FileControl = FakeDisk.new()
 
 test "a signed estimate gains the new choices, and keeps its rates and its completed work" {
   var screen = Screen.new(signed_estimate(["Web", "Map", "Chat"]))
@@ -78,4 +81,17 @@ test "a choice that a signed estimate gains costs what the new book says" (seed:
     answers = model.random_answers(edit rng, whole)
     expect pricing.total(job.pieces, answers).units == model.cents(model.jobs(whole, answers))
   }
+}
+
+test "a renamed platform is a new one, even if its work was completed under the old name" {
+  var screen = Screen.meeting(["iOS"]), book = rate_book.sample()
+  screen.press("3sy4")
+  screen.select("App shell (iOS)")
+  screen.press(" y1")
+  book.platforms[0].name = "iPhone"
+  screen.reopen_with(book)
+  screen.press("ry")
+  expect screen.shows("[x] iOS") and screen.shows("[ ] iPhone")
+  screen.toggle(["iOS", "iPhone"])
+  expect screen.shows("change +$2,500.00") and screen.shows("Total $13,000.00")
 }

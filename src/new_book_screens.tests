@@ -104,6 +104,31 @@ test "a new kind of screen is charged even if it's needed through work that the 
   expect_ten_map_screens_to_be_charged(book)
 }
 
+test "a new kind's work can be charged where the new book wouldn't charge it" {
+  var book = book_with_map_screens()
+  book.every_app_needs.push("labels")
+  book.work.push(Work {
+    id: "labels",
+    name: "Map labels",
+    role: "Translator",
+    hours: 1,
+    per: [:language],
+    needs: ["design-map"],
+  })
+
+  var screen = Screen.new(sample_estimate(["iOS"]), (80, 24))
+  screen.app.estimate.sign(fixtures.today())
+  offer(edit screen.app, book)
+  screen.press("ry")
+  screen.select("Map screens")
+  screen.press("\r10\r")
+  expect screen.shows("change +$2,200.00") and screen.shows("Total $12,700.00")
+
+  var fresh = fixtures.acme_estimate_from(book, ["iOS"])
+  fresh.answer("Map screens", 10)
+  expect fresh.total() == 10_500
+}
+
 // The two books have the same ids, but may differ in all that their work needs and is repeated for.
 test "whatever else a book changes, a new kind's work for each screen is charged, or it's refused" (
   seed: Int,

@@ -178,8 +178,7 @@ test "a draft takes a new book's terms, and a signed estimate keeps its own" {
   var screen = Screen.in_folder(sample_estimate(["iOS"]), :paperwork)
   screen.app.estimate.set_terms(fixtures.usual_terms)
   screen.press("w")
-  screen.reopen()
-  rate_update.offer(edit screen.app, book_with_terms("Invoices are due in 30 days."))
+  screen.reopen_with(book_with_terms("Invoices are due in 30 days."))
   screen.press("r")
   expect screen.shows("The terms in the proposal change.")
   screen.press("ysy")

@@ -1,9 +1,12 @@
 // When a new rate book is offered, and what the question says. What taking it does is tested in the
 // new_book files.
+import system { FakeDisk }
 import ./fixtures { edited_book, estimate_of, sample_estimate, signed_estimate }
 import ./money
 import ./revised_books { next_years_book }
 import ./screen { Screen }
+
+with Fs, Disk, FileInfo, FileControl = FakeDisk.new()
 
 test "a draft keeps its quoted price until the producer takes the new book" {
   var screen = Screen.new(estimate_of(["Web", "Map"]))
@@ -30,6 +33,22 @@ test "a signed estimate doesn't mix currencies" {
   var app = App { estimate: signed_estimate(["Web"]) }
   offer(edit app, RateBook { ..next_years_book(), currency: "€" })
   expect app.newer_book is none and app.notice.contains("another currency")
+}
+
+test "r says why a book is refused, and is only among the keys if the book was once on offer" {
+  var screen = Screen.meeting(["iOS"])
+  in_euros = RateBook { ..rate_book.sample(), currency: "€" }
+  reason = "The new rate book doesn't fit this estimate: it's in another currency"
+  screen.reopen_with(in_euros)
+  screen.press("3syr")
+  expect screen.shows("Signed $10,500.00") and screen.app.pending is none
+  expect screen.shows(reason) and screen.shows("r rates")
+
+  screen.reopen_with(in_euros)
+  expect screen.shows(reason) and not screen.shows("r rates")
+  screen.toggle(["Analytics"])
+  screen.press("ur")
+  expect screen.shows(reason) and screen.shows("Total $10,500.00")
 }
 
 test "the question shows a budget that's about to change currency" {

@@ -6,7 +6,8 @@ import extra/tui { Frame }
 import ./app { App, Tab }
 import ./estimate { Estimate }
 import ./fixtures { single_spaced }
-import ./rate_book
+import ./rate_book { RateBook }
+import ./rate_update
 import ./storage
 import ./view
 
@@ -54,6 +55,12 @@ pub fn Screen.reopen(edit self) {
   storage.save_changes("acme", edit @app)
   self = Screen.reopened()
   @press("{tab.key}")
+}
+
+// The same, with --rates naming this book.
+pub fn Screen.reopen_with(edit self, book: RateBook) {
+  @reopen()
+  rate_update.offer(edit @app, book)
 }
 
 pub fn Screen.render(edit self) -> Frame {

@@ -4,6 +4,7 @@ import system { FakeDisk }
 import ./app { App }
 import ./documents
 import ./fixtures { Pick, sample_estimate, usual_terms }
+import ./folder { file_text }
 import ./screen { Screen, down, escape, home }
 import ./terms { Terms }
 
@@ -48,6 +49,24 @@ test "completing work says so too, but only for work that the order would credit
   expect screen.shows("change-1.txt") and screen.shows(warning)
   screen.press("n3sy")
   expect screen.shows("Signed change-1.txt as it was sent") and screen.shows("Signed $10,500.00")
+}
+
+test "completing screens only spoils an order once it's more than the order keeps" {
+  var screen = Screen.meeting(["iOS"])
+  screen.select("Simple screens")
+  screen.press("\r4\r3sy1\r2\r3w")
+  sent = file_text("change-1.txt")
+  expect screen.shows("change -$1,190.00")
+  ask_about(edit screen, "4", "Design simple screens")
+  screen.press("2\r")
+  expect screen.shows("Is this work completed?") and not screen.shows(".txt")
+  screen.press("y 3\r")
+  expect screen.shows("change-1.txt") and screen.shows(warning)
+
+  screen.press("y3sy")
+  expect screen.shows("change -$970.00") and screen.shows("change-1.txt differs")
+  screen.press("wsy")
+  expect file_text("change-1.old-1.txt") == sent and screen.shows("Signed $11,910.00")
 }
 
 // Finds out by trying it, on a copy of the app. It leaves the folder as it was.

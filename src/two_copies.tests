@@ -76,6 +76,24 @@ test "a copy that was refused saves once its own folder is back" {
   expect not first.shows("Not saved") and Screen.reopened().app.estimate == first.app.estimate
 }
 
+test "a hand edit of one byte stops the saving and the signing until it's taken out" {
+  var screen = with_ios_saved()
+  saved = estimate_file()
+  edited = concat([saved, "\n"])
+  io.save("acme/estimate.json", edited)
+  screen.toggle(["Analytics"])
+  screen.press("3sy")
+  screen.wait_for_save()
+  expect screen.shows("Not saved") and screen.shows("Not written") and screen.shows("Not signed")
+  expect io.list_names("acme") == ["estimate.json"] and estimate_file() == edited
+
+  io.save("acme/estimate.json", saved)
+  screen.wait_for_save()
+  expect not screen.shows("Not saved")
+  screen.press("sy")
+  expect screen.shows("Signed $11,500.00")
+}
+
 table Action | keys: Str {
   tick       | "1{end} "
   budget     | "b9000\r"

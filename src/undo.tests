@@ -136,8 +136,7 @@ test "u touches no document, its result is saved, and the steps aren't" {
 
 test "a rate book that's taken back is offered again" {
   var screen = Screen.meeting(["iOS"])
-  screen.reopen()
-  rate_update.offer(edit screen.app, doubled_rates())
+  screen.reopen_with(doubled_rates())
   screen.press("ry")
   expect screen.shows("Total $21,000.00") and not screen.shows("r rates")
   screen.press("u")
