@@ -116,6 +116,17 @@ pub fn RateBook.kind_of(self, name: Str) -> Kind? {
 
 fn RateBook.find_work(self, id: Str) -> read Work? { @work.first_where(work => work.id == id) }
 
+// A language that the book doesn't list needs what a typed one does.
+fn RateBook.needs_of_choice(self, name: Str, kind: Kind) -> List<Text> {
+  listed = if kind is :language {
+    @find_language(name) else return @other_language_needs else []
+  } else {
+    "{name}"
+  }
+
+  @choices(kind).first_where(choice => choice.name == listed)?.needs else []
+}
+
 // People type languages, so "hebrew" is the same one as "Hebrew".
 pub fn is_same_language(a: Str, b: Str) -> Bool {
   a == b or unicode.name_key(a) == unicode.name_key(b)

@@ -1,4 +1,5 @@
-// Merges a newer book into that of a signed estimate, and finds what would make that unsafe.
+// Merges a newer book into that of a signed estimate, and finds what would make that unsafe. In
+// each method of a book here, `self` is the older one.
 part of rate_book
 
 // Finds work whose id `newer` has dropped, and whose name it gives to an id that this book lacks.
@@ -14,9 +15,9 @@ pub fn RateBook.find_new_id(self, newer: RateBook) -> (Work, Text)? {
     }
   }
 
-  new_work = @missing_work(newer.work)
+  new_work = work_not_in(newer.work, @work)
   names = new_work.map(work => unicode.name_key(work.name))
-  for dropped in newer.missing_work(@work) {
+  for dropped in work_not_in(@work, newer.work) {
     if names.find(unicode.name_key(dropped.name)) is some(at) { return (dropped, new_work[at].id) }
   }
 
@@ -59,94 +60,103 @@ pub fn RateBook.extended_by(self, newer: RateBook) -> RateBook {
     if not book.hourly_rates.has(role) { book.hourly_rates[role] = rate }
   }
 
-  book.platforms += @missing(newer.platforms)
-  book.languages += @missing(newer.languages).filter(added => @find_language(added.name) is none)
-  book.screens += @missing(newer.screens)
-  book.features += @missing(newer.features)
-  book.work += @missing_work(newer.work)
-
-  // There's none of that work until a new kind of screen is counted, so old choices can need it
-  // too.
-  book.also_needing(@routes_to_new_screens(newer), newer)
+  book.platforms += @new_choices(newer.platforms)
+  book.languages += @new_choices(newer.languages)
+    .filter(added => @find_language(added.name) is none)
+  book.screens += @new_choices(newer.screens)
+  book.features += @new_choices(newer.features)
+  book.work += work_not_in(newer.work, @work)
+  book.with_shortcuts(@shortcuts_for(newer), newer)
 }
 
-fn RateBook.missing(self, choices: [Choice]) -> List<Choice> {
+fn RateBook.new_choices(self, choices: [Choice]) -> List<Choice> {
   choices.filter(choice => @kind_of(choice.name) is none)
 }
 
-fn RateBook.missing_work(self, listed: [Work]) -> List<Work> {
-  listed.filter(work => not @work.any(known => known.id == work.id))
+// Work is told apart by its id.
+fn work_not_in(listed: [Work], others: [Work]) -> List<Work> {
+  listed.filter(work => not others.any(other => other.id == work.id))
 }
 
-// How a newer book's work leads to the work for each screen of a new kind. It's all by id.
-type Routes {
-  // The per-screen work that each piece of work is, or comes to first among its groundwork.
-  ends: Map<Text, Set<Text>>,
-  // The work that calls for its groundwork at times when the older book's version of it doesn't.
-  widened: Set<Text>,
+// A shortcut is a need that goes straight to the work for each screen of a new kind.
+//
+// Say that the newer book adds Map screens, and has every app need "mapping", which needs
+// "design-map" for each of them. The estimate can't have every app need "mapping", since its signed
+// price would move. But then nothing would lead to "design-map", and Map screens would be free. So
+// every app gets a shortcut to "design-map", which costs nothing until a map screen is counted.
+type Shortcuts {
+  // The per-screen work that each id is, or comes to first among its groundwork in the newer book.
+  // Above, that's "design-map" for both "mapping" and "design-map".
+  targets: Map<Text, Set<Text>>,
+  // Work that can't be relied on to lead to its targets. If the older book already had "mapping",
+  // but for each language, it would lead nowhere until a language was ticked.
+  unreliable_work: Set<Text>,
 }
 
-fn RateBook.routes_to_new_screens(self, newer: RateBook) -> Routes {
+fn RateBook.shortcuts_for(self, newer: RateBook) -> Shortcuts {
   screen_work = newer.work.filter(work => @new_kind_of(work) is not none)
   other_work = newer.work.filter(work => @new_kind_of(work) is none)
-  var ends = Map<Text, Set<Text>>()
-  for end in screen_work {
-    var pending: List<Text> = [end.id]
+  unreliable = other_work.filter(work => {
+    @find_work(work.id) is some(older) and is_more_conditional(older, work)
+  })
+
+  Shortcuts {
+    targets: targets_by_id(screen_work, other_work),
+    unreliable_work: Set.of(unreliable.map(work => "{work.id}")),
+  }
+}
+
+// Whether some answers could leave none of the older version of the work to do, but some of the
+// newer.
+fn is_more_conditional(older: Work, newer: Work) -> Bool {
+  (older.per.has(:language) and not newer.per.has(:language))
+    or (older.per_screen is not none and older.per_screen != newer.per_screen)
+}
+
+// Searches back from each target, through the other work that needs it.
+fn targets_by_id(screen_work: [Work], other_work: [Work]) -> Map<Text, Set<Text>> {
+  var targets = Map<Text, Set<Text>>()
+  for target in screen_work {
+    var pending: List<Text> = [target.id]
     while pending.pop() is some(id) {
-      if ends.get_or_insert(id, Set()).add(end.id) {
+      if targets.get_or_insert(id, Set()).add(target.id) {
         pending += other_work.filter(work => work.needs.has(id)).map(work => "{work.id}")
       }
     }
   }
 
-  widened = other_work.filter(work => {
-    @find_work(work.id) is some(known)
-      and ((known.per.has(:language) and not work.per.has(:language))
-        or (known.per_screen is not none and known.per_screen != work.per_screen))
-  })
-
-  Routes { ends, widened: Set.of(widened.map(work => "{work.id}")) }
+  targets
 }
 
-// Returns this book with a need for a new kind's per-screen work wherever `newer` leads to some.
-fn RateBook.also_needing(self, routes: Routes, newer: RateBook) -> RateBook {
+// Adds shortcuts to each of this book's lists of needs, going by the same list in `newer`.
+fn RateBook.with_shortcuts(self, shortcuts: Shortcuts, newer: RateBook) -> RateBook {
   claim result.includes(self)
 
   RateBook {
     ..self,
-    every_app_needs: routes.joined(@every_app_needs, newer.every_app_needs),
-    platforms: @platforms.map(choice => newer.with_its_needs(choice, :platform, routes)),
-    languages: @languages.map(choice => newer.with_its_needs(choice, :language, routes)),
+    every_app_needs: shortcuts.added_to(@every_app_needs, newer.every_app_needs),
+    platforms: @platforms.map(choice => shortcuts.added_to_choice(choice, :platform, newer)),
+    languages: @languages.map(choice => shortcuts.added_to_choice(choice, :language, newer)),
     other_language_needs: @other_language_needs.map(
-      needs => routes.joined(needs, newer.other_language_needs else [])
+      needs => shortcuts.added_to(needs, newer.other_language_needs else [])
     ),
-    screens: @screens.map(choice => newer.with_its_needs(choice, :screens, routes)),
-    features: @features.map(choice => newer.with_its_needs(choice, :feature, routes)),
+    screens: @screens.map(choice => shortcuts.added_to_choice(choice, :screens, newer)),
+    features: @features.map(choice => shortcuts.added_to_choice(choice, :feature, newer)),
     work: @work.map(work => {
-      Work { ..work, needs: routes.joined(work.needs, newer.find_work(work.id)?.needs else []) }
+      newer_needs = newer.find_work(work.id)?.needs else []
+      Work { ..work, needs: shortcuts.added_to(work.needs, newer_needs) }
     }),
   }
 }
 
-// Returns the choice with any of that per-screen work that it leads to in this book.
-fn RateBook.with_its_needs(self, choice: Choice, kind: Kind, routes: Routes) -> Choice {
+fn Shortcuts.added_to_choice(self, choice: Choice, kind: Kind, newer: RateBook) -> Choice {
   claim result.name == choice.name and every id in choice.needs { result.needs.has(id) }
 
-  Choice { ..choice, needs: routes.joined(choice.needs, @needs_of(choice.name, kind)) }
+  Choice { ..choice, needs: @added_to(choice.needs, newer.needs_of_choice(choice.name, kind)) }
 }
 
-// Adds to `needs` the per-screen work that the newer needs lead to, unless they do so already.
-fn Routes.joined(self, needs: [Text], newer_needs: [Text]) -> List<Text> {
-  missed = newer_needs.filter(id => not needs.has(id) or @widened.has(id))
-  needs + missed.flat_map(id => @ends.get(id).map(ids => ids.keys()) else [])
-}
-
-fn RateBook.needs_of(self, name: Str, kind: Kind) -> List<Text> {
-  listed = if kind is :language {
-    @find_language(name) else return @other_language_needs else []
-  } else {
-    "{name}"
-  }
-
-  @choices(kind).first_where(choice => choice.name == listed)?.needs else []
+// A newer need gets shortcuts to its targets, unless `needs` has it too and can rely on it.
+fn Shortcuts.added_to(self, needs: [Text], newer_needs: [Text]) -> List<Text> {
+  bypassed = newer_needs.filter(id => not needs.has(id) or @unreliable_work.has(id))
+  needs + bypassed.flat_map(id => @targets.get(id).map(ids => ids.keys()) else [])
 }
