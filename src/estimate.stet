@@ -10,7 +10,7 @@ import ./pricing { Piece, PieceId }
 import ./rate_book { Name, RateBook }
 import ./terms { Adjustment, Terms }
 
-part estimate_file, estimate_signing, estimate_terms, estimate_undo
+part estimate_file, estimate_new_book, estimate_signing, estimate_terms, estimate_undo
 
 pub type Estimate {
   pub client: Text = "",
@@ -84,104 +84,6 @@ pub table Refusal | message: Str {
 }
 
 pub fn Estimate.new(take book: RateBook) -> Estimate { Estimate { pieces: book.pieces(), book } }
-
-// A draft takes the whole of a newer rate book, and loses the choices that aren't in it. A signed
-// estimate takes only what's new.
-pub fn Estimate.take_book(edit self, newer: RateBook) {
-  claim if fails { identical(self, old self) }
-  claim @client == old @client and @budget == old @budget and identical(@terms, old @terms)
-  claim if succeeds and @versions.is_empty() { @book.includes(newer) }
-  claim every choice: Text {
-    if (old @answers).has(choice) and @book.kind_of(choice) == (old @book).kind_of(choice) {
-      @answers.count(choice) == (old @answers).count(choice)
-    }
-  }
-
-  // It ticks nothing, apart from its own spelling of a language that was ticked.
-  claim every choice: Text {
-    if @answers.has(choice) and not (old @answers).has(choice) {
-      any language in (old @book).languages {
-        (old @answers).has(language.name) and rate_book.is_same_language(choice, language.name)
-      }
-    }
-  }
-
-  claim if not @versions.is_empty() {
-    identical(@answers, old @answers) and @shortlist == old @shortlist
-  }
-
-  // A draft takes the book's conditions, and a signed estimate keeps its own.
-  claim if succeeds {
-    @book.terms == if @versions.is_empty() { newer.terms } else { (old @book).terms }
-  }
-
-  // **Work doesn't come back under another id.** If a signed estimate gains work with a name that
-  // it had, the newer book has both.
-  claim if succeeds and not @versions.is_empty() {
-    every earlier in (old @book).work {
-      every work in @book.work {
-        if unicode.name_key(work.name) == unicode.name_key(earlier.name) {
-          (old @book).has_work(work.id) or newer.has_work(earlier.id)
-        }
-      }
-    }
-  }
-
-  // **A new kind of screen brings its work.** All that the newer book counts for each screen of a
-  // kind that the estimate lacked, the estimate now counts in the same way.
-  claim if succeeds and not @versions.is_empty() {
-    every work in newer.work {
-      if work.per_screen is some(kind) and not (old @book).has_screens(kind) {
-        @book.has_work_like(work)
-      }
-    }
-  }
-
-  var saved = @to_saved()
-  if @signed() is none {
-    saved.book = newer
-
-    // These may have been typed in, and so be in no book, or be spelled differently in this one.
-    var languages = List<Text>()
-    for language in @book.languages {
-      invariant every name in languages {
-        any earlier in @book.languages {
-          @answers.has(earlier.name) and rate_book.is_same_language(name, earlier.name)
-        }
-      }
-
-      if @answers.has(language.name) and saved.book.add_language(language.name) is some(listed) {
-        languages.push(listed)
-      }
-    }
-
-    saved.shortlist.retain(feature => saved.book.kind_of(feature) == :feature)
-    gone = @answers.choices().filter(choice => saved.book.kind_of(choice) != @book.kind_of(choice))
-    respelled = languages.filter(name => not @answers.has(name))
-    saved.answers = @answers.with_only(respelled, among: gone + respelled)
-  } else {
-    if newer.currency != @book.currency {
-      fail InvalidEstimate { reason: "it's in another currency" }
-    }
-
-    if @book.find_new_id(newer) is some((work, new_id)) {
-      fail InvalidEstimate {
-        reason: "{work.name} has changed its id from \"{work.id}\" to \"{new_id}\", so it could be "
-          + "charged twice",
-      }
-    }
-
-    if @book.find_new_kind(newer) is some((work, kind)) {
-      fail InvalidEstimate {
-        reason: "{work.name} is now for each of \"{kind}\", a kind that the estimate lacks",
-      }
-    }
-
-    saved.book = @book.extended_by(newer)
-  }
-
-  self = @rebuilt(saved)
-}
 
 // Ticks a language, which the rate book needn't list.
 pub fn Estimate.add_language(edit self, typed: Name) {

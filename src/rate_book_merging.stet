@@ -2,9 +2,22 @@
 // each method of a book here, `self` is the older one.
 part of rate_book
 
+// Says why `newer` can't be merged into this book, or returns none if it can.
+pub fn RateBook.conflict_with(self, newer: RateBook) -> Text? {
+  if newer.currency != @currency {
+    "it's in another currency"
+  } else if @find_new_id(newer) is some((work, id)) {
+    "{work.name} has changed its id from \"{work.id}\" to \"{id}\", so it could be charged twice"
+  } else if @find_new_kind(newer) is some((work, kind)) {
+    "{work.name} is now for each of \"{kind}\", a kind that the estimate lacks"
+  } else {
+    none
+  }
+}
+
 // Finds work whose id `newer` has dropped, and whose name it gives to an id that this book lacks.
 // Returns that work and its new id.
-pub fn RateBook.find_new_id(self, newer: RateBook) -> (Work, Text)? {
+fn RateBook.find_new_id(self, newer: RateBook) -> (Work, Text)? {
   claim if result is none {
     every earlier in @work {
       every work in newer.work {
@@ -26,7 +39,7 @@ pub fn RateBook.find_new_id(self, newer: RateBook) -> (Work, Text)? {
 
 // Finds work of this book's that `newer` counts for each screen of a kind that this book lacks.
 // Returns that work and the kind.
-pub fn RateBook.find_new_kind(self, newer: RateBook) -> (Work, Text)? {
+fn RateBook.find_new_kind(self, newer: RateBook) -> (Work, Text)? {
   claim if result is none {
     every work in newer.work {
       work.per_screen is not some(kind) or @has_screens(kind) or not @has_work(work.id)
