@@ -44,11 +44,11 @@ pub fn Estimate.take_book(edit self, newer: RateBook) {
   }
 
   // **A new kind of screen brings its work.** All that the newer book counts for each screen of a
-  // kind that the estimate lacked, the estimate now counts in the same way.
+  // kind that the estimate lacked, the estimate now counts in the same way, with its groundwork.
   claim if succeeds and not @versions.is_empty() {
     every work in newer.work {
       if work.per_screen is some(kind) and not (old @book).has_screens(kind) {
-        @book.has_work_like(work)
+        @book.preserves(work)
       }
     }
   }

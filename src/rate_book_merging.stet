@@ -65,8 +65,12 @@ fn RateBook.new_kind_of(self, work: Work) -> Text? {
 // already price cost the same.
 pub fn RateBook.extended_by(self, newer: RateBook) -> RateBook {
   claim result.includes(self)
-  claim every work in result.work { @has_work(work.id) or newer.has_work_like(work) }
-  claim every work in newer.work { @has_work(work.id) or result.has_work_like(work) }
+
+  // **Gained work is the newer book's,** and keeps all the groundwork that it has there.
+  claim every work in newer.work { @has_work(work.id) or result.preserves(work) }
+  claim every work in result.work {
+    @has_work(work.id) or any original in newer.work { work.preserves(original) }
+  }
 
   var book = copy self
   for role, rate in newer.hourly_rates {
@@ -144,6 +148,9 @@ fn targets_by_id(screen_work: [Work], other_work: [Work]) -> Map<Text, Set<Text>
 // Adds shortcuts to each of this book's lists of needs, going by the same list in `newer`.
 fn RateBook.with_shortcuts(self, shortcuts: Shortcuts, newer: RateBook) -> RateBook {
   claim result.includes(self)
+  claim every work in result.work {
+    any original in @work { work.preserves(original) }
+  }
 
   RateBook {
     ..self,

@@ -66,9 +66,13 @@ pub spec fn RateBook.has_work(self, id: Str) -> Bool {
   any work in @work { work.id == id }
 }
 
-// This book has the same work, though it may need other groundwork.
-pub spec fn RateBook.has_work_like(self, work: Work) -> Bool {
-  any kept in @work { identical(kept, Work { ..work, needs: kept.needs }) }
+// This is the same work, with all of the original's groundwork and perhaps more.
+spec fn Work.preserves(self, original: Work) -> Bool {
+  identical(self, Work { ..original, needs: @needs }) and keeps_needs(original.needs, @needs)
+}
+
+pub spec fn RateBook.preserves(self, work: Work) -> Bool {
+  any kept in @work { kept.preserves(work) }
 }
 
 pub spec fn RateBook.has_screens(self, kind: Str) -> Bool { is_named(@screens, kind) }
@@ -141,11 +145,7 @@ spec fn RateBook.has_some(self, work: Work, answers: Answers) -> Bool {
 pub spec fn RateBook.includes(self, older: RateBook) -> Bool {
   @currency == older.currency
     and (every role, rate in older.hourly_rates { @hourly_rates.get(role) == rate })
-    and (every work in older.work {
-      any kept in @work {
-        identical(kept, Work { ..work, needs: kept.needs }) and keeps_needs(work.needs, kept.needs)
-      }
-    })
+    and (every work in older.work { @preserves(work) })
     and keeps_choices(older.platforms, @platforms)
     and keeps_choices(older.languages, @languages)
 }
