@@ -10,10 +10,8 @@ pub data App {
   save_error: Text? = none,
   // A message that's shown until the next key.
   notice: Text = "",
-  // The agency's current rate book, while the estimate could take something from it.
-  newer_book: RateBook? = none,
-  // Why the estimate can't take the agency's current rate book.
-  book_refusal: Text? = none,
+  // It's none if the agency's current rate book has nothing new for the estimate.
+  book_offer: BookOffer? = none,
   // What `u` can take back, latest last. They're frozen because the app is copied at every key.
   steps: List<Frozen<undo.Step>> = [],
   tab: Tab = :form,
@@ -26,6 +24,9 @@ pub data App {
   entry: Entry? = none,
   pending: Step? = none,
 }
+
+// The agency's current rate book, or why the estimate couldn't take it when the folder was opened.
+pub type BookOffer = open(RateBook) | refused(reason: Text)
 
 // What this copy of the program knows of estimate.json.
 pub data SavedFile {

@@ -102,7 +102,7 @@ test "a language that was typed and then unticked doesn't look like a change of 
   app.estimate.add_language("Welsh")
   app.estimate.toggle("Welsh")
   offer(edit app, fixtures.book())
-  expect app.newer_book is none and app.notice.is_empty()
+  expect app.book_offer is none and app.notice.is_empty()
 }
 
 type FormStep = type_in(Spelling) | toggle_language(u8) | toggle(fixtures.Pick) | sign
@@ -122,7 +122,7 @@ test "whatever is entered, the same book isn't offered, and a changed one is" (s
 
   var app = App { estimate: job }
   offer(edit app, fixtures.book())
-  expect app.newer_book is none and app.notice.is_empty()
+  expect app.book_offer is none and app.notice.is_empty()
   offer(edit app, next_years_book())
-  expect app.newer_book is not none
+  expect app.book_offer is some(:open(_))
 }

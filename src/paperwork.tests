@@ -193,7 +193,7 @@ test "a draft takes a new book's terms, and a signed estimate keeps its own" {
   screen.reopen()
   var later = book_with_terms("Invoices are due in 14 days.")
   rate_update.offer(edit screen.app, later)
-  expect screen.app.newer_book is none
+  expect screen.app.book_offer is none
 
   later.features.push(rate_book.Choice { name: "Polls" })
   screen.app.estimate.take_book(later)

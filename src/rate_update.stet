@@ -8,46 +8,49 @@ import ./undo
 
 pub fn offer(edit app: App, take book: RateBook) {
   if app.estimate.book.is_copy_of(book) { return }
-  updated = updated_estimate(edit app, book) else {
-    app.book_refusal = app.notice
+  updated = with_book(app.estimate, book) catch e {
+    app.book_offer = :refused(e.reason)
+    app.notice = refusal_notice(e.reason)
     return
   }
 
   if updated != app.estimate {
-    app.newer_book = book
+    app.book_offer = :open(book)
     app.notice = "The rate book has changed since this estimate was made. Press r to review."
   }
 }
 
-fn updated_estimate(edit app: App, book: RateBook) -> Estimate? {
-  var updated = copy app.estimate
-  updated.take_book(book) catch e {
-    app.notice = "The new rate book doesn't fit this estimate: {e.reason}"
-    return none
-  }
-
+fn with_book(estimate: Estimate, book: RateBook) -> Estimate {
+  var updated = copy estimate
+  updated.take_book(book)
   updated
 }
 
+fn refusal_notice(reason: Str) -> Text { "The new rate book doesn't fit this estimate: {reason}" }
+
 pub fn show(edit app: App) {
-  if app.newer_book is none {
-    if app.book_refusal is some(reason) and ui.is_pressed(:char('r')) { app.notice = reason }
-    return
+  book_offer = app.book_offer else return
+  if ui.is_pressed(:char('r'), help: if book_offer is :open(_) { "rates" } else { "" }) {
+    match book_offer {
+      :open(_) => app.pending = :update_rates
+      :refused(reason) => app.notice = refusal_notice(reason)
+    }
   }
 
-  if ui.is_pressed(:char('r'), help: "rates") { app.pending = :update_rates }
-  if app.pending == :update_rates and app.newer_book is some(book) { ask(edit app, book) }
+  if app.pending == :update_rates and app.book_offer is some(:open(book)) { ask(edit app, book) }
 }
 
 fn ask(edit app: App, book: RateBook) {
-  updated = updated_estimate(edit app, book) else {
+  // A book that fitted when it was offered may not now, as after a signing. The offer stays open.
+  updated = with_book(app.estimate, book) catch e {
+    app.notice = refusal_notice(e.reason)
     app.pending = none
     return
   }
 
   if confirm.ask(edit app, "Use the new rate book?", consequences(app.estimate, updated)) {
     undo.step(edit app, "using the new rate book", (edit estimate) => estimate = updated)
-    app.newer_book = none
+    app.book_offer = none
   }
 }
 

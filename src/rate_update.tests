@@ -26,13 +26,13 @@ test "a book that would change nothing isn't offered" {
   var signed = App { estimate: signed_estimate(["Web"]) }
   offer(edit draft, fixtures.book())
   offer(edit signed, edited_book(`"Developer": 10`, `"Developer": 20`))
-  expect draft.newer_book is none and signed.newer_book is none
+  expect draft.book_offer is none and signed.book_offer is none
 }
 
 test "a signed estimate doesn't mix currencies" {
   var app = App { estimate: signed_estimate(["Web"]) }
   offer(edit app, RateBook { ..next_years_book(), currency: "€" })
-  expect app.newer_book is none and app.notice.contains("another currency")
+  expect app.book_offer is some(:refused(_)) and app.notice.contains("another currency")
 }
 
 test "r says why a book is refused, and is only among the keys if the book was once on offer" {

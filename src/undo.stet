@@ -1,12 +1,11 @@
 // Remembers the producer's latest changes to the estimate, and takes them back one at a time.
-import ./app { App }
+import ./app { App, BookOffer }
 import ./estimate { Estimate, Snapshot }
-import ./rate_book { RateBook }
 
 const max_steps = 100
 
 // The title follows "Took back" in a notice. The rest is how things stood before the step.
-pub type Step { title: Text, earlier: Snapshot, newer_book: RateBook? }
+pub type Step { title: Text, earlier: Snapshot, book_offer: BookOffer? }
 
 // Runs the action as one step, unless it changes nothing. An action that fails has to leave the
 // estimate as it was.
@@ -22,7 +21,7 @@ pub fn step<E>(edit app: App, title: Str, action: fn(edit Estimate) fails E) {
   earlier = app.estimate.snapshot()
   action(edit app.estimate)
   if app.estimate.snapshot() == earlier { return }
-  app.steps.push(Frozen.of(Step { title, earlier, newer_book: app.newer_book }))
+  app.steps.push(Frozen.of(Step { title, earlier, book_offer: app.book_offer }))
   if app.steps.size > max_steps { _ = app.steps.remove(0) }
 }
 
@@ -32,7 +31,7 @@ pub fn take_back(edit app: App) {
   claim if (old app.steps).last() is some(latest)
       and latest.earlier.signings == (old app.estimate).versions.size {
     app.estimate.snapshot() == latest.earlier
-      and identical(app.newer_book, latest.newer_book)
+      and identical(app.book_offer, latest.book_offer)
       and identical(app.steps[..], (old app.steps)[..(old app.steps).size - 1])
   } else {
     identical(app.estimate, old app.estimate)
@@ -40,7 +39,7 @@ pub fn take_back(edit app: App) {
 
   if app.steps.pop() is some(latest) and app.estimate.can_go_back_to(latest.earlier) {
     app.estimate.go_back(latest.earlier)
-    app.newer_book = latest.newer_book
+    app.book_offer = latest.book_offer
     app.notice = "Took back {latest.title}."
   } else if app.estimate.signed() is none {
     app.notice = "There's nothing to take back."

@@ -2,7 +2,7 @@ import io
 import system { FakeDisk }
 import ./fixtures
 import ./folder { file_text }
-import ./rate_book
+import ./rate_book { RateBook }
 import ./rate_update
 import ./screen { Screen, down, end, escape }
 
@@ -153,7 +153,7 @@ test "u is among the keys on every screen, and they fit at 80 by 24" {
   if each(false, true) { screen.press("3sy1 ") }
 
   is_offered = each(false, true)
-  if is_offered { screen.app.newer_book = doubled_rates() }
+  if is_offered { screen.app.book_offer = :open(doubled_rates()) }
   (tab, row) = each(("1", "Chat"), ("1", "Simple"), ("2", ""), ("3", ""), ("4", ""), ("5", "front"))
   screen.press(tab)
   screen.select(row)
@@ -210,7 +210,7 @@ test "a signed estimate gives back the choices of a book that's taken back" {
   screen.press("ry")
   screen.toggle(["Polls"])
   screen.press("uu")
-  expect screen.app.estimate == signed and screen.app.newer_book == book
+  expect screen.app.estimate == signed and screen.app.book_offer == :open(book)
 }
 
 test "a book that was taken with no effect is offered again once it would have one" {
@@ -225,7 +225,7 @@ test "u does nothing during a question" {
   var screen = Screen.meeting(["iOS"])
   screen.press("5aUp front\r100\r3sy")
   screen.toggle(["French"])
-  screen.app.newer_book = doubled_rates()
+  screen.app.book_offer = :open(doubled_rates())
   before = copy screen.app.estimate
   screen.press(each("s", "d", "r", "4 ", "5{end} "))
   screen.press("u")
