@@ -17,12 +17,12 @@ pub data App {
   tab: Tab = :form,
   // The form's selection follows this choice as rows come and go. If it's gone, the row is used.
   selected_choice: (Kind, Text)? = none,
-  question_row: Size = 0,
+  form_row: Size = 0,
   combination_row: Size = 0,
   progress_row: Size = 0,
   terms_row: Size = 0,
   entry: Entry? = none,
-  pending: Step? = none,
+  pending: Question? = none,
 }
 
 // The agency's current rate book, or why the estimate couldn't take it when the folder was opened.
@@ -38,8 +38,8 @@ pub data SavedFile {
   attempt: List<u8>? = none,
 }
 
-// A step that waits for the producer to confirm it.
-pub type Step =
+// What the producer is being asked to confirm.
+pub type Question =
   | sign
   | discard_changes
   | update_rates

@@ -8,10 +8,10 @@ import ./money { Money }
 import ./styles
 import ./terms { Adjustment }
 
-type Share = own | shared | completed
+type Section = own | shared | completed
 
 // One job, added up over its platforms and languages.
-type Item { share: Share, name: Text, amount: Money = 0, also_for: List<Text> = [] }
+type Item { section: Section, name: Text, amount: Money = 0, also_for: List<Text> = [] }
 
 fn without_and_with(answers: Answers, choice: Str) -> (Answers, Answers) {
   (answers.changed(choice, 0), answers.changed(choice, max(answers.count(choice), 1)))
@@ -19,7 +19,7 @@ fn without_and_with(answers: Answers, choice: Str) -> (Answers, Answers) {
 
 fn items_for(estimate: Estimate, choice: Str) -> List<Item> {
   (without_it, with_it) = without_and_with(estimate.answers, choice)
-  var items = Map<(Share, Text), Item>()
+  var items = Map<(Section, Text), Item>()
   for piece in estimate.pieces {
     is_involved = piece.needs.any(need => need.choice == choice)
       or piece.needed_units(with_it) != piece.needed_units(without_it)
@@ -27,15 +27,15 @@ fn items_for(estimate: Estimate, choice: Str) -> List<Item> {
 
     own_units = piece.charged_units(with_it) - piece.charged_units(without_it)
     shared_units = piece.needed_units(without_it)
-    for share in Share.all {
-      units = match share {
+    for section in Section.all {
+      units = match section {
         :own => own_units
         :shared => shared_units
         :completed => piece.needed_units(with_it) - own_units - shared_units
       }
 
       if units == 0 { continue }
-      edit item = items.get_or_insert((share, piece.id.work), Item { share, name: piece.name })
+      edit item = items.get_or_insert((section, piece.id.work), Item { section, name: piece.name })
       item.amount += piece.unit_price * units
       if piece.is_base_work(without_it) { item.also_for.push_unique("every app") }
       for other in piece.users(without_it) { item.also_for.push_unique(other) }
@@ -54,18 +54,23 @@ pub fn show(estimate: Estimate, choice: Str) {
       amount_row("One fewer saves", estimate.format(estimate.saving(choice)), styles.heading)
     }
 
-    for share in Share.all {
-      part = items.filter(item => item.share == share)
-      if share is :own {
-        own_section(estimate, title(share, count), part, estimate.adjustments(without_it, with_it))
+    for section in Section.all {
+      part = items.filter(item => item.section == section)
+      if section is :own {
+        show_own_section(
+          estimate,
+          title(section, count),
+          part,
+          estimate.adjustments(without_it, with_it),
+        )
       } else if not part.is_empty() {
-        section(estimate, title(share, count), part)
+        show_section(estimate, title(section, count), part)
       }
     }
   })
 }
 
-table title(share: Share, count: Int) -> Str {
+table title(section: Section, count: Int) -> Str {
   :own       | 0 => "Adding it costs"
   :own       | 1 => "Dropping it saves"
   :own       | _ => "Dropping all saves"
@@ -75,8 +80,8 @@ table title(share: Share, count: Int) -> Str {
 }
 
 // With a discount or tax, the pieces go under a line for all of the work.
-fn own_section(estimate: Estimate, heading: Str, items: [Item], adjustments: [Adjustment]) {
-  if adjustments.is_empty() { return section(estimate, heading, items) }
+fn show_own_section(estimate: Estimate, heading: Str, items: [Item], adjustments: [Adjustment]) {
+  if adjustments.is_empty() { return show_section(estimate, heading, items) }
   work = items.sum(item => item.amount)
   total = work + adjustments.sum(line => line.amount)
   ui.column(() => {
@@ -92,12 +97,12 @@ fn own_section(estimate: Estimate, heading: Str, items: [Item], adjustments: [Ad
   })
 }
 
-fn section(estimate: Estimate, heading: Str, items: [Item]) {
+fn show_section(estimate: Estimate, heading: Str, items: [Item]) {
   ui.column(() => {
     amount_row(heading, estimate.format(items.sum(item => item.amount)), styles.heading)
     for item in items {
       amount_row(item.name, estimate.format(item.amount), styles.plain)
-      if item.share is :shared {
+      if item.section is :shared {
         others = item.also_for.join(", ")
         ui.column(padding: (2, 0), () => ui.text("also for {others}", style: styles.muted))
       }

@@ -21,7 +21,9 @@ test "a choice's own work adds up to the price beside it" (
   pick: fixtures.Pick,
 ) {
   estimate = estimate_of(ticks.map(tick => tick.choice))
-  own = items_for(estimate, pick.choice).filter(item => item.share is :own).sum(item => item.amount)
+  own = items_for(estimate, pick.choice)
+    .filter(item => item.section is :own)
+    .sum(item => item.amount)
   if estimate.answers.has(pick.choice) {
     expect own == estimate.saving(pick.choice)
   } else {

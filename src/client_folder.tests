@@ -9,7 +9,7 @@ import ./screen { Screen }
 
 with Fs, Disk, FileInfo, FileControl = FakeDisk.new()
 
-type Step =
+type Event =
   | toggle(Pick)
   | rename_client
   | offer_map
@@ -23,7 +23,7 @@ type Step =
   | sign
 
 type CopyNumber = Int where 1 <= it <= 3
-type Steps = List<Step> where it.size <= 12
+type Events = List<Event> where it.size <= 12
 
 fn next_name(screen: Screen) -> Text { documents.file_name(screen.app.estimate.versions.size) }
 
@@ -40,8 +40,8 @@ fn with_note(text: [u8], line: u8) -> List<u8> {
   lines.join("\n").into_bytes()
 }
 
-fn take_step(edit screen: Screen, step: Step) {
-  match step {
+fn play(edit screen: Screen, event: Event) {
+  match event {
     :toggle(pick) => screen.app.estimate.toggle(pick.choice)
     :rename_client => screen.app.estimate.client += " Ltd"
     :offer_map => screen.app.estimate.toggle_optional("Map")
@@ -74,13 +74,13 @@ fn screen_with_document(is_change: Bool) -> Screen {
 
 test "signing succeeds just when the folder has no document or the right one, and leaves it alone" (
   is_change: Bool,
-  steps: Steps,
+  events: Events,
 ) {
   var screen = screen_with_document(is_change)
-  for step in steps + [:sign] {
+  for event in events + [:sign] {
     (before, name, earlier) = (copy screen.app.estimate, next_name(screen), papers())
-    take_step(edit screen, step)
-    if step is not :sign { continue }
+    play(edit screen, event)
+    if event is not :sign { continue }
 
     days = fixtures.today().through(screen.today)
     is_right = earlier.get(name) is not some(sent)
@@ -100,13 +100,13 @@ test "signing succeeds just when the folder has no document or the right one, an
 
 test "w keeps what it replaces under the lowest free number, and changes no other file" (
   is_change: Bool,
-  steps: Steps,
+  events: Events,
 ) {
   var screen = screen_with_document(is_change)
-  for step in steps + [:write] {
+  for event in events + [:write] {
     (name, earlier) = (next_name(screen), papers())
-    take_step(edit screen, step)
-    if step is not :write { continue }
+    play(edit screen, event)
+    if event is not :write { continue }
 
     var expected = copy earlier
     if screen.app.estimate.obstacle() is none {

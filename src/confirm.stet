@@ -1,4 +1,4 @@
-// Asks before a step that can't be undone, or that changes a lot at once.
+// Asks before doing something that can't be undone, or that changes a lot at once.
 import extra/term_ui as ui
 import ./app { App }
 

@@ -74,14 +74,16 @@ table Spelling | text: Str | language: Str {
   lower_french | "french"  | "French"
 }
 
-type LanguageStep = type_in(Spelling) | take_book_with(Spelling) | sign
-type LanguageSteps = List<LanguageStep> where it.size <= 8
+type LanguageEvent = type_in(Spelling) | take_book_with(Spelling) | sign
+type LanguageEvents = List<LanguageEvent> where it.size <= 8
 
-test "each language that's asked for is charged once, however it's spelled" (steps: LanguageSteps) {
+test "each language that's asked for is charged once, however it's spelled" (
+  events: LanguageEvents,
+) {
   var job = estimate_of(["Web"]), asked_for = Set<Text>()
   job.client = "Acme"
-  for step in steps {
-    match step {
+  for event in events {
+    match event {
       :type_in(name) => {
         job.add_language(name.text)
         asked_for.add(name.language)
@@ -105,14 +107,14 @@ test "a language that was typed and then unticked doesn't look like a change of 
   expect app.book_offer is none and app.notice.is_empty()
 }
 
-type FormStep = type_in(Spelling) | toggle_language(u8) | toggle(fixtures.Pick) | sign
-type FormSteps = List<FormStep> where it.size <= 8
+type FormEvent = type_in(Spelling) | toggle_language(u8) | toggle(fixtures.Pick) | sign
+type FormEvents = List<FormEvent> where it.size <= 8
 
-test "whatever is entered, the same book isn't offered, and a changed one is" (steps: FormSteps) {
+test "whatever is entered, the same book isn't offered, and a changed one is" (events: FormEvents) {
   var job = estimate_of(["Web"])
   job.client = "Acme"
-  for step in steps {
-    match step {
+  for event in events {
+    match event {
       :type_in(name) => job.add_language(name.text)
       :toggle_language(at) => job.toggle(job.book.languages[at % job.book.languages.size].name)
       :toggle(pick) => job.toggle(pick.choice)

@@ -52,22 +52,22 @@ fn ask_to_sign(edit app: App, folder: Path, today: Date) {
   }
 }
 
-// Asks before a step that can't be undone, says if it would spoil a change order that has been
-// sent, and takes it if the producer agrees.
+// Asks before recording a completion or a billing, which can't be undone. It says if that would
+// spoil a change order that has been sent, and records it if the producer agrees.
 pub fn ask_to_record(
   edit app: App,
   folder: Path,
   title: Str,
   explanation: Str,
-  step: fn(edit Estimate),
+  record: fn(edit Estimate),
 ) {
   var text = "{explanation}"
-  if storage.would_spoil(folder, app.estimate, step) {
+  if storage.would_spoil(folder, app.estimate, record) {
     text += "\n\n{documents.file_name(app.estimate.versions.size)} could no longer be signed.\n"
       + "It would have to be written and sent again."
   }
 
-  if confirm.ask(edit app, title, text) { step(edit app.estimate) }
+  if confirm.ask(edit app, title, text) { record(edit app.estimate) }
 }
 
 fn ask_to_discard(edit app: App) {

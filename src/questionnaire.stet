@@ -30,7 +30,7 @@ pub fn show(edit app: App) {
 
   ui.row(() => {
     ui.panel(title, width: :percent(55), () => form(edit app, rows))
-    if rows.get(app.question_row) is some(:choice(_, name)) {
+    if rows.get(app.form_row) is some(:choice(_, name)) {
       ui.panel(
         name,
         width: :fill,
@@ -39,7 +39,7 @@ pub fn show(edit app: App) {
     }
   })
 
-  if rows.get(app.question_row) is some(:choice(kind, name)) { choice_keys(edit app, kind, name) }
+  if rows.get(app.form_row) is some(:choice(kind, name)) { choice_keys(edit app, kind, name) }
   if ui.is_pressed(:char('l'), help: "language") { app.entry = Entry { field: :language } }
 }
 
@@ -52,18 +52,18 @@ fn find_selected_choice(app: App, rows: [Row]) -> Size? {
 }
 
 fn form(edit app: App, rows: [Row]) {
-  if find_selected_choice(app, rows) is some(row) { app.question_row = row }
-  var selected = ui.list("questions", rows.size, app.question_row, at => match rows[at] {
+  if find_selected_choice(app, rows) is some(row) { app.form_row = row }
+  var selected = ui.list("questions", rows.size, app.form_row, at => match rows[at] {
     :heading(kind) => ui.label(kind.title, style: styles.heading)
     :choice(kind, name) => choice_row(app.estimate, kind, name)
   })
 
   // The selection steps over a heading, in the direction that it was going.
   if rows.get(selected) is some(:heading(_)) {
-    selected = if 0 < selected < app.question_row { selected - 1 } else { selected + 1 }
+    selected = if 0 < selected < app.form_row { selected - 1 } else { selected + 1 }
   }
 
-  app.question_row = selected
+  app.form_row = selected
   if rows.get(selected) is some(:choice(kind, name)) { app.selected_choice = (kind, name) }
 }
 

@@ -90,13 +90,13 @@ fn revised(choices: [Choice], added: Text?, dropped: Str?, is_reversed: Bool) ->
 test "the selection stays on its choice, however the rows around it change" (
   is_signed: Bool,
   selected: Pick,
-  steps: Reshapings,
+  reshapings: Reshapings,
 ) {
   var screen =
     Screen.new(if is_signed { fixtures.signed_estimate(["Web"]) } else { estimate_of(["Web"]) })
   screen.select(selected.choice)
-  for at, step in steps {
-    match step {
+  for at, reshaping in reshapings {
+    match reshaping {
       :add_language => screen.press("lTyped {at}\r")
       :take_book(adds, drops, is_reversed, from) => {
         dropped = if drops == selected or drops == :forms { none } else { drops?.choice }

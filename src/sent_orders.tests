@@ -81,7 +81,7 @@ fn can_sign_the_file(app: App) -> Bool {
 }
 
 // The last three open a question, which is answered yes.
-type Step =
+type Event =
   | toggle(Pick)
   | write
   | sign
@@ -92,7 +92,7 @@ type Step =
   | complete_one_screen
 
 type Row = Int where 0 <= it <= 7
-type Steps = List<Step> where it.size <= 8
+type Events = List<Event> where it.size <= 8
 
 fn expect_fair_warning(edit screen: Screen) {
   if screen.app.pending is none { return screen.press(escape) }
@@ -105,13 +105,13 @@ fn expect_fair_warning(edit screen: Screen) {
 }
 
 // It begins by writing a change order for one choice.
-fn expect_fair_warnings(first_change: Pick, steps: [Step]) {
+fn expect_fair_warnings(first_change: Pick, events: [Event]) {
   var screen = Screen.in_folder(fixtures.signed_estimate(["Web", "Chat"], 3, usual_terms))
   screen.wait_for_save()
-  opening: List<Step> = [:toggle(first_change), :write]
-  for step in opening + steps {
+  opening: List<Event> = [:toggle(first_change), :write]
+  for event in opening + events {
     name = documents.file_name(screen.app.estimate.versions.size)
-    match step {
+    match event {
       :toggle(pick) => screen.app.estimate.toggle(pick.choice)
       :write => screen.press("3w")
       :sign => screen.press("3sy")
@@ -128,13 +128,13 @@ fn expect_fair_warnings(first_change: Pick, steps: [Step]) {
 
 test "a question names the file just when a yes stops it from being signed" (
   first_change: Pick,
-  steps: Steps,
+  events: Events,
 ) {
-  expect_fair_warnings(first_change, steps + [:complete_one_screen, :complete(2), :bill(0)])
+  expect_fair_warnings(first_change, events + [:complete_one_screen, :complete(2), :bill(0)])
 }
 
-test "that holds for each choice that an order changes, and after each kind of step" {
-  questions: List<Step> = [:complete(0), :complete_one_screen, :complete(2), :bill(0), :bill(1)]
-  between: Step = each(:wait_a_day, :edit_by_hand, :toggle(:web), :sign)
+test "that holds for each choice that an order changes, and after each kind of event" {
+  questions: List<Event> = [:complete(0), :complete_one_screen, :complete(2), :bill(0), :bill(1)]
+  between: Event = each(:wait_a_day, :edit_by_hand, :toggle(:web), :sign)
   expect_fair_warnings(each(Pick.all), [between] + questions)
 }

@@ -53,12 +53,12 @@ fn save(folder: Path, estimate: Estimate, edit saved: SavedFile) {
   saved.estimate = none
   contents = estimate.to_json().into_bytes()
   io.update("{folder}/estimate.json", wait: max_wait, found => {
-    recognize(found, edit saved)
+    reconcile_or_fail(found, edit saved)
     saved.attempt = contents
     copy contents
   }) catch io.Error(e) {
     // A save that fails may still have replaced the file. If this can't tell, the next save will.
-    recognize(read_estimate(folder), edit saved) catch _ {}
+    reconcile_or_fail(read_estimate(folder), edit saved) catch _ {}
     fail e
   }
 
@@ -69,9 +69,10 @@ fn read_estimate(folder: Path) -> List<u8>? {
   io.read("{folder}/estimate.json") catch io.Error { reason: :missing, .. } { none }
 }
 
-// Fails unless what was found in estimate.json is this copy's own, or there's nothing there to
-// lose.
-fn recognize(found: [u8]?, edit saved: SavedFile) {
+// Brings `saved` up to date with what was found in estimate.json, which settles any attempt to
+// save. If that isn't this copy's own, it marks the estimate unsaved and fails. A missing file has
+// nothing to lose, so it passes.
+fn reconcile_or_fail(found: [u8]?, edit saved: SavedFile) {
   if found is some(contents) {
     if saved.contents != contents and saved.attempt != contents {
       saved.estimate = none
@@ -144,7 +145,7 @@ fn save_document(folder: Path, document: Document, edit saved: SavedFile) {
 
   io.update("{folder}/{document.file_name}", wait: max_wait, _ => {
     // Another copy may have signed this document since the estimate was saved.
-    recognize(read_estimate(folder), edit saved)
+    reconcile_or_fail(read_estimate(folder), edit saved)
     copy document.text.bytes
   })
 }
@@ -160,8 +161,8 @@ fn read_document(folder: Path, file_name: Str) -> List<u8>? {
   io.read("{folder}/{file_name}") catch io.Error { reason: :missing, .. } { none }
 }
 
-// Whether the next document's file could be signed now, and couldn't after this step.
-pub fn would_spoil(folder: Path, estimate: Estimate, step: fn(edit Estimate)) -> Bool {
+// Whether the next document's file could be signed now, and couldn't once this was recorded.
+pub fn would_spoil(folder: Path, estimate: Estimate, record: fn(edit Estimate)) -> Bool {
   if estimate.obstacle() is not none { return false }
 
   // A file that can't be read can't be signed either.
@@ -173,7 +174,7 @@ pub fn would_spoil(folder: Path, estimate: Estimate, step: fn(edit Estimate)) ->
   if not documents.is_next(estimate, sent) { return false }
 
   var later = copy estimate
-  step(edit later)
+  record(edit later)
   not documents.is_next(later, sent)
 }
 
@@ -211,7 +212,7 @@ pub fn sign(folder: Path, edit app: App, today: Date) -> Outcome {
   claim if fails { identical(app.estimate, old app.estimate) }
 
   // This comes first, so that another copy's document isn't taken for one to write again.
-  recognize(read_estimate(folder), edit app.saved)
+  reconcile_or_fail(read_estimate(folder), edit app.saved)
   file_name = documents.file_name(app.estimate.versions.size)
   outcome = if read_document(folder, file_name) is some(sent) {
     if not documents.is_next(app.estimate, sent) { fail DocumentDiffers {} }

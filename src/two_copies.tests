@@ -106,7 +106,7 @@ table Action | keys: Str {
 type Who = Int where 0 <= it <= 1
 
 // With `fault`, the disk fails once, after that many changes.
-type Step =
+type Event =
   | act(Who, Action)
   | act_with_fault(Who, Action, fault: Fault)
   | reopen(Who)
@@ -115,7 +115,7 @@ type Step =
   | restore_first_estimate
 
 type Fault = Int where 0 <= it <= 15
-type Steps = List<Step> where it.size <= 10
+type Events = List<Event> where it.size <= 10
 
 // A copy of the program, with what estimate.json held when it last read or changed it.
 type Running { screen: Screen, seen: List<u8> }
@@ -134,15 +134,15 @@ fn act(edit running: Running, action: Action, faults: [Int]) {
 }
 
 test "a copy changes no file after another has saved, and otherwise saves even after a fault" (
-  steps: Steps,
+  events: Events,
 ) {
   io.make_folders("acme")
   first_estimate =
     fixtures.estimate_of(["Web"]).to_json().replace(`"client": ""`, `"client":"Acme"`)
   io.save("acme/estimate.json", first_estimate)
   var copies = [start(), start()]
-  for step in steps {
-    match step {
+  for event in events {
+    match event {
       :act(who, action) => act(edit copies[who], action, [])
       :act_with_fault(who, action, fault) => act(edit copies[who], action, [fault])
       :reopen(who) => copies[who] = start()
