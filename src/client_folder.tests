@@ -25,7 +25,7 @@ type Event =
 type CopyNumber = Int where 1 <= it <= 3
 type Events = List<Event> where it.size <= 12
 
-fn next_name(screen: Screen) -> Text { documents.file_name(screen.app.estimate.versions.size) }
+fn next_name(screen: Screen) -> Text { documents.next_file_name(screen.app.estimate) }
 
 fn copy_name(name: Str, number: Int) -> Text { name.replace(".txt", ".old-{number}.txt") }
 

@@ -16,6 +16,8 @@ pub fn file_name(version: Size) -> Text {
   if version == 0 { "proposal.txt" } else { "change-{version}.txt" }
 }
 
+pub fn next_file_name(estimate: Estimate) -> Text { file_name(estimate.versions.size) }
+
 // The name under which a document's old text is kept, such as change-2.old-1.txt.
 pub fn copy_name(original: Str, number: Int) -> Text {
   "{original.trim_suffix(".txt")}.old-{number}.txt"
@@ -37,7 +39,7 @@ pub fn next(estimate: Estimate, today: Date) -> Document {
     proposal(estimate, today)
   }
 
-  Document { file_name: file_name(estimate.versions.size), text }
+  Document { file_name: next_file_name(estimate), text }
 }
 
 // These bytes are the document for the client to sign next, as it was written on some day.

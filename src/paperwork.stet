@@ -39,7 +39,7 @@ fn ask_to_sign(edit app: App, folder: Path, today: Date) {
     "This fixes the price at {price}. Later changes are priced against it, at the same rates."
 
   if confirm.ask(edit app, "Has the client signed?", explanation) and is_ready(edit app) {
-    file_name = documents.file_name(app.estimate.versions.size)
+    file_name = documents.next_file_name(app.estimate)
 
     // allow(slow-guard): it runs once, when the producer agrees.
     app.notice = describe(storage.sign(folder, edit app, today), file_name, folder) catch e {
@@ -50,24 +50,6 @@ fn ask_to_sign(edit app: App, folder: Path, today: Date) {
       }
     }
   }
-}
-
-// Asks before recording a completion or a billing, which can't be undone. It says if that would
-// spoil a change order that has been sent, and records it if the producer agrees.
-pub fn ask_to_record(
-  edit app: App,
-  folder: Path,
-  title: Str,
-  explanation: Str,
-  record: fn(edit Estimate),
-) {
-  var text = "{explanation}"
-  if storage.would_spoil(folder, app.estimate, record) {
-    text += "\n\n{documents.file_name(app.estimate.versions.size)} could no longer be signed.\n"
-      + "It would have to be written and sent again."
-  }
-
-  if confirm.ask(edit app, title, text) { record(edit app.estimate) }
 }
 
 fn ask_to_discard(edit app: App) {
@@ -96,7 +78,7 @@ fn is_ready(edit app: App) -> Bool {
 }
 
 fn write(edit app: App, folder: Path, today: Date) {
-  file_name = documents.file_name(app.estimate.versions.size)
+  file_name = documents.next_file_name(app.estimate)
   app.notice = describe(
     storage.write_document(folder, edit app, today),
     file_name,

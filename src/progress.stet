@@ -2,8 +2,8 @@
 import extra/term_ui as ui
 import ./answers { Count }
 import ./app { App, Entry }
+import ./confirm
 import ./estimate { Estimate }
-import ./paperwork
 import ./pricing
 import ./styles
 
@@ -83,7 +83,7 @@ fn ask_to_complete(edit app: App, folder: Path, at: Size, units: Count) {
   screens = if piece.per_screen is none { "" } else { ", {units.with_noun("screen", "screens")}" }
   value = app.estimate.format(piece.unit_price * units)
   explanation = "{piece.title()}{screens}\nIts {value} will never be credited back."
-  paperwork.ask_to_record(
+  confirm.ask_to_record(
     edit app,
     folder,
     "Is this work completed?",

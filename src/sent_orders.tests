@@ -71,7 +71,7 @@ test "completing screens only spoils an order once it's more than the order keep
 
 // Finds out by trying it, on a copy of the app. It leaves the folder as it was.
 fn can_sign_the_file(app: App) -> Bool {
-  if not io.exists("acme/{documents.file_name(app.estimate.versions.size)}") { return false }
+  if not io.exists("acme/{documents.next_file_name(app.estimate)}") { return false }
   saved = io.read("acme/estimate.json")
   var trial = Screen.new(app.estimate)
   trial.app.saved = app.saved
@@ -96,7 +96,7 @@ type Events = List<Event> where it.size <= 8
 
 fn expect_fair_warning(edit screen: Screen) {
   if screen.app.pending is none { return screen.press(escape) }
-  name = documents.file_name(screen.app.estimate.versions.size)
+  name = documents.next_file_name(screen.app.estimate)
   (names_file, warns) = (screen.shows(name), screen.shows(warning))
   could_sign = can_sign_the_file(screen.app)
   screen.press("y")
@@ -110,7 +110,7 @@ fn expect_fair_warnings(first_change: Pick, events: [Event]) {
   screen.wait_for_save()
   opening: List<Event> = [:toggle(first_change), :write]
   for event in opening + events {
-    name = documents.file_name(screen.app.estimate.versions.size)
+    name = documents.next_file_name(screen.app.estimate)
     match event {
       :toggle(pick) => screen.app.estimate.toggle(pick.choice)
       :write => screen.press("3w")

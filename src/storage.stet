@@ -166,9 +166,7 @@ pub fn would_spoil(folder: Path, estimate: Estimate, record: fn(edit Estimate)) 
   if estimate.obstacle() is not none { return false }
 
   // A file that can't be read can't be signed either.
-  found = read_document(folder, documents.file_name(estimate.versions.size)) catch _ {
-    return false
-  }
+  found = read_document(folder, documents.next_file_name(estimate)) catch _ { return false }
 
   sent = found else return false
   if not documents.is_next(estimate, sent) { return false }
@@ -213,7 +211,7 @@ pub fn sign(folder: Path, edit app: App, today: Date) -> Outcome {
 
   // This comes first, so that another copy's document isn't taken for one to write again.
   reconcile_or_fail(read_estimate(folder), edit app.saved)
-  file_name = documents.file_name(app.estimate.versions.size)
+  file_name = documents.next_file_name(app.estimate)
   outcome = if read_document(folder, file_name) is some(sent) {
     if not documents.is_next(app.estimate, sent) { fail DocumentDiffers {} }
 

@@ -2,8 +2,8 @@
 import extra/term_ui as ui
 import extra/tui
 import ./app { App, Entry, Field }
+import ./confirm
 import ./estimate { Estimate, Refusal }
-import ./paperwork
 import ./payments { Payment, max_stages }
 import ./pricing
 import ./styles
@@ -176,13 +176,7 @@ fn ask_to_bill(edit app: App, folder: Path, at: Size) {
   signed = app.estimate.format(app.estimate.signed_payments[at].amount)
   explanation = "{payment}\nIt's billed at {signed}, as signed. That can't be undone."
   title = "Has this payment been billed?"
-  paperwork.ask_to_record(
-    edit app,
-    folder,
-    title,
-    explanation,
-    (edit estimate) => estimate.bill(at),
-  )
+  confirm.ask_to_record(edit app, folder, title, explanation, (edit estimate) => estimate.bill(at))
 }
 
 fn begin_stage(edit app: App) {
