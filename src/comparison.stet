@@ -48,22 +48,43 @@ const layouts: List<List<Column>> = [
 
 fn combination_table(edit app: App, rows: [Combination], width: Size) {
   total = app.estimate.total()
+  needed = needed_widths(app.estimate, total, rows)
+  layout = best_layout(needed, width)
+  app.combination_row = ui.table_list(
+    "combinations",
+    table_columns(layout, needed, width),
+    rows.size,
+    app.combination_row,
+    (at, position) => cell(app.estimate, total, rows[at], layout[position]),
+  )
+}
+
+// The width that each of Column.all needs for its title and the rows that are in view.
+fn needed_widths(estimate: Estimate, total: Money, rows: [Combination]) -> List<Int> {
   (first, end) = ui.visible_items("combinations")
   var needed = Column.all.map(column => column.title.size)
   for at, row in rows {
     if not (first <= at < end) { continue }
     for column in Column.all {
       edit widest = needed[Int(column)]
-      widest = max(widest, unicode.display_width(cell_text(app.estimate, total, row, column)))
+      widest = max(widest, unicode.display_width(cell_text(estimate, total, row, column)))
     }
   }
 
-  layout = layouts.first_where(columns => spare_width(columns, needed, width) >= 0)
-    else layouts[layouts.size - 1]
+  needed
+}
 
-  // A figure's column stays as wide as it has been, but only within its share of the spare room.
-  leeway = max(spare_width(layout, needed, width), 0) / (layout.size - 2)
-  headings = layout.map(column => match column {
+fn best_layout(needed: [Int], width: Size) -> List<Column> {
+  layouts.first_where(columns => spare_width(columns, needed, width) >= 0)
+    else layouts[layouts.size - 1]
+}
+
+// A figure's column stays as wide as it has been, so that it doesn't jump as the rows scroll. The
+// figures divide the spare room equally for that, so together they can't squeeze the letters.
+fn table_columns(layout: [Column], needed: [Int], width: Size) -> List<ui.TableColumn> {
+  figures = layout.count(column => column is not :now | :includes)
+  leeway = max(spare_width(layout, needed, width), 0) / figures
+  layout.map(column => match column {
     :now => ui.TableColumn { title: column.title, width: :fixed(3) }
     :includes => ui.TableColumn { title: column.title }
     else => ui.TableColumn {
@@ -72,14 +93,6 @@ fn combination_table(edit app: App, rows: [Combination], width: Size) {
       align: :right,
     }
   })
-
-  app.combination_row = ui.table_list(
-    "combinations",
-    headings,
-    rows.size,
-    app.combination_row,
-    (at, position) => cell(app.estimate, total, rows[at], layout[position]),
-  )
 }
 
 // Each column is followed by a space, or the last by the scroll bar.
